@@ -1,0 +1,25 @@
+fn forms_in(text: Str) -> List<Text> {
+  var tally = Tally()
+  tally.add_text(text)
+  tally.frequencies.keys()
+}
+
+test "case, punctuation and the way an accent is stored don't make a new form" {
+  expect forms_in("„Þú,“ ÞÚ… þu\u{301}!\r\nþú") == ["þú"]
+  expect forms_in("o'er O’er 'o'er'") == ["o'er"]
+}
+
+test "inflections and accented letters do make new forms" {
+  expect forms_in("hestur hest hesti hests a á").size == 6
+}
+
+test "a hyphen joins a word, but a dash is no word" {
+  expect forms_in("Suður-Afríka - já—nei -- 1944") == ["suður-afríka", "já", "nei", "1944"]
+}
+
+test "texts add up, and the last word of one doesn't run into the next" {
+  var tally = Tally()
+  tally.add_text("já ".repeat(11) + "sko ".repeat(10) + "nei")
+  tally.add_text("nei hestur")
+  expect tally.counts() == Counts { words: 24, forms: 4, rare: [1, 1, 0, 0, 0, 0, 0, 0, 0, 1] }
+}
