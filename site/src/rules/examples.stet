@@ -1,0 +1,23 @@
+// Collections to try the page with.
+import ./sample { Counts }
+
+// This and the pilot were drawn at random from one Zipf-Mandelbrot vocabulary of 600,000 forms.
+// They aren't measurements of Icelandic.
+pub const interviews = Counts {
+  words: 486_000,
+  forms: 48_763,
+  rare: [32_987, 6_112, 2_486, 1_391, 880, 573, 492, 375, 315, 243],
+}
+
+pub const pilot = Counts {
+  words: 18_000,
+  forms: 4_604,
+  rare: [3_424, 428, 179, 111, 74, 58, 39, 28, 23, 22],
+}
+
+// These are Spevack's counts, as Efron and Thisted give them.
+pub const shakespeare = Counts {
+  words: 884_647,
+  forms: 31_534,
+  rare: [14_376, 4_343, 2_292, 1_463, 1_043, 837, 638, 519, 430, 364],
+}
