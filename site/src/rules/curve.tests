@@ -1,0 +1,22 @@
+import ./examples { interviews }
+import ./sample { Counts, Sample }
+import ./samples { Recipe }
+
+test "the curve runs from nothing, through today, to four times today's size" {
+  points = discovery_curve(Forecast(Sample(interviews)))
+  expect points[0] == Point { words: 0, forms: 0 }
+  expect points[5] == Point { words: 48_600, forms: 9_633 }
+  expect points[50] == Point { words: 486_000, forms: 48_763 }
+  expect points[100] == Point { words: 972_000, forms: 48_763 + 28_780 }
+  expect points[200].words == 1_944_000
+}
+
+test "a collection of one word has a curve" {
+  one = Counts { words: 1, forms: 1, rare: [1, 0, 0, 0, 0, 0, 0, 0, 0, 0] }
+  expect discovery_curve(Forecast(Sample(one))).all(point => point.forms == point.words)
+}
+
+test "the estimates rise by themselves, so the curve hides no dip" (recipe: Recipe) {
+  forecast = Forecast(recipe.sample())
+  for point in discovery_curve(forecast) { expect point.forms == forecast.forms_at(point.words) }
+}

@@ -1,0 +1,51 @@
+import ./sample { Counts }
+import ./samples { Recipe }
+
+test "holding an estimate within what's possible only rounds it" (recipe: Recipe, step: u8) {
+  forecast = Forecast(recipe.sample())
+  words = forecast.horizon() * Int(step) / 255
+  expect F64(forecast.forms_at(words)).is_near(forecast.estimate_forms(words), 0.501)
+}
+
+test "with no form seen once, nothing new is expected" {
+  forecast = Forecast(Sample(Counts { words: 6, forms: 3, rare: [0, 3, 0, 0, 0, 0, 0, 0, 0, 0] }))
+  expect forecast.coverage_at(24) == 10_000 and forecast.forms_at(24) == 3
+}
+
+// A made-up language, in which each form's probability is known, and so the right answers are.
+fn zipf_language(size: Size, exponent: F64) -> List<F64> {
+  weights = List.filled_by(size, rank => F64(rank + 10).pow(-exponent))
+  total = weights.sum()
+  weights.map(weight => weight / total)
+}
+
+fn true_forms(language: [F64], words: Int) -> F64 {
+  language.sum(p => 1.0 - (-p * F64(words)).exp())
+}
+
+fn true_coverage(language: [F64], words: Int) -> F64 {
+  10_000.0 * (1.0 - language.sum(p => p * (-p * F64(words)).exp()))
+}
+
+fn typical_counts(language: [F64], words: Int) -> Counts {
+  var counts = Counts { words, forms: true_forms(language, words).to_int_clamped(), rare: [0; 10] }
+  for times in 1..=10 {
+    total = language.sum(p => (p * F64(words)).powi(times) * (-p * F64(words)).exp())
+    counts.rare[times - 1] = (total / F64(times + 1).gamma()).round().to_int_clamped()
+  }
+
+  counts
+}
+
+test "forecasts come close to the truth in a Zipfian language" {
+  language = zipf_language(100_000, each(1.1, 1.3, 1.6))
+  forecast = Forecast(Sample(typical_counts(language, 20_000)))
+  for (words, tolerance) in [(10_000, 0.005), (40_000, 0.02), (80_000, 0.07)] {
+    expect (F64(forecast.forms_at(words)) / true_forms(language, words)).is_near(1.0, tolerance)
+  }
+
+  for words in [40_000, 80_000] {
+    (likely, best) = (forecast.coverage_at(words), forecast.best_case().coverage_at(words))
+    expect F64(likely) <= true_coverage(language, words) <= F64(best)
+  }
+}
