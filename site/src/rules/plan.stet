@@ -1,0 +1,52 @@
+// Works backward from a coverage goal to the size of collection that meets it.
+import ./forecast { Coverage, Forecast, Words, full_coverage }
+
+// No amount of text can be shown to cover everything, so 100% isn't a goal.
+pub type Goal = Coverage where 0 < it < full_coverage
+
+// Up to this multiple of today's size, the rare counts all but fix the answer, whatever the model.
+pub const firm_multiple = 2
+
+pub type Reliability = firm | rough
+
+pub type Plan = already_met | collect(words: Words, reliability: Reliability) | too_distant
+
+pub fn plan_for(forecast: Forecast, goal: Goal) -> Plan {
+  spec today = forecast.sample.counts
+  claim (result is :already_met) == (10_000 * (today.words - today.rare[0]) >= goal * today.words)
+  claim (result is :too_distant) == (forecast.coverage_at(4 * today.words) < goal)
+
+  // A plan stays near the evidence, meets its goal, and wouldn't with one word less.
+  claim if result is :collect(words, reliability) {
+    today.words < words <= 4 * today.words
+      and forecast.coverage_at(words - 1) < goal <= forecast.coverage_at(words)
+      and (reliability is :firm) == (words <= 2 * today.words)
+  }
+
+  if forecast.coverage_today() >= goal { return :already_met }
+  if forecast.coverage_at(forecast.horizon()) < goal { return :too_distant }
+
+  var too_few: Words = forecast.sample.words()
+  var enough = forecast.horizon()
+  while enough - too_few > 1 {
+    middle = (too_few + enough) / 2
+    if forecast.coverage_at(middle) >= goal { enough = middle } else { too_few = middle }
+  }
+
+  :collect(enough, if enough <= firm_multiple * forecast.sample.words() { :firm } else { :rough })
+}
+
+// Round goals to compare, from just above today's coverage to the first that's too distant.
+pub fn nearby_goals(forecast: Forecast) -> List<Goal> {
+  (today, farthest) = (forecast.coverage_today(), forecast.coverage_at(forecast.horizon()))
+  step = [1, 2, 5, 10, 20, 50, 100, 200, 500, 1000].first_where(
+    size => size * 7 >= farthest - today
+  ) else 2000
+
+  var goals = List<Goal>()
+  for multiple in today / step + 1..=farthest / step + 1 {
+    if Goal.of(multiple * step) is some(goal) { goals.push(goal) }
+  }
+
+  goals
+}

@@ -1,0 +1,41 @@
+import ./examples { interviews }
+import ./sample { Counts, Sample }
+import ./samples { Recipe }
+
+// The sizes come from solving the model's formula for the growth, outside this program.
+test "goals go from met, through firm and rough, to too distant" {
+  forecast = Forecast(Sample(interviews))
+  expect plan_for(forecast, 9321) == :already_met
+  expect plan_for(forecast, 9322) is :collect(_, :firm)
+  expect plan_for(forecast, 9450) == :collect(870_999, :firm)
+  expect plan_for(forecast, 9500) == :collect(1_130_726, :rough)
+  expect plan_for(forecast, 9590) == :collect(1_938_675, :rough)
+  expect plan_for(forecast, 9591) == :too_distant
+}
+
+test "if no form has ever come twice, every goal is too distant" {
+  counts = Counts { words: 50, forms: 50, rare: [50, 0, 0, 0, 0, 0, 0, 0, 0, 0] }
+  expect plan_for(Forecast(Sample(counts)), 1) == :too_distant
+}
+
+fn words_needed(forecast: Forecast, goal: Goal) -> Int {
+  match plan_for(forecast, goal) {
+    :already_met => 0
+    :collect(words, _) => words
+    :too_distant => Int.max_value()
+  }
+}
+
+test "a higher goal never takes less, and the best case never takes more" (recipe: Recipe) {
+  forecast = Forecast(recipe.sample())
+  var before = 1
+  for goal in nearby_goals(forecast) {
+    words = words_needed(forecast, goal)
+    expect before <= words and words_needed(forecast.best_case(), goal) <= words
+    before = words
+  }
+}
+
+test "nearby goals are round, and end with one that's too distant" {
+  expect nearby_goals(Forecast(Sample(interviews))) == [9350, 9400, 9450, 9500, 9550, 9600]
+}
