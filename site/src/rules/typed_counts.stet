@@ -1,0 +1,72 @@
+// The counts as they stand in the form, and what to say when they can't be used.
+import ./numbers
+import ./sample { Contradiction, Count, Counts, Sample, rare_limit }
+
+pub data TypedCounts {
+  words: Text = "",
+  forms: Text = "",
+  rare: [Text; rare_limit] = [""; rare_limit],
+}
+
+pub type Reading =
+  | unfinished(blanks: Int)
+  | unreadable
+  | impossible(counts: Counts, reason: Contradiction)
+  | accepted(Sample)
+
+pub fn written(counts: Counts) -> TypedCounts {
+  var typed = TypedCounts { words: counts.words.with_commas(), forms: counts.forms.with_commas() }
+  for i, count in counts.rare { typed.rare[i] = count.with_commas() }
+  typed
+}
+
+pub fn read_count(typed: Str) -> Count? { Count.of(try numbers.read_whole(typed)) }
+
+pub fn count_problem(typed: Str) -> Text? {
+  if typed.is_blank() or read_count(typed) is not none { return none }
+  "Enter a whole number, from 0 to a trillion."
+}
+
+pub fn TypedCounts.counts(self) -> Counts? {
+  var counts = Counts {
+    words: try read_count(@words),
+    forms: try read_count(@forms),
+    rare: [0; rare_limit],
+  }
+
+  for i, typed in @rare { counts.rare[i] = try read_count(typed) }
+  counts
+}
+
+// A blank isn't taken for a zero, since a half-filled form would then give a plausible wrong
+// answer.
+pub fn TypedCounts.reading(self) -> Reading {
+  claim if result is :accepted(found) { @counts() == found.counts }
+
+  counts = @counts() else {
+    var fields: List<Text> = [@words, @forms]
+    fields.extend(@rare)
+    if fields.any(typed => count_problem(typed) is not none) { return :unreadable }
+    return :unfinished(fields.count(typed => typed.is_blank()))
+  }
+
+  :accepted(Sample(counts) catch reason { return :impossible(counts, reason) })
+}
+
+pub fn explain(counts: Counts, reason: Contradiction) -> Text {
+  (words, forms) = (counts.words.with_noun("word"), counts.forms.with_noun("distinct form"))
+  rare_words = counts.rare_words().with_noun("word")
+  match reason {
+    :no_words => "A collection needs at least one word."
+    :more_forms_than_words => "A collection of {words} can't hold {forms}."
+    :too_many_rare_forms => "The rare counts add up to {counts.rare_forms().with_noun("form")}, but the collection has only {forms}."
+    :too_many_rare_words =>
+      "The rare forms alone take up {rare_words}, but the collection has only {words}."
+    :too_few_words_for_common_forms => {
+      needed = counts.rare_words() + counts.common_forms() * (rare_limit + 1)
+      "The rare counts leave {counts.common_forms().with_noun("form")} seen 11 times or more. "
+        + "That takes at least {needed.with_commas()} words in all, but the collection has only {words}."
+    }
+    :words_without_forms => "The rare counts include every form, yet they explain only {rare_words} of the collection's {counts.words.with_commas()}."
+  }
+}

@@ -1,0 +1,57 @@
+import ../rules/typed_counts { count_problem, read_count }
+import ../worksheet
+import ./field { Field }
+
+pub view CountsForm() {
+  <section class="card stack" aria-labelledby="counts-title">
+    <h2 id="counts-title">"Your collection"</h2>
+    <div class="pair">
+      <Field
+        id="words"
+        label="Words in all"
+        inputmode="numeric"
+        typed={worksheet.counts.words}
+        problem={count_problem(worksheet.counts.words)}
+        on.type={worksheet.set_words(value)}
+      />
+      <Field
+        id="forms"
+        label="Distinct forms"
+        inputmode="numeric"
+        typed={worksheet.counts.forms}
+        problem={count_problem(worksheet.counts.forms)}
+        on.type={worksheet.set_forms(value)}
+      />
+    </div>
+    <RareCounts/>
+  </section>
+}
+
+view RareCounts() {
+  live sizes = worksheet.counts.rare.map(typed => read_count(typed) else 0)
+  live largest = max(@sizes.max() else 0, 1)
+
+  <fieldset class="rare-counts">
+    <legend>"Forms that appear exactly…"</legend>
+    for i, typed in worksheet.counts.rare key i {
+      <Field
+        id="rare-{i}"
+        label={how_often(i + 1)}
+        inputmode="numeric"
+        typed={typed}
+        problem={count_problem(typed)}
+        on.type={worksheet.set_rare(i, value)}
+      >
+        <span class="bar" style.width="{100 * @sizes[i] / @largest}%"></span>
+      </Field>
+    }
+  </fieldset>
+}
+
+fn how_often(times: Int) -> Text {
+  match times {
+    1 => "Once"
+    2 => "Twice"
+    else => "{times} times"
+  }
+}
