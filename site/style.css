@@ -54,3 +54,32 @@ main { display: grid; grid-template-columns: 21.5rem minmax(0, 1fr); gap: 1rem; 
 .no-estimate svg { width: 2rem; height: 2rem; color: var(--known) }
 .no-estimate.refused svg { color: var(--destructive) }
 .no-estimate p { max-width: 30rem }
+
+/* The goal */
+
+.goal { --gap: 0.75rem }
+.goal-controls { display: grid; grid-template-columns: 8rem minmax(0, 1fr); gap: 1.25rem; align-items: start }
+.goal-controls .field input { font-weight: bold }
+
+.goal-slider { display: grid; grid-template-columns: 1fr 1fr; align-items: center; margin-top: 1.1rem }
+.goal-slider small:last-child { text-align: end }
+.goal-slider :is(.track, input) { grid-area: 1 / 1 / 2 / 3 }
+.goal-slider input { appearance: none; width: 100%; height: 1.5rem; min-height: 0; margin: 0; padding: 0; border: 0; background: none; cursor: pointer }
+.goal-slider input::-webkit-slider-runnable-track { height: 22px; background: none }
+.goal-slider input::-moz-range-track { background: none }
+.goal-slider input::-webkit-slider-thumb { appearance: none; width: 22px; height: 22px; margin: 0; border: 5px solid var(--new); border-radius: 50%; background: var(--card) }
+.goal-slider input::-moz-range-thumb { width: 12px; height: 12px; border: 5px solid var(--new); border-radius: 50%; background: var(--card) }
+
+/* The margin is half a thumb, so that the colors change under the thumb's center. */
+.track { display: flex; height: 8px; margin-inline: 11px; border-radius: 4px; overflow: hidden }
+.track .firm { background: var(--known) }
+.track .rough { background: #dba83a }
+.track .distant { background: repeating-linear-gradient(135deg, var(--muted-foreground) 0 1px, var(--border) 1px 5px) }
+
+/* The height is held, so that the chart below stays still while the goal slides. */
+.answer { display: grid; gap: 0.7rem; align-content: start; justify-items: start; min-height: 7.75rem }
+.answer .badge { margin-inline-end: 0.3rem; font-size: 0.85rem }
+.figures { display: flex; flex-wrap: wrap; gap: 0.5rem 1rem; width: 100%; margin: 0 }
+.figures div { flex: 1 0 auto; min-width: 7.5rem; padding-inline-start: 0.75rem; border-inline-start: 2px solid var(--border) }
+.figures dt { color: var(--muted-foreground) }
+.figures dd { margin: 0; font: bold clamp(1.35rem, 3vw, 1.85rem) / 1.2 var(--font-heading) }

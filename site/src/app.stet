@@ -1,7 +1,9 @@
 import icons { Icon }
 import ./rules/typed_counts
 import ./views/counts_form { CountsForm }
+import ./views/goal_card { GoalCard }
 import ./views/next_word { NextWord }
+import ./views/rates_form { RatesForm }
 import ./worksheet
 
 view Page() {
@@ -16,10 +18,11 @@ view Page() {
       </hgroup>
     </header>
     <main>
-      <div class="inputs"><CountsForm/></div>
+      <div class="inputs"><CountsForm/><RatesForm/></div>
       <div class="results">
         if worksheet.outlook is some(outlook) {
           <NextWord outlook={outlook}/>
+          <GoalCard outlook={outlook}/>
         } else {
           <NoEstimate/>
         }

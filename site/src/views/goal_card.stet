@@ -1,0 +1,139 @@
+// The coverage goal, and what it would take.
+import ../rules/forecast { Forecast, Words, full_coverage, horizon_multiple }
+import ../rules/numbers { percent }
+import ../rules/plan { Goal, Reliability, firm_multiple, plan_for }
+import ../worksheet { money }
+import ./field { Field }
+
+pub view GoalCard(outlook: Forecast) {
+  <section class="card stack goal" aria-labelledby="goal-title">
+    <h2 id="goal-title">"What would it take?"</h2>
+    <div class="goal-controls">
+      <Field
+        id="goal"
+        label="Coverage goal (%)"
+        inputmode="decimal"
+        typed={worksheet.typed_goal}
+        problem={if worksheet.goal is none { "Enter 0.01 to 99.99." } else { none }}
+        on.type={worksheet.set_goal(value)}
+      />
+      <GoalSlider outlook={outlook}/>
+    </div>
+    <div class="answer">
+      if worksheet.goal is some(goal) {
+        match plan_for(outlook, goal) {
+          :already_met => <AlreadyMet outlook={outlook}/>
+          :collect(words, reliability) => <Estimate
+            outlook={outlook}
+            goal={goal}
+            words={words}
+            reliability={reliability}
+          />
+          :too_distant => <TooDistant outlook={outlook}/>
+        }
+      } else {
+        <p class="muted">
+          "Set a goal, with up to two decimals: the share of fresh speech whose forms should already "
+          "be in the collection. No collection can be shown to reach 100%."
+        </p>
+      }
+    </div>
+  </section>
+}
+
+// The track runs from today's coverage to a little past the horizon, and is colored by reliability.
+view GoalSlider(outlook: Forecast) {
+  live firm = outlook.coverage_at(firm_multiple * outlook.sample.words())
+  live farthest = outlook.coverage_at(outlook.horizon())
+  live low = outlook.coverage_today().clamp(1, full_coverage - 2)
+  live high = (@farthest + (@farthest - @low) / 4 + 1).clamp(@low + 1, full_coverage - 1)
+
+  <div class="goal-slider">
+    <div class="track">
+      <span class="firm" style.flex-grow={max(@firm - @low, 0)}></span>
+      <span class="rough" style.flex-grow={@farthest - @firm}></span>
+      <span class="distant" style.flex-grow={max(@high - @farthest, 0)}></span>
+    </div>
+    <input
+      type="range"
+      key={(@low, @high)}
+      aria-label="Slide the goal"
+      aria-valuetext="{worksheet.typed_goal}%"
+      min={@low}
+      max={@high}
+      value={(worksheet.goal else @low).clamp(@low, @high)}
+      on.input={worksheet.choose_goal(value)}
+    />
+    <small class="muted">{percent(@low)}</small>
+    <small class="muted">{percent(@high)}</small>
+  </div>
+}
+
+view Estimate(outlook: Forecast, goal: Goal, words: Words, reliability: Reliability) {
+  live added = words - outlook.sample.words()
+  live multiple = (F64(words) / F64(outlook.sample.words())).to_fixed(2)
+
+  <p id="verdict" role="status">
+    match reliability {
+      :firm => {
+        <span class="badge primary">"Firm estimate"</span>
+        " The collection would be {@multiple} times its size, which today's counts can speak for."
+      }
+      :rough => {
+        <span class="badge warning">"Rough estimate"</span>
+        " The collection would be {@multiple} times its size, so count again partway."
+      }
+    }
+  </p>
+  <dl class="figures">
+    <div><dt>"More words"</dt><dd>{@added.with_commas()}</dd></div>
+    <div>
+      <dt>"New forms"</dt>
+      <dd>{(outlook.forms_at(words) - outlook.sample.forms()).with_commas()}</dd>
+    </div>
+    if worksheet.rates is some(rates) {
+      budget = rates.budget_for(@added)
+      <div><dt>"Recording"</dt><dd>{budget.hours.with_noun("hour")}</dd></div>
+      <div><dt>"Cost"</dt><dd>{money(budget.total)}</dd></div>
+    }
+  </dl>
+  <p id="breakdown" class="muted">
+    if worksheet.rates is some(rates) {
+      budget = rates.budget_for(@added)
+      "That's {money(budget.recording)} to record and {money(budget.transcription)} to transcribe."
+      if plan_for(outlook.best_case(), goal) is :collect(fewest, _) {
+        best = rates.budget_for(fewest - outlook.sample.words())
+        if best.hours < budget.hours {
+          " In the best case, {best.hours.with_noun("hour")} and {money(best.total)} would do."
+        }
+      }
+    } else {
+      "Correct the figures under “One recorded hour” to see hours and cost."
+    }
+  </p>
+}
+
+view AlreadyMet(outlook: Forecast) {
+  <p id="verdict" role="status">
+    <span class="badge success">"Already met"</span>
+    " The collection covers {percent(outlook.coverage_today())} today, so this goal needs no more recording."
+  </p>
+}
+
+view TooDistant(outlook: Forecast) {
+  live farthest = outlook.coverage_at(outlook.horizon())
+
+  <p id="verdict" role="status">
+    <span class="badge danger">"Too distant to estimate reliably"</span>
+  </p>
+  <p id="breakdown">
+    "Even at {horizon_multiple} times its size, the collection is expected to cover only {percent(@farthest)}. "
+    "Today's counts say too little about what lies beyond that to put a price on it. "
+    "Budget for a nearer goal, and then count again."
+  </p>
+  if @farthest > outlook.coverage_today() {
+    <button on.click={worksheet.choose_goal(@farthest)}>
+      "Aim for {percent(@farthest)} instead"
+    </button>
+  }
+}

@@ -1,0 +1,62 @@
+import test_tabs { css, open_tab }
+
+with test_tabs
+
+// The expected figures come from solving the model's formulas outside this program.
+test "a goal is turned into words, forms, hours and cost" {
+  tab = open_tab("/")
+  expect tab.texts(css("#verdict"))
+    == ["Rough estimate The collection would be 2.33 times its size, so count again partway."]
+  expect tab.texts(css(".figures dt")) == ["More words", "New forms", "Recording", "Cost"]
+  expect tab.texts(css(".figures dd")) == ["644,726", "36,934", "72 hours", "5,472,000 ISK"]
+  expect tab.texts(css("#breakdown")) == [
+    "That's 1,152,000 ISK to record and 4,320,000 ISK to transcribe. "
+      + "In the best case, 45 hours and 3,420,000 ISK would do.",
+  ]
+}
+
+test "the slider and the field move each other" {
+  tab = open_tab("/")
+  tab.type("Slide the goal", "9450")
+  expect tab.value("Coverage goal (%)") == "94.5"
+  expect tab.texts(css("#verdict .badge")) == ["Firm estimate"]
+  expect tab.texts(css(".figures dd")) == ["384,999", "23,336", "43 hours", "3,268,000 ISK"]
+  tab.type("Coverage goal (%)", "94,05")
+  expect tab.value("Slide the goal") == "9405"
+}
+
+test "a distant goal is labeled and has no price, and a nearer one is offered" {
+  tab = open_tab("/")
+  tab.type("Coverage goal (%)", "99")
+  expect tab.texts(css("#verdict")) == ["Too distant to estimate reliably"]
+  expect tab.count(css(".figures")) == 0
+  tab.click("Aim for 95.9% instead")
+  expect tab.texts(css(".figures dd")) == ["1,452,675", "73,256", "162 hours", "12,312,000 ISK"]
+}
+
+test "a goal that's met needs no recording" {
+  tab = open_tab("/")
+  tab.type("Coverage goal (%)", "93.21")
+  expect tab.texts(css("#verdict .badge")) == ["Already met"] and tab.count(css(".figures")) == 0
+}
+
+test "an unusable goal leaves no old answer behind" {
+  tab = open_tab("/")
+  tab.type("Coverage goal (%)", each("", "0", "100", "most"))
+  expect tab.is_visible("Enter 0.01 to 99.99.") and tab.count(css("#verdict, .figures")) == 0
+}
+
+test "the budget follows the pace and the prices" {
+  tab = open_tab("/")
+  tab.type("Words spoken", "10.000")
+  tab.type("Cost to record", "100")
+  tab.type("Cost to transcribe", "")
+  expect tab.texts(css(".figures dd")) == ["644,726", "36,934"]
+  expect tab.is_visible("Enter a whole amount, from 0 to 100,000,000.")
+  tab.type("Cost to transcribe", "400")
+  tab.type("Currency", "€")
+  expect tab.texts(css(".figures dd"))[2..] == ["65 hours", "32,500 €"]
+  expect tab.has_text(css("#breakdown"), "That's 6,500 € to record and 26,000 € to transcribe.")
+  tab.type("Words spoken", "0")
+  expect tab.is_visible("Enter a whole number, from 100 to 100,000.")
+}
