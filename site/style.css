@@ -12,7 +12,7 @@
 
 html, body { background: var(--paper) }
 h1 { font-size: clamp(2rem, 5vw, 2.6rem); line-height: 1.15 }
-h2 { font-family: var(--font-heading); font-size: 1.35rem }
+h2 { margin: 0; font-family: var(--font-heading); font-size: 1.35rem }
 figure, p { margin: 0 }
 
 /* The frame */
@@ -67,8 +67,8 @@ main { display: grid; grid-template-columns: 21.5rem minmax(0, 1fr); gap: 1rem; 
 .goal-slider input { appearance: none; width: 100%; height: 1.5rem; min-height: 0; margin: 0; padding: 0; border: 0; background: none; cursor: pointer }
 .goal-slider input::-webkit-slider-runnable-track { height: 22px; background: none }
 .goal-slider input::-moz-range-track { background: none }
-.goal-slider input::-webkit-slider-thumb { appearance: none; width: 22px; height: 22px; margin: 0; border: 5px solid var(--new); border-radius: 50%; background: var(--card) }
-.goal-slider input::-moz-range-thumb { width: 12px; height: 12px; border: 5px solid var(--new); border-radius: 50%; background: var(--card) }
+.goal-slider input::-webkit-slider-thumb { appearance: none; width: 22px; height: 22px; margin: 0; border: 5px solid var(--new); border-radius: 50%; background: var(--card); box-shadow: none }
+.goal-slider input::-moz-range-thumb { width: 12px; height: 12px; border: 5px solid var(--new); border-radius: 50%; background: var(--card); box-shadow: none }
 
 /* The margin is half a thumb, so that the colors change under the thumb's center. */
 .track { display: flex; height: 8px; margin-inline: 11px; border-radius: 4px; overflow: hidden }

@@ -1,5 +1,6 @@
 import icons { Icon }
 import ./rules/typed_counts
+import ./views/chart { Chart }
 import ./views/counts_form { CountsForm }
 import ./views/goal_card { GoalCard }
 import ./views/next_word { NextWord }
@@ -22,6 +23,7 @@ view Page() {
       <div class="results">
         if worksheet.outlook is some(outlook) {
           <NextWord outlook={outlook}/>
+          <Chart outlook={outlook}/>
           <GoalCard outlook={outlook}/>
         } else {
           <NoEstimate/>

@@ -1,0 +1,119 @@
+// The discovery curve. Its lines are a stretched SVG, and its labels and dots are HTML, so that
+// they keep their size and shape at any width.
+import ../rules/curve { Point, discovery_curve, last_index, today_index }
+import ../rules/forecast { Forecast }
+import ../rules/numbers { percent }
+import ../rules/plan { firm_multiple, plan_for }
+import ../rules/plot { Plot, tick_label, ticks }
+import ../worksheet
+
+pub view Chart(outlook: Forecast) {
+  var probed: Int? = none
+  live points = discovery_curve(outlook)
+  live frame = Plot(@points[last_index])
+  live readout = describe(outlook, @points[@probed else today_index])
+
+  fn probe_at(share_of_width: F64) {
+    multiple = share_of_width * @frame.max_words / F64(outlook.sample.words())
+    @probed = (multiple * F64(today_index)).round().to_int_clamped(0, last_index)
+  }
+
+  fn move_probe(steps: Int) {
+    @probed = ((@probed else today_index) + steps).clamp(0, last_index)
+  }
+
+  <section class="card chart" aria-labelledby="chart-title">
+    <h2 id="chart-title">"Discovery curve"</h2>
+    <small class="muted">"Distinct forms"</small>
+    <div
+      class="plot"
+      role="slider"
+      tabindex="0"
+      aria-label="Point on the discovery curve"
+      aria-valuemin="0"
+      aria-valuemax={last_index}
+      aria-valuenow={@probed else today_index}
+      aria-valuetext={@readout}
+      on.pointermove={probe_at(event.x / event.width)}
+      on.pointerdown={probe_at(event.x / event.width)}
+      on.mouseleave={@probed = none}
+      on.blur={@probed = none}
+      on.keydown.left.prevent={move_probe(-5)}
+      on.keydown.right.prevent={move_probe(5)}
+    >
+      <Zones frame={@frame} outlook={outlook}/>
+      <Axes frame={@frame}/>
+      <Lines frame={@frame} points={@points} fewest={discovery_curve(outlook.best_case())}/>
+      <Marker frame={@frame} point={@points[today_index]} kind="today" label="Today"/>
+      if worksheet.goal is some(goal) and plan_for(outlook, goal) is :collect(words, _) {
+        point = Point { words, forms: outlook.forms_at(words) }
+        <Marker frame={@frame} point={point} kind="target" label="{percent(goal)} goal"/>
+      }
+      if @probed is some(index) {
+        <Marker frame={@frame} point={@points[index]} kind="probe" label=""/>
+      }
+    </div>
+    <small class="muted x-title">"Words in the collection"</small>
+    <p id="readout">{@readout}</p>
+    <ul class="legend muted">
+      <li class="past">"So far (reconstructed)"</li>
+      <li class="future">"Forecast"</li>
+      <li class="band">"If new forms dry up sooner, down to the best case for cost"</li>
+    </ul>
+  </section>
+}
+
+fn describe(outlook: Forecast, point: Point) -> Text {
+  (words, forms) = (point.words.with_noun("word"), point.forms.with_noun("form"))
+  added = point.words - outlook.sample.words()
+  if added < 0 { return "At {words}: about {forms}." }
+
+  coverage = percent(outlook.coverage_at(point.words))
+  if added == 0 { return "Today: {words}, {forms} and {coverage} coverage." }
+
+  estimate = "At {words}: about {forms} and {coverage} coverage"
+  rates = worksheet.rates else return "{estimate}."
+  budget = rates.budget_for(added)
+  "{estimate}, for {budget.hours.with_noun("hour")} and {worksheet.money(budget.total)}."
+}
+
+view Zones(frame: Plot, outlook: Forecast) {
+  live today = frame.x(outlook.sample.words())
+  live firm = frame.x(firm_multiple * outlook.sample.words())
+  live horizon = frame.x(outlook.horizon())
+
+  <div class="zones">
+    <span style.width="{@today}%">"Collected"</span>
+    <span class="firm" style.width="{@firm - @today}%">"Firm"</span>
+    <span class="rough" style.width="{@horizon - @firm}%">"Rough"</span>
+    <span class="distant" style.width="{100.0 - @horizon}%">"Too distant"</span>
+  </div>
+}
+
+view Axes(frame: Plot) {
+  for words in ticks(frame.max_words) {
+    <span class="x-tick" style.left="{frame.x(words)}%">{tick_label(words)}</span>
+  }
+  for forms in ticks(frame.max_forms) {
+    <div class="y-tick" style.top="{frame.y(forms)}%"><span>{tick_label(forms)}</span></div>
+  }
+}
+
+view Lines(frame: Plot, points: [Point], fewest: [Point]) {
+  <svg viewBox="0 0 100 100" preserveAspectRatio="none" aria-hidden="true">
+    ahead = frame.outline(points[today_index..])
+    <polygon class="band" points="{ahead} {frame.outline(fewest[today_index..].reversed())}"/>
+    <polyline class="past" points={frame.outline(points[..today_index + 1])}/>
+    <polyline class="future" points={ahead}/>
+  </svg>
+}
+
+view Marker(frame: Plot, point: Point, kind: Literal, label: Str) {
+  <div
+    class="marker {kind}"
+    style.left="{frame.x(point.words)}%"
+    style.top="{frame.y(point.forms)}%"
+  >
+    <span>{label}</span>
+  </div>
+}

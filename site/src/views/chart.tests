@@ -1,0 +1,76 @@
+import test_tabs { BrowserTab, css, open_tab }
+import ../steps { enter_counts }
+
+with test_tabs
+
+fn drawn_points(tab: BrowserTab, line: Str) -> List<Text> {
+  points = tab.attribute(css(line), "points") else panic("no such line")
+  points.words().list().map(point => "{point}")
+}
+
+// Today is 1 / 4.8 of the way across, and 48,763 / (1.25 * 122,238) of the way up.
+test "the two lines run from the origin, meet at today, and end at the horizon" {
+  tab = open_tab("/")
+  (past, future) = (drawn_points(tab, "svg .past"), drawn_points(tab, "svg .future"))
+  expect past.first() == "0.00,100.00" and past.last() == "20.83,68.09"
+  expect future.first() == "20.83,68.09" and future.last() == "83.33,20.00"
+
+  // Chao's curve ends at 108,494 forms.
+  expect drawn_points(tab, "svg .band")[future.size] == "83.33,28.99"
+}
+
+fn center(tab: BrowserTab, target: Str) -> (F64, F64) {
+  box = tab.bounding_box(target)
+  (box.x + box.width / 2.0, box.y + box.height / 2.0)
+}
+
+test "the markers and zones can be read off the axes" {
+  tab = open_tab("/")
+  tab.resize(1366, 1200)
+  (left, million) =
+    (center(tab, css(".x-tick", text: "0")).0, center(tab, css(".x-tick", text: "1M")).0)
+  (bottom, top) =
+    (center(tab, css(".y-tick", text: "0")).1, center(tab, css(".y-tick", text: "100k")).1)
+  for (marker, words, forms) in [
+    (".today", 486_000.0, 48_763.0), (".target", 1_130_726.0, 85_697.0),
+  ] {
+    (x, y) = center(tab, css(marker))
+    expect x.is_near(left + (million - left) * words / 1e6, 1.0)
+    expect y.is_near(bottom + (top - bottom) * forms / 1e5, 1.0)
+  }
+
+  for (zone, millions) in [("firm", 0.486), ("rough", 0.972), ("distant", 1.944)] {
+    expect tab.bounding_box(css(".zones .{zone}")).x
+      .is_near(left + (million - left) * millions, 1.0)
+  }
+
+  tab.point_at(css(".plot"), (million - left) * 0.972, 100.0)
+  expect tab.texts(css("#readout"))
+    == ["At 972,000 words: about 77,543 forms and 94.71% coverage, for 54 hours and 4,104,000 ISK."]
+  tab.hover(css("h1"))
+  expect tab.count(css(".probe")) == 0
+}
+
+test "the arrow keys read along the curve, and stop at its end" {
+  tab = open_tab("/")
+  expect tab.texts(css("#readout")) == ["Today: 486,000 words, 48,763 forms and 93.21% coverage."]
+  for _ in 0..9 { tab.press_in(css(".plot"), "left") }
+  expect tab.texts(css("#readout")) == ["At 48,600 words: about 9,633 forms."]
+  for _ in 0..41 { tab.press_in(css(".plot"), "right") }
+  expect tab.has_text(css("#readout"), "At 1,944,000 words: about 122,238 forms and 95.9% coverage")
+}
+
+test "a goal is marked only if it has an estimate" {
+  tab = open_tab("/")
+  expect tab.texts(css(".marker")) == ["Today", "95% goal"]
+  tab.type("Coverage goal (%)", each("90", "99"))
+  expect tab.texts(css(".marker")) == ["Today"]
+}
+
+test "the smallest and the largest collections are drawn" {
+  tab = open_tab("/")
+  enter_counts(tab, 1, 1, [1])
+  expect tab.texts(css("#readout")) == ["Today: 1 word, 1 form and 0% coverage."]
+  enter_counts(tab, 1_000_000_000_000, 1_000_000_000_000, [1_000_000_000_000])
+  expect tab.texts(css(".x-tick")) == ["0", "1T", "2T", "3T", "4T"]
+}
