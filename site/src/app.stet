@@ -1,4 +1,5 @@
 import icons { Icon }
+import ./rules/doubts { doubt_about }
 import ./rules/typed_counts
 import ./views/chart { Chart }
 import ./views/counts_form { CountsForm }
@@ -22,6 +23,9 @@ view Page() {
       <div class="inputs"><CountsForm/><RatesForm/></div>
       <div class="results">
         if worksheet.outlook is some(outlook) {
+          if doubt_about(outlook) is some(doubt) {
+            <p class="alert warning" role="status">{doubt.advice}</p>
+          }
           <NextWord outlook={outlook}/>
           <Chart outlook={outlook}/>
           <GoalCard outlook={outlook}/>

@@ -66,3 +66,15 @@ test "text that isn't a count stays in its field, which is marked" {
   expect tab.value("Twice") == "61.5" and tab.attribute("Twice", "aria-invalid") == "true"
   expect tab.is_visible("Enter a whole number, from 0 to a trillion.")
 }
+
+test "a likely typing slip is pointed out, and nothing is called firm until it's mended" {
+  tab = open_tab("/")
+  tab.type("Coverage goal (%)", "94")
+  tab.type("4 times", "139")
+  expect tab.has_text(css(".results .alert"), "Check for a mistyped count")
+  expect tab.texts(css("#verdict .badge")) == ["Rough estimate"]
+  expect tab.texts(css(".zones span")) == ["Collected", "Rough", "Too distant"]
+  tab.type("4 times", "1391")
+  expect tab.count(css(".results .alert")) == 0
+  expect tab.texts(css("#verdict .badge")) == ["Firm estimate"]
+}

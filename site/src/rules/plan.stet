@@ -1,11 +1,14 @@
 // Works backward from a coverage goal to the size of collection that meets it.
+import ./doubts { doubt_about }
 import ./forecast { Coverage, Forecast, Words, full_coverage }
 
 // No amount of text can be shown to cover everything, so 100% isn't a goal.
 pub type Goal = Coverage where 0 < it < full_coverage
 
-// Up to this multiple of today's size, the rare counts all but fix the answer, whatever the model.
-pub const firm_multiple = 2
+// Up to twice today's size, sound counts leave little for the model to decide.
+pub fn firm_limit(forecast: Forecast) -> Words {
+  if doubt_about(forecast) is none { 2 * forecast.sample.words() } else { forecast.sample.words() }
+}
 
 pub type Reliability = firm | rough
 
@@ -20,7 +23,7 @@ pub fn plan_for(forecast: Forecast, goal: Goal) -> Plan {
   claim if result is :collect(words, reliability) {
     today.words < words <= 4 * today.words
       and forecast.coverage_at(words - 1) < goal <= forecast.coverage_at(words)
-      and (reliability is :firm) == (words <= 2 * today.words)
+      and (reliability is :firm) == (words <= 2 * today.words and doubt_about(forecast) is none)
   }
 
   if forecast.coverage_today() >= goal { return :already_met }
@@ -33,7 +36,7 @@ pub fn plan_for(forecast: Forecast, goal: Goal) -> Plan {
     if forecast.coverage_at(middle) >= goal { enough = middle } else { too_few = middle }
   }
 
-  :collect(enough, if enough <= firm_multiple * forecast.sample.words() { :firm } else { :rough })
+  :collect(enough, if enough <= firm_limit(forecast) { :firm } else { :rough })
 }
 
 // Round goals to compare, from just above today's coverage to the first that's too distant.

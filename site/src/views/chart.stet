@@ -3,7 +3,7 @@
 import ../rules/curve { Point, discovery_curve, last_index, today_index }
 import ../rules/forecast { Forecast }
 import ../rules/numbers { percent }
-import ../rules/plan { firm_multiple, plan_for }
+import ../rules/plan { firm_limit, plan_for }
 import ../rules/plot { Plot, tick_label, ticks }
 import ../worksheet
 
@@ -79,12 +79,14 @@ fn describe(outlook: Forecast, point: Point) -> Text {
 
 view Zones(frame: Plot, outlook: Forecast) {
   live today = frame.x(outlook.sample.words())
-  live firm = frame.x(firm_multiple * outlook.sample.words())
+  live firm = frame.x(firm_limit(outlook))
   live horizon = frame.x(outlook.horizon())
 
   <div class="zones">
     <span style.width="{@today}%">"Collected"</span>
-    <span class="firm" style.width="{@firm - @today}%">"Firm"</span>
+    if @firm > @today {
+      <span class="firm" style.width="{@firm - @today}%">"Firm"</span>
+    }
     <span class="rough" style.width="{@horizon - @firm}%">"Rough"</span>
     <span class="distant" style.width="{100.0 - @horizon}%">"Too distant"</span>
   </div>

@@ -1,7 +1,7 @@
 // The coverage goal, and what it would take.
 import ../rules/forecast { Forecast, Words, full_coverage, horizon_multiple }
 import ../rules/numbers { percent }
-import ../rules/plan { Goal, Reliability, firm_multiple, plan_for }
+import ../rules/plan { Goal, Reliability, firm_limit, plan_for }
 import ../worksheet { money }
 import ./field { Field }
 
@@ -43,7 +43,7 @@ pub view GoalCard(outlook: Forecast) {
 
 // The track runs from today's coverage to a little past the horizon, and is colored by reliability.
 view GoalSlider(outlook: Forecast) {
-  live firm = outlook.coverage_at(firm_multiple * outlook.sample.words())
+  live firm = outlook.coverage_at(firm_limit(outlook))
   live farthest = outlook.coverage_at(outlook.horizon())
   live low = outlook.coverage_today().clamp(1, full_coverage - 2)
   live high = (@farthest + (@farthest - @low) / 4 + 1).clamp(@low + 1, full_coverage - 1)
