@@ -83,3 +83,7 @@ main { display: grid; grid-template-columns: 21.5rem minmax(0, 1fr); gap: 1rem; 
 .figures div { flex: 1 0 auto; min-width: 7.5rem; padding-inline-start: 0.75rem; border-inline-start: 2px solid var(--border) }
 .figures dt { color: var(--muted-foreground) }
 .figures dd { margin: 0; font: bold clamp(1.35rem, 3vw, 1.85rem) / 1.2 var(--font-heading) }
+
+.comparison tr:has([aria-pressed="true"]) { --row-background: color-mix(in srgb, var(--new) 8%, var(--card)) }
+.comparison tbody button { min-width: 4.25rem }
+.comparison [aria-pressed="true"] { border-color: var(--new); color: var(--new); background: var(--card) }

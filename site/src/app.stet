@@ -4,6 +4,7 @@ import ./rules/typed_counts
 import ./views/chart { Chart }
 import ./views/counts_form { CountsForm }
 import ./views/goal_card { GoalCard }
+import ./views/goal_table { GoalTable }
 import ./views/next_word { NextWord }
 import ./views/rates_form { RatesForm }
 import ./worksheet
@@ -29,6 +30,7 @@ view Page() {
           <NextWord outlook={outlook}/>
           <Chart outlook={outlook}/>
           <GoalCard outlook={outlook}/>
+          <GoalTable outlook={outlook}/>
         } else {
           <NoEstimate/>
         }

@@ -14,6 +14,13 @@ pub type Reliability = firm | rough
 
 pub type Plan = already_met | collect(words: Words, reliability: Reliability) | too_distant
 
+pub table verdict(plan: Plan) -> Str {
+  :already_met        => "Already met"
+  :collect(_, :firm)  => "Firm estimate"
+  :collect(_, :rough) => "Rough estimate"
+  :too_distant        => "Too distant to estimate reliably"
+}
+
 pub fn plan_for(forecast: Forecast, goal: Goal) -> Plan {
   spec today = forecast.sample.counts
   claim (result is :already_met) == (10_000 * (today.words - today.rare[0]) >= goal * today.words)

@@ -4,6 +4,7 @@ import ../rules/numbers { percent }
 import ../rules/plan { Goal, Reliability, firm_limit, plan_for }
 import ../worksheet { money }
 import ./field { Field }
+import ./verdict { Verdict }
 
 pub view GoalCard(outlook: Forecast) {
   <section class="card stack goal" aria-labelledby="goal-title">
@@ -74,15 +75,11 @@ view Estimate(outlook: Forecast, goal: Goal, words: Words, reliability: Reliabil
   live multiple = (F64(words) / F64(outlook.sample.words())).to_fixed(2)
 
   <p id="verdict" role="status">
+    <Verdict found={:collect(words, reliability)}/>
+    " The collection would be {@multiple} times its size, "
     match reliability {
-      :firm => {
-        <span class="badge primary">"Firm estimate"</span>
-        " The collection would be {@multiple} times its size, which today's counts can speak for."
-      }
-      :rough => {
-        <span class="badge warning">"Rough estimate"</span>
-        " The collection would be {@multiple} times its size, so count again partway."
-      }
+      :firm => "which today's counts can speak for."
+      :rough => "so count again partway."
     }
   </p>
   <dl class="figures">
@@ -115,7 +112,7 @@ view Estimate(outlook: Forecast, goal: Goal, words: Words, reliability: Reliabil
 
 view AlreadyMet(outlook: Forecast) {
   <p id="verdict" role="status">
-    <span class="badge success">"Already met"</span>
+    <Verdict found={:already_met}/>
     " The collection covers {percent(outlook.coverage_today())} today, so this goal needs no more recording."
   </p>
 }
@@ -124,7 +121,7 @@ view TooDistant(outlook: Forecast) {
   live farthest = outlook.coverage_at(outlook.horizon())
 
   <p id="verdict" role="status">
-    <span class="badge danger">"Too distant to estimate reliably"</span>
+    <Verdict found={:too_distant}/>
   </p>
   <p id="breakdown">
     "Even at {horizon_multiple} times its size, the collection is expected to cover only {percent(@farthest)}. "

@@ -1,0 +1,39 @@
+import test_tabs { BrowserTab, css, open_tab }
+
+with test_tabs
+
+fn cells(tab: BrowserTab, position: Int) -> List<Text> {
+  tab.texts(css("tbody tr > :nth-child({position})"))
+}
+
+test "round goals are priced, up to the first that's too distant" {
+  tab = open_tab("/")
+  expect cells(tab, 1) == ["93.5%", "94%", "94.5%", "95%", "95.5%", "96%"]
+  expect cells(tab, 2)[2..]
+    == ["Firm estimate", "Rough estimate", "Rough estimate", "Too distant to estimate reliably"]
+  expect cells(tab, 3) == ["62,574", "199,232", "384,999", "644,726", "1,020,348", "–"]
+  expect cells(tab, 4) == ["4,155", "12,679", "23,336", "36,934", "54,716", "–"]
+  expect cells(tab, 5) == ["7", "23", "43", "72", "114", "–"]
+  expect cells(tab, 6)[3..] == ["5,472,000 ISK", "8,664,000 ISK", "–"]
+}
+
+test "the chosen goal has a row, and a row's button chooses its goal" {
+  tab = open_tab("/")
+  tab.type("Coverage goal (%)", "94.25")
+  expect cells(tab, 1)[1..4] == ["94%", "94.25%", "94.5%"]
+  tab.click("Aim for 95.5%")
+  expect tab.value("Coverage goal (%)") == "95.5"
+  expect tab.texts(css("tbody [aria-pressed=true]")) == ["95.5%"]
+}
+
+test "the download has the table's figures" {
+  tab = open_tab("/")
+  tab.type("Coverage goal (%)", "90")
+  tab.click("Download CSV")
+  text = tab.downloads()[0].text()
+  lines = text.lines()
+  expect lines[0].ends_with("Coverage goal (%),Reliability,More words,New forms,Hours,Cost (ISK)")
+  expect lines[1] == "90,Already met,0,0,0,0"
+  expect lines[2] == "93.5,Firm estimate,62574,4155,7,532000"
+  expect lines[7] == "96,Too distant to estimate reliably,,,,"
+}

@@ -1,0 +1,12 @@
+import ../rules/plan { Plan, verdict }
+
+pub view Verdict(found: Plan) {
+  <span class="badge {tone(found)}">{verdict(found)}</span>
+}
+
+table tone(found: Plan) -> Literal {
+  :already_met        => "success"
+  :collect(_, :firm)  => "primary"
+  :collect(_, :rough) => "warning"
+  :too_distant        => "danger"
+}
