@@ -87,3 +87,5 @@ main { display: grid; grid-template-columns: 21.5rem minmax(0, 1fr); gap: 1rem; 
 .comparison tr:has([aria-pressed="true"]) { --row-background: color-mix(in srgb, var(--new) 8%, var(--card)) }
 .comparison tbody button { min-width: 4.25rem }
 .comparison [aria-pressed="true"] { border-color: var(--new); color: var(--new); background: var(--card) }
+
+.sources { --gap: 0.35rem }

@@ -1,4 +1,5 @@
 import icons { Icon }
+import widgets/toasts
 import ./rules/doubts { doubt_about }
 import ./rules/typed_counts
 import ./views/chart { Chart }
@@ -36,6 +37,7 @@ view Page() {
         }
       </div>
     </main>
+    <toasts.ToastList/>
   </div>
 }
 

@@ -1,14 +1,28 @@
 // What the person has entered, and what follows from it.
-import ./rules/examples
+import json { Json }
+import storage
+import widgets/toasts
+import ./rules/examples { Example }
 import ./rules/forecast { Forecast }
 import ./rules/numbers
 import ./rules/plan { Goal }
-import ./rules/typed_counts
+import ./rules/typed_counts { TypedCounts }
 import ./rules/typed_rates { TypedRates }
 
-pub var counts = typed_counts.written(examples.interviews)
-pub var typed_goal = "95"
-pub var prices = TypedRates {}
+// Entries are saved as they were typed, so that a half-filled form survives a reload.
+pub data Entries {
+  counts: TypedCounts = typed_counts.written(examples.interviews),
+  goal: Text = Example.interviews.goal,
+  prices: TypedRates = TypedRates {},
+}
+
+pub Entries is Json
+
+live saved = storage.slot("how-much-more-text", Entries {})
+
+pub live counts = @saved.value.counts
+pub live typed_goal = @saved.value.goal
+pub live prices = @saved.value.prices
 
 pub live reading = @counts.reading()
 pub live outlook: Forecast? = if @reading is :accepted(sample) { Forecast(sample) } else { none }
@@ -19,14 +33,26 @@ fn read_goal(typed: Str) -> Goal? { Goal.of(try numbers.read_percent(typed)) }
 
 pub fn money(amount: Int) -> Text { @prices.money(amount) }
 
-pub fn set_words(typed: Text) { @counts.words = typed }
+pub fn set_words(typed: Text) { @saved.change(it => it.counts.words = typed) }
 
-pub fn set_forms(typed: Text) { @counts.forms = typed }
+pub fn set_forms(typed: Text) { @saved.change(it => it.counts.forms = typed) }
 
-pub fn set_rare(index: Int, typed: Text) { @counts.rare[index] = typed }
+pub fn set_rare(index: Int, typed: Text) { @saved.change(it => it.counts.rare[index] = typed) }
 
-pub fn set_goal(typed: Text) { @typed_goal = typed }
+pub fn set_goal(typed: Text) { @saved.change(it => it.goal = typed) }
 
 pub fn choose_goal(coverage: Int) { set_goal(numbers.percent_digits(coverage)) }
 
-pub fn set_prices(typed: TypedRates) { @prices = typed }
+pub fn set_prices(typed: TypedRates) { @saved.change(it => it.prices = typed) }
+
+// Replaces all the counts at once, and offers to bring the old ones back.
+pub action replace_counts(next: TypedCounts, next_goal: Text, notice: Text) {
+  overlap if running
+
+  before = @saved.value
+  if before.counts == next and before.goal == next_goal { return }
+  @saved.set(Entries { ..before, counts: next, goal: next_goal })
+  if await toasts.show_with_button(notice, "Undo") {
+    @saved.set(Entries { ..before, prices: @prices })
+  }
+}

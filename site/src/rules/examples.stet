@@ -1,6 +1,20 @@
 // Collections to try the page with.
 import ./sample { Counts }
 
+pub table Example | title: Str          | goal: Str | note: Str {
+  interviews      | "Interview archive" | "95"      | "simulated counts for 54 hours of interviews."
+  pilot           | "Pilot study"       | "84"      | "simulated counts for a two-hour pilot."
+  shakespeare     | "Shakespeare"       | "99"      | "all of Shakespeare, from Efron and Thisted (1976)."
+}
+
+pub fn Example.counts(self) -> Counts {
+  match self {
+    :interviews => interviews
+    :pilot => pilot
+    :shakespeare => shakespeare
+  }
+}
+
 // This and the pilot were drawn at random from one Zipf-Mandelbrot vocabulary of 600,000 forms.
 // They aren't measurements of Icelandic.
 pub const interviews = Counts {

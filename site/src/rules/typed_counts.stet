@@ -1,4 +1,5 @@
 // The counts as they stand in the form, and what to say when they can't be used.
+import json { Json }
 import ./numbers
 import ./sample { Contradiction, Count, Counts, Sample, rare_limit }
 
@@ -7,6 +8,8 @@ pub data TypedCounts {
   forms: Text = "",
   rare: [Text; rare_limit] = [""; rare_limit],
 }
+
+pub TypedCounts is Json
 
 pub type Reading =
   | unfinished(blanks: Int)

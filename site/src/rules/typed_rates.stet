@@ -1,4 +1,5 @@
 // The pace and prices as they stand in the form.
+import json { Json }
 import ./budget { Pace, Price, Rates, max_pace, max_price, min_pace }
 import ./numbers
 
@@ -9,6 +10,8 @@ pub data TypedRates {
   transcription: Text = "60,000",
   currency: Text = "ISK",
 }
+
+pub TypedRates is Json
 
 pub fn TypedRates.rates(self) -> Rates? {
   Rates {

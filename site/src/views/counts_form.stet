@@ -1,10 +1,12 @@
 import ../rules/typed_counts { count_problem, read_count }
 import ../worksheet
 import ./field { Field }
+import ./sources { Sources }
 
 pub view CountsForm() {
   <section class="card stack" aria-labelledby="counts-title">
     <h2 id="counts-title">"Your collection"</h2>
+    <Sources/>
     <div class="pair">
       <Field
         id="words"
