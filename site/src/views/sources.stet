@@ -2,13 +2,29 @@
 import icons { Icon }
 import widgets/menus
 import ../rules/examples { Example }
+import ../rules/sample { Counts }
 import ../rules/typed_counts { TypedCounts, written }
 import ../worksheet
+import ./text_counter { TextCounter }
 
 pub view Sources() {
+  var is_counting = false
   live shown = Example.all.first_where(example => worksheet.counts.counts() == example.counts())
 
+  fn use_counted(counts: Counts) {
+    @is_counting = false
+    worksheet.replace_counts(
+      written(counts),
+      worksheet.typed_goal,
+      "Filled in the counts from your text.",
+    )
+  }
+
+  if @is_counting {
+    <TextCounter on.counted={use_counted(value)} on.close={@is_counting = false}/>
+  }
   <div class="row sources">
+    <button class="small" on.click={@is_counting = true}>"Count a text"</button>
     <menus.Menu class="small">
       view label() { "Examples" <Icon name={icons.chevron_down}/> }
       for example in Example.all {

@@ -1,0 +1,77 @@
+// A dialog that works the counts out from transcripts.
+import browser
+import uploads
+import widgets/dialog
+import ../rules/sample { Counts }
+import ../rules/tally { Tally }
+
+pub view TextCounter(on.counted: Counts, on.close) {
+  var pasted = ""
+  var from_files = Tally()
+  var file_texts = Set<Text>()
+  var file_notes = List<Text>()
+  live counts = counts_with(@from_files, @pasted)
+
+  action add_file(file: File) {
+    queue if running
+
+    note = match await Files.read_text(file) {
+      none => "left out, since it isn't UTF-8 text"
+      // A second copy would turn every form that was seen once into one that was seen twice.
+      some(text) if @file_texts.has(text) => "left out, since the same text is already counted"
+      some(text) => {
+        @from_files.add_text(text)
+        _ = @file_texts.add(text)
+        "counted"
+      }
+    }
+
+    @file_notes.push("{Files.name(file)}: {note}")
+  }
+
+  <dialog.AlertDialog aria-labelledby="counter-title" on.close={on.close()}>
+    <uploads.DropZone class="stack counter" on.files={for file in value { add_file(file) }}>
+      <h2 id="counter-title">"Count a text"</h2>
+      <label>
+        "Paste transcripts"
+        <textarea autofocus value={edit @pasted}></textarea>
+      </label>
+      <small class="muted">
+        "Case and punctuation are ignored. Remove speaker names and time stamps first, or they'll "
+        "count as words. The text isn't saved or sent anywhere."
+      </small>
+      <div class="row">
+        <uploads.FileButton
+          accept=".txt,text/plain"
+          on.files={for file in value { add_file(file) }}
+        >
+          "Add text files"
+        </uploads.FileButton>
+        <small class="muted">"or drop them here"</small>
+      </div>
+      if not @file_notes.is_empty() {
+        <ul>
+          for i, note in @file_notes key i { <li>{note}</li> }
+        </ul>
+      }
+      <footer class="row">
+        <strong id="tally" role="status">
+          "{@counts.words.with_noun("word")}, {@counts.forms.with_noun("form")}"
+        </strong>
+        <button class="end" on.click={on.close()}>"Cancel"</button>
+        <button
+          class="primary"
+          disabled={@counts.words == 0 or add_file.running}
+          on.click={on.counted(@counts)}
+        >
+          "Use these counts"
+        </button>
+      </footer>
+    </uploads.DropZone>
+  </dialog.AlertDialog>
+}
+
+fn counts_with(take so_far: Tally, text: Str) -> Counts {
+  so_far.add_text(text)
+  so_far.counts()
+}
