@@ -1,4 +1,5 @@
 import icons { Icon }
+import widgets/dialog
 import widgets/toasts
 import ./rules/doubts { doubt_about }
 import ./rules/typed_counts
@@ -8,6 +9,7 @@ import ./views/goal_card { GoalCard }
 import ./views/goal_table { GoalTable }
 import ./views/next_word { NextWord }
 import ./views/rates_form { RatesForm }
+import ./views/share { ShareButton }
 import ./worksheet
 
 view Page() {
@@ -20,6 +22,7 @@ view Page() {
           " one word, many forms. See how many you've yet to hear, and what hearing them would cost."
         </p>
       </hgroup>
+      <ShareButton/>
     </header>
     <main>
       <div class="inputs"><CountsForm/><RatesForm/></div>
@@ -37,6 +40,7 @@ view Page() {
         }
       </div>
     </main>
+    <dialog.ConfirmDialog/>
     <toasts.ToastList/>
   </div>
 }

@@ -20,9 +20,10 @@ pub Entries is Json
 
 live saved = storage.slot("how-much-more-text", Entries {})
 
-pub live counts = @saved.value.counts
-pub live typed_goal = @saved.value.goal
-pub live prices = @saved.value.prices
+pub live entries = @saved.value
+pub live counts = @entries.counts
+pub live typed_goal = @entries.goal
+pub live prices = @entries.prices
 
 pub live reading = @counts.reading()
 pub live outlook: Forecast? = if @reading is :accepted(sample) { Forecast(sample) } else { none }
@@ -44,6 +45,8 @@ pub fn set_goal(typed: Text) { @saved.change(it => it.goal = typed) }
 pub fn choose_goal(coverage: Int) { set_goal(numbers.percent_digits(coverage)) }
 
 pub fn set_prices(typed: TypedRates) { @saved.change(it => it.prices = typed) }
+
+pub fn set_entries(next: Entries) { @saved.set(next) }
 
 // Replaces all the counts at once, and offers to bring the old ones back.
 pub action replace_counts(next: TypedCounts, next_goal: Text, notice: Text) {

@@ -1,0 +1,51 @@
+// A link carries all the entries, so that a colleague sees the same budget.
+import browser
+import icons { Icon }
+import json
+import router
+import widgets/dialog
+import widgets/toasts
+import ../worksheet { Entries }
+
+pub view ShareButton() {
+  <button on.click={copy_link()}><Icon name={icons.link}/>"Copy link"</button>
+}
+
+action copy_link() {
+  skip if running
+
+  query: Href = "?entries={json.encode(worksheet.entries)}"
+  if await Clipboard.write("{window.origin}/{query}") {
+    toasts.show("Copied a link to these counts, goal and prices.", kind: :success)
+  } else {
+    toasts.show("This browser wouldn't copy the link.", kind: :error)
+  }
+}
+
+task open_link {
+  text = router.query("entries") else return
+  if json.try_decode<Entries>(text) is some(linked) {
+    await offer(linked)
+  } else {
+    toasts.show("That link is damaged, so its figures aren't shown.", kind: :error, duration: 0s)
+  }
+
+  // Otherwise a reload would bring the link's figures back over later changes.
+  router.replace("/")
+}
+
+fn offer(linked: Entries) {
+  if worksheet.entries != Entries {} and worksheet.entries != linked {
+    detail = "They'll replace the counts, goal and prices that are saved in this browser."
+    if not await dialog.confirm(
+      "Open the linked figures?",
+      detail: detail,
+      accept: "Open them",
+      decline: "Keep mine",
+    ) {
+      return
+    }
+  }
+
+  worksheet.set_entries(linked)
+}

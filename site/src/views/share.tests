@@ -1,0 +1,40 @@
+import test_tabs { css, open_tab }
+
+with test_tabs
+
+fn copied_address() -> Text {
+  tab = open_tab("/", browser: "sender")
+  tab.type("Coverage goal (%)", "94 %")
+  tab.type("Distinct forms", "48.800")
+  tab.type("Currency", "€&#")
+  tab.click("Copy link")
+  link = tab.copied() else panic("nothing was copied")
+  "/?{link.cut('?').1 else ""}"
+}
+
+test "a link shows a colleague the same budget, which they can then change" {
+  tab = open_tab(copied_address())
+  expect tab.value("Distinct forms") == "48.800"
+  expect tab.texts(css(".figures dd"))[2..] == ["23 hours", "1,748,000 €&#"]
+  expect tab.address() == "/"
+  tab.type("Currency", "kr")
+  tab.reload()
+  expect tab.value("Currency") == "kr"
+}
+
+test "a link asks before it replaces someone's work" {
+  address = copied_address()
+  tab = open_tab("/")
+  tab.type("Once", "33000")
+  tab.visit(address)
+  tab.click("Keep mine")
+  expect tab.value("Once") == "33000"
+  tab.visit(address)
+  tab.click("Open them")
+  expect tab.value("Once") == "32,987"
+}
+
+test "a link that's cut short says so" {
+  tab = open_tab(copied_address().first_bytes(60))
+  expect tab.is_visible("That link is damaged, so its figures aren't shown.")
+}
