@@ -20,11 +20,16 @@ figure, p { margin: 0 }
 .page { max-width: 80rem; margin-inline: auto; padding: 1.5rem clamp(0.75rem, 3vw, 2rem) 3rem }
 .masthead { display: flex; flex-wrap: wrap; gap: 1rem; align-items: end; justify-content: space-between; margin-bottom: 1.25rem }
 .masthead i { font-family: var(--font-heading); font-size: 1.2em; color: var(--known) }
-main { display: grid; grid-template-columns: 21.5rem minmax(0, 1fr); gap: 1rem; align-items: start }
+main { display: grid; grid-template: auto 1fr / 21.5rem minmax(0, 1fr); gap: 1rem; align-items: start }
 .inputs, .results { display: grid; grid-template-columns: minmax(0, 1fr); gap: 1rem }
+.results { grid-row: span 2 }
+
+.method { display: grid; gap: 0.9rem; padding: 0.75rem 1.25rem }
+.method h3 { margin: 0 0 0.15rem }
+.method p { color: var(--muted-foreground) }
 
 @media (max-width: 58rem) {
-  main { grid-template-columns: minmax(0, 1fr) }
+  main { grid-template: none / minmax(0, 1fr) }
 }
 
 /* Fields */

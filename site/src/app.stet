@@ -7,6 +7,7 @@ import ./views/chart { Chart }
 import ./views/counts_form { CountsForm }
 import ./views/goal_card { GoalCard }
 import ./views/goal_table { GoalTable }
+import ./views/method { Method }
 import ./views/next_word { NextWord }
 import ./views/rates_form { RatesForm }
 import ./views/share { ShareButton }
@@ -39,6 +40,7 @@ view Page() {
           <NoEstimate/>
         }
       </div>
+      <Method/>
     </main>
     <dialog.ConfirmDialog/>
     <toasts.ToastList/>
