@@ -4,7 +4,7 @@
 
 :root {
   --font-heading: "Iowan Old Style", "Palatino Linotype", Palatino, Charter, "Liberation Serif", serif;
-  --paper: light-dark(#f6f3ec, #131615);
+  --paper: light-dark(#f6f3ec, #100e0c);
   --known: light-dark(#0f6b78, #62c3cf);
   --new: light-dark(#bf4416, #ff9666);
   --rough: light-dark(#8f6200, #e6b84d);
@@ -30,6 +30,10 @@ main { display: grid; grid-template: auto 1fr / 21.5rem minmax(0, 1fr); gap: 1re
 
 @media (max-width: 58rem) {
   main { grid-template: none / minmax(0, 1fr) }
+
+  /* A refusal belongs right under the counts, and the prices beside the budget. */
+  .inputs, .results { display: contents }
+  .rates, .comparison, .method { order: 1 }
 }
 
 /* Fields */
@@ -79,7 +83,7 @@ main { display: grid; grid-template: auto 1fr / 21.5rem minmax(0, 1fr); gap: 1re
 .track { display: flex; height: 8px; margin-inline: 11px; border-radius: 4px; overflow: hidden }
 .track .firm { background: var(--known) }
 .track .rough { background: #dba83a }
-.track .distant { background: repeating-linear-gradient(135deg, var(--muted-foreground) 0 1px, var(--border) 1px 5px) }
+.track .distant { background: repeating-linear-gradient(90deg, var(--muted-foreground) 0 2px, transparent 2px 6px); opacity: 0.5 }
 
 /* The height is held, so that the chart below stays still while the goal slides. */
 .answer { display: grid; gap: 0.7rem; align-content: start; justify-items: start; min-height: 7.75rem }
@@ -93,4 +97,18 @@ main { display: grid; grid-template: auto 1fr / 21.5rem minmax(0, 1fr); gap: 1re
 .comparison tbody button { min-width: 4.25rem }
 .comparison [aria-pressed="true"] { border-color: var(--new); color: var(--new); background: var(--card) }
 
+/* Filling in the counts */
+
 .sources { --gap: 0.35rem }
+.counter textarea { field-sizing: fixed; height: 10rem }
+.counter ul { max-height: 7rem; margin: 0; overflow: auto; overflow-wrap: anywhere }
+
+@media (max-width: 32rem) {
+  .goal-controls { grid-template-columns: minmax(0, 1fr); gap: 0 }
+  .figures div { flex-basis: 45%; min-width: fit-content }
+}
+
+@media print {
+  .masthead button, .sources, .goal-slider, .comparison header button { display: none }
+  .card { break-inside: avoid; print-color-adjust: exact }
+}

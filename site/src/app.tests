@@ -96,3 +96,19 @@ test "the page works when nothing can be saved" {
   enter_counts(tab, 1000, 300, [200, 50, 20])
   expect tab.texts(css("#chance")) == ["20.0%"]
 }
+
+test "the page fits a phone, even with the largest figures" {
+  tab = open_tab("/")
+  tab.resize(360, 740)
+  expect not tab.overflows_horizontally(css("html"))
+  enter_counts(tab, 1_000_000_000_000, 90_000_000_000, [
+    64_000_000_000, 16_000_000_000, 4_000_000_000,
+  ])
+  tab.type("Cost to record", "100000000")
+  expect tab.count(css(".figures dd")) == 4 and not tab.overflows_horizontally(css("html"))
+}
+
+test "random use never breaks the page" {
+  set_time_limit(120s)
+  open_tab("/").run_random_steps(80)
+}

@@ -33,3 +33,8 @@ polygon { fill: var(--new); opacity: 0.18 }
 .legend li::before { content: ""; flex: none; width: 1.3rem; border-top: 3px solid var(--known) }
 .legend li.future::before { border-top: 3px dashed var(--new) }
 .legend li.band::before { border-top: 10px solid var(--new); opacity: 0.22 }
+
+/* On a phone, the curve would run through this label. */
+@media (max-width: 32rem) {
+  .zones span:first-child { visibility: hidden }
+}

@@ -1,7 +1,7 @@
 import ../rules/typed_counts { count_problem, read_count }
 import ../worksheet
 import ./field { Field }
-import ./sources { Sources }
+import ./sources { ExampleNote, Sources }
 
 pub view CountsForm() {
   <section class="card stack" aria-labelledby="counts-title">
@@ -26,6 +26,7 @@ pub view CountsForm() {
       />
     </div>
     <RareCounts/>
+    <ExampleNote/>
   </section>
 }
 

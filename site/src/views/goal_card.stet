@@ -20,7 +20,7 @@ pub view GoalCard(outlook: Forecast) {
       />
       <GoalSlider outlook={outlook}/>
     </div>
-    <div class="answer">
+    <div class="answer" tabindex="-1">
       if worksheet.goal is some(goal) {
         match plan_for(outlook, goal) {
           :already_met => <AlreadyMet outlook={outlook}/>
@@ -43,6 +43,7 @@ pub view GoalCard(outlook: Forecast) {
 }
 
 // The track runs from today's coverage to a little past the horizon, and is colored by reliability.
+// A browser clamps a slider's value to its range, so each new range gets a new slider.
 view GoalSlider(outlook: Forecast) {
   live firm = outlook.coverage_at(firm_limit(outlook))
   live farthest = outlook.coverage_at(outlook.horizon())

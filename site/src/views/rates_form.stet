@@ -5,7 +5,7 @@ import ./field { Field }
 pub view RatesForm() {
   live typed = worksheet.prices
 
-  <section class="card stack" aria-labelledby="rates-title">
+  <section class="card stack rates" aria-labelledby="rates-title">
     <h2 id="rates-title">"One recorded hour"</h2>
     <div class="pair">
       <Field

@@ -9,7 +9,6 @@ import ./text_counter { TextCounter }
 
 pub view Sources() {
   var is_counting = false
-  live shown = Example.all.first_where(example => worksheet.counts.counts() == example.counts())
 
   fn use_counted(counts: Counts) {
     @is_counting = false
@@ -33,6 +32,12 @@ pub view Sources() {
     </menus.Menu>
     <button class="small ghost" on.click={clear()}>"Clear"</button>
   </div>
+}
+
+// This goes below the fields, so that they don't move when typing makes it vanish.
+pub view ExampleNote() {
+  live shown = Example.all.first_where(example => worksheet.counts.counts() == example.counts())
+
   if @shown is some(example) {
     <small id="example-note" class="muted">"Example: {example.note} Type your own over it."</small>
   }
