@@ -2,6 +2,9 @@
 import unicode
 import ./sample { Count, Counts, is_possible, rare_limit }
 
+// Web pages hide these inside long Icelandic words, to say where a line may break.
+const soft_hyphen = "\u{ad}"
+
 // How many times a form has been seen.
 pub type Frequency = Count where it >= 1
 
@@ -9,14 +12,19 @@ pub type Tally { frequencies: Map<Text, Frequency> }
 
 pub fn Tally.new() -> Tally { Tally { frequencies: Map() } }
 
+// Most of a text is repeats, so each distinct run between spaces is only taken apart once.
 pub fn Tally.add_text(edit self, text: Str) {
-  for line in text.lines() {
-    for piece in unicode.split_where(line, c => not unicode.is_word_char(c) and not is_joiner(c)) {
-      word = unicode.trim_where(piece, is_joiner)
-      if word.is_empty() { continue }
-      form = form_of(word)
-      @frequencies[form] = (@frequencies.get(form) else 0) + 1
-    }
+  var runs = Map<Text, Int>()
+  for run in text.words() { runs.get_or_insert(run, 0) += 1 }
+  for run, times in runs { @add_run(run.replace(soft_hyphen, ""), times) }
+}
+
+fn Tally.add_run(edit self, run: Str, times: Int) {
+  for piece in unicode.split_where(run, c => not unicode.is_word_char(c) and not is_joiner(c)) {
+    word = unicode.trim_where(piece, is_joiner)
+    if word.is_empty() { continue }
+    form = form_of(word)
+    @frequencies[form] = (@frequencies.get(form) else 0) + times
   }
 }
 

@@ -23,3 +23,7 @@ test "texts add up, and the last word of one doesn't run into the next" {
   tally.add_text("nei hestur")
   expect tally.counts() == Counts { words: 24, forms: 4, rare: [1, 1, 0, 0, 0, 0, 0, 0, 0, 1] }
 }
+
+test "a soft hyphen doesn't split a word, but a no-break space does" {
+  expect forms_in("\u{feff}orða\u{ad}forði\u{a0}orðaforði") == ["orðaforði"]
+}
