@@ -112,3 +112,10 @@ test "random use never breaks the page" {
   set_time_limit(120s)
   open_tab("/").run_random_steps(80)
 }
+
+test "each count's bar is in proportion to it" {
+  tab = open_tab("/")
+  enter_counts(tab, 1000, 300, [200, 50, 20])
+  widths = [0, 1, 2].map(i => tab.bounding_box(css("#rare-{i} + .bar")).width)
+  expect widths[1].is_near(widths[0] / 4.0, 0.5) and widths[2].is_near(widths[0] / 10.0, 0.5)
+}

@@ -60,3 +60,14 @@ test "the budget follows the pace and the prices" {
   tab.type("Words spoken", "0")
   expect tab.is_visible("Enter a whole number, from 100 to 100,000.")
 }
+
+// Coverage is 93.21% today, 94.71% at twice the size and 95.9% at four times.
+test "the slider's colors change where the verdict does" {
+  tab = open_tab("/")
+  expect tab.texts(css(".goal-slider small")) == ["93.21%", "96.58%"]
+  track = tab.bounding_box(css(".track"))
+  for (zone, start) in [("rough", 94.71), ("distant", 95.9)] {
+    share = (tab.bounding_box(css(".track .{zone}")).x - track.x) / track.width
+    expect (93.21 + share * (96.58 - 93.21)).is_near(start, 0.01)
+  }
+}
