@@ -6,7 +6,7 @@ A web page that estimates how many new word forms more transcribed speech would 
 2. Read the chance that the next word is new, and point along the discovery curve.
 3. Set a coverage goal and the prices of a recorded hour, to get the words, hours and cost. Download the comparison of goals, or copy a link for a colleague.
 
-Entries are saved in the browser. The first prices are placeholders, and the interview and pilot examples are simulated, and aren't measurements of Icelandic.
+Entries are saved in the browser. The first prices are placeholders, and the interview and pilot examples are simulated, and aren't measurements of Icelandic. The Shakespeare counts were entered without the paper at hand, so check them before citing them.
 
     stet run --watch    # serves the page
     stet prove          # proves the claims

@@ -28,7 +28,7 @@ main { display: grid; grid-template: auto 1fr / 21.5rem minmax(0, 1fr); gap: 1re
 .method h3 { margin: 0 0 0.15rem }
 .method p { color: var(--muted-foreground) }
 
-@media (max-width: 58rem) {
+@media (max-width: 68rem) {
   main { grid-template: none / minmax(0, 1fr) }
 
   /* A refusal belongs right under the counts, and the prices beside the budget. */
@@ -94,6 +94,7 @@ main { display: grid; grid-template: auto 1fr / 21.5rem minmax(0, 1fr); gap: 1re
 .figures dd { margin: 0; font: bold clamp(1.35rem, 3vw, 1.85rem) / 1.2 var(--font-heading) }
 
 .comparison tr:has([aria-pressed="true"]) { --row-background: color-mix(in srgb, var(--new) 8%, var(--card)) }
+.comparison .badge { height: auto; white-space: normal }
 .comparison tbody button { min-width: 4.25rem }
 .comparison [aria-pressed="true"] { border-color: var(--new); color: var(--new); background: var(--card) }
 

@@ -37,3 +37,13 @@ test "the download has the table's figures" {
   expect lines[2] == "93.5,Firm estimate,62574,4155,7,532000"
   expect lines[7] == "96,Too distant to estimate reliably,,,,"
 }
+
+test "no column is cut off on a tablet or a small laptop" {
+  tab = open_tab("/")
+  for width in [700, 1000, 1100] {
+    tab.resize(width, 800)
+    (card, cost) =
+      (tab.bounding_box(css(".comparison")), tab.bounding_box(css("td", text: "8,664,000 ISK")))
+    expect cost.x + cost.width <= card.x + card.width
+  }
+}
