@@ -17,6 +17,6 @@ test "a collection of one word has a curve" {
 }
 
 test "the estimates rise by themselves, so the curve hides no dip" (recipe: Recipe) {
-  forecast = Forecast(recipe.sample())
+  forecast = Forecast(recipe.samples()[each(0..4)])
   for point in discovery_curve(forecast) { expect point.forms == forecast.forms_at(point.words) }
 }

@@ -2,7 +2,7 @@ import ./sample { Counts }
 import ./samples { Recipe }
 
 test "holding an estimate within what's possible only rounds it" (recipe: Recipe, step: u8) {
-  forecast = Forecast(recipe.sample())
+  forecast = Forecast(recipe.samples()[each(0..4)])
   words = forecast.horizon() * Int(step) / 255
   expect F64(forecast.forms_at(words)).is_near(forecast.estimate_forms(words), 0.501)
 }

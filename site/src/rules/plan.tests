@@ -27,7 +27,7 @@ fn words_needed(forecast: Forecast, goal: Goal) -> Int {
 }
 
 test "a higher goal never takes less, and the best case never takes more" (recipe: Recipe) {
-  forecast = Forecast(recipe.sample())
+  forecast = Forecast(recipe.samples()[each(0..4)])
   var before = 1
   for goal in nearby_goals(forecast) {
     words = words_needed(forecast, goal)
