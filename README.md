@@ -17,6 +17,7 @@ Entries are saved in the browser. The first prices are placeholders, and the int
 
 - **How far is "far beyond the existing sample"?** The brief doesn't say. Here an estimate is firm up to twice today's size, rough up to four times, and too distant after that. Those are rules of thumb, and not confidence levels.
 - **How well does the model suit real Icelandic speech?** No such data was at hand. On simulated text it errs toward too many hours. But real speech comes in topics, and new speakers bring new forms, which pushes the other way.
+- **How low may the first count be?** One that's less than 1.5 times the second is doubted, since Zipf's law makes it at least 2 times. That catches any dropped digit in the interviews' or Shakespeare's first count. A slip that leaves plausible counts can't be noticed, and in a sample as small as the pilot, most slips in the later counts pass for luck.
 
 ## The method
 
@@ -30,7 +31,7 @@ These are **proved** for all counts up to a trillion, in site/src/rules.
 - **The curve's points pass exactly through today's totals, and never fall.** They never show more forms than words, or more new forms than new words. That holds because the estimates are kept within those bounds. That the bounds do no more than round them is only tested.
 - **A goal is too distant exactly when the forecast at four times today's size misses it,** and its row in the comparison then has no figures.
 - **A goal is already met exactly when today's coverage reaches it.** For any other goal within reach, the size that's given meets it by the forecast, and one word less wouldn't.
-- **An estimate is firm only up to twice today's size, and if no doubt was found about the counts.** Finding doubts is only tested. They're raised by fewer than 50 forms seen once, or twice, and by a count that's far from the fitted model.
+- **An estimate is firm only up to twice today's size, and if no doubt was found about the counts.** A doubt is raised by fewer than 50 forms seen once, or twice, by a first count that's less than 1.5 times the second, and by a count that's far from the fitted model. Finding that last kind is only tested.
 - **The hours are the fewest whole ones that hold the words,** and the cost is those hours at the two prices.
 
 The rest is **only tested**.

@@ -79,6 +79,15 @@ test "a likely typing slip is pointed out, and nothing is called firm until it's
   expect tab.texts(css("#verdict .badge")) == ["Firm estimate"]
 }
 
+test "a first count that has lost its leading digit is pointed out, and isn't called firm" {
+  tab = open_tab("/")
+  enter_counts(tab, 884_647, 31_534, [4_376, 4_343, 2_292, 1_463, 1_043, 837, 638, 519, 430, 364])
+  tab.type("Coverage goal (%)", "99.6")
+  expect tab.has_text(css(".results .alert"), "Check the first count for a dropped digit.")
+  expect tab.texts(css("#verdict .badge")) == ["Rough estimate"]
+  expect not tab.screen().contains("Firm")
+}
+
 test "a half-filled form survives a reload, and shows in a second tab" {
   tab = open_tab("/")
   tab.type("Coverage goal (%)", "94")

@@ -4,6 +4,7 @@ import ./forecast { Forecast }
 pub table Doubt  | advice: Str {
   none_seen_once | "No form appears just once, so nothing new is expected. That's rare in real speech: check that your list wasn't cut off at a lowest frequency."
   too_few        | "There are so few forms seen once or twice that luck could move every figure here a long way. Treat them all as rough."
+  low_first      | "Speech usually has far more forms seen once than twice, so every forecast is rough. Check the first count for a dropped digit."
   uneven         | "The ten counts don't taper as the model expects, so every forecast is rough. Check for a mistyped count, or a transcript that's included twice."
 }
 
@@ -11,21 +12,35 @@ pub table Doubt  | advice: Str {
 const enough_forms = 50
 
 pub fn doubt_about(forecast: Forecast) -> Doubt? {
+  spec once = forecast.sample.counts.rare[0]
+  spec twice = forecast.sample.counts.rare[1]
+  claim (result == :none_seen_once) == (once == 0)
+  claim (result == :too_few) == (once > 0 and (once < 50 or twice < 50))
+  claim (result == :low_first) == (once >= 50 and twice >= 50 and 2 * once < 3 * twice)
+  claim (result is none) == (twice >= 50 and 2 * once >= 3 * twice and not is_uneven(forecast))
+
   rare = forecast.sample.counts.rare
   if rare[0] == 0 { return :none_seen_once }
   if min(rare[0], rare[1]) < enough_forms { return :too_few }
+
+  // By Zipf's law, the first count is at least twice the second. The model can bend to fit one
+  // that's much too low, so `is_uneven` may not notice.
+  if 2 * rare[0] < 3 * rare[1] { return :low_first }
   if is_uneven(forecast) { :uneven } else { none }
+}
+
+fn is_uneven(forecast: Forecast) -> Bool {
+  counts = forecast.sample.counts
+  for i, share in forecast.model.rare_shares() {
+    if is_far_from(counts.rare[i], share * F64(counts.rare_forms())) { return true }
+  }
+
+  false
 }
 
 // No language follows the model exactly, so a count may be off by a third, besides what luck
 // explains.
-fn is_uneven(forecast: Forecast) -> Bool {
-  counts = forecast.sample.counts
-  for i, share in forecast.model.rare_shares() {
-    expected = share * F64(counts.rare_forms())
-    allowance = expected / 3.0 + 4.0 * (expected + 1.0).sqrt()
-    if (F64(counts.rare[i]) - expected).abs() > allowance { return true }
-  }
-
-  false
+fn is_far_from(count: Int, expected: F64) -> Bool {
+  allowance = expected / 3.0 + 4.0 * (expected + 1.0).sqrt()
+  (F64(count) - expected).abs() > allowance
 }

@@ -1,15 +1,41 @@
 import ./examples { interviews, pilot, shakespeare }
 import ./sample { Counts, Sample }
+import ./samples { Recipe, enlarged }
 
 test "ordinary collections raise no doubt" {
   expect doubt_about(Forecast(Sample(each(interviews, pilot, shakespeare)))) is none
 }
 
-test "a dropped digit is noticed in any count but the first" {
-  var counts = shakespeare
-  index = each(1..10)
-  counts.rare[index] /= 10
-  expect doubt_about(Forecast(Sample(counts))) == :uneven
+test "counts that follow Zipf's law raise no doubt, at any size" (recipe: Recipe) {
+  expect doubt_about(Forecast(each(recipe.tapering(), enlarged(recipe.tapering())))) is none
+}
+
+// All that a count can become when one of its digits isn't typed.
+fn slips(count: Int) -> List<Int> {
+  digits = "{count}"
+  List.filled_by(digits.size, at => {
+    "{digits[..at]}{digits[at + 1..]}".to_int() else panic("the count has only one digit")
+  })
+}
+
+test "a dropped digit is noticed in any count, whichever digit it is" {
+  var counts = each(interviews, shakespeare)
+  index = each(0..10)
+  for slip in slips(counts.rare[index]) {
+    counts.rare[index] = slip
+    expect doubt_about(Forecast(Sample(counts)))
+      == if index == 0 { Doubt.low_first } else { :uneven }
+  }
+}
+
+test "a dropped digit in the first count is noticed even if the model fits the result" {
+  // The pilot gets more words, since it would otherwise be refused outright.
+  for (original, slip) in [(shakespeare, 4_376), (Counts { ..pilot, words: 50_000 }, 342)] {
+    var counts = copy original
+    counts.rare[0] = slip
+    forecast = Forecast(Sample(counts))
+    expect not is_uneven(forecast) and doubt_about(forecast) == :low_first
+  }
 }
 
 test "thin counts are doubted" {
@@ -20,5 +46,54 @@ test "thin counts are doubted" {
   ] {
     counts = Counts { words: 9_000, forms: 400, rare: [once, twice, 20, 10, 5, 3, 2, 1, 1, 0] }
     expect doubt_about(Forecast(Sample(counts))) == doubt
+  }
+}
+
+test "fifty forms are enough, and the first count has to be half as large again as the second" {
+  cases: List<(Int, Int, Doubt?)> = [
+    (1, 50, :too_few),
+    (49, 50, :too_few),
+    (50, 49, :too_few),
+    (50, 50, :low_first),
+    (74, 50, :low_first),
+    (75, 50, none),
+    (75, 49, :too_few),
+  ]
+
+  for (once, twice, doubt) in cases {
+    counts = Counts { words: 9_000, forms: 400, rare: [once, twice, 20, 10, 5, 3, 2, 1, 1, 0] }
+    expect doubt_about(Forecast(Sample(counts))) == doubt
+  }
+}
+
+// The allowances are 0 + 4, 33 + 40 and 3,333 + 400.
+test is_far_from {
+  4, 0.0          => false
+  5, 0.0          => true
+  25, 99.0        => true
+  26, 99.0        => false
+  172, 99.0       => false
+  173, 99.0       => true
+  6_265, 9_999.0  => true
+  6_266, 9_999.0  => false
+  13_732, 9_999.0 => false
+  13_733, 9_999.0 => true
+}
+
+// Each count pulls the fit toward it, so these edges come from refitting outside this program.
+test "a count is doubted as soon as it's past its allowance, on either side" {
+  for (index, allowed, doubted) in [
+    (1, 2_336, 2_335),
+    (1, 8_548, 8_549),
+    (4, 538, 537),
+    (4, 1_642, 1_643),
+    (9, 133, 132),
+    (9, 620, 621),
+  ] {
+    var counts = shakespeare
+    counts.rare[index] = allowed
+    expect doubt_about(Forecast(Sample(counts))) is none
+    counts.rare[index] = doubted
+    expect doubt_about(Forecast(Sample(counts))) == :uneven
   }
 }
