@@ -37,31 +37,122 @@ pub fn Forecast.coverage_today(self) -> Coverage {
 }
 
 pub fn Forecast.coverage_at(self, words: Words) -> Coverage {
-  require words >= @sample.words()
+  require @sample.words() <= words <= @horizon()
   claim result >= @coverage_today()
+  claim if words == @sample.words() { result == @coverage_today() }
 
   today = @coverage_today()
   if words == @sample.words() or today == full_coverage { return today }
-  chance = @sample.chance_of_new() * @model.chance_left(@growth_at(words))
-  (F64(full_coverage) * (1.0 - chance)).floor().to_int_clamped(today, full_coverage - 1)
+  @steadied(:coverage, @coverage_ahead(), words)
+}
+
+pub proof fn coverage_never_falls(forecast: Forecast, smaller: Words, larger: Words) {
+  require forecast.sample.words() <= smaller <= larger <= 4 * forecast.sample.words()
+  claim forecast.coverage_at(smaller) <= forecast.coverage_at(larger)
+
+  if smaller > forecast.sample.words() and forecast.coverage_today() < full_coverage {
+    steadied_never_falls(forecast, :coverage, forecast.coverage_ahead(), smaller, larger)
+  }
 }
 
 pub fn Forecast.forms_at(self, words: Words) -> Words {
+  require words <= @horizon()
   claim if words <= @sample.words() { result <= @sample.forms() }
   claim if words >= @sample.words() { 0 <= result - @sample.forms() <= words - @sample.words() }
   claim result <= words
 
-  (forms, added) = (@sample.forms(), words - @sample.words())
-  estimate = @estimate_forms(words).round()
+  added = words - @sample.words()
   if added < 0 {
-    estimate.to_int_clamped(0, min(forms, words))
+    min(@steadied(:forms, @forms_behind(), words), words)
   } else {
-    estimate.to_int_clamped(forms, forms + added)
+    min(@steadied(:forms, @forms_ahead(), words), @sample.forms() + added)
+  }
+}
+
+pub proof fn forms_never_fall(forecast: Forecast, smaller: Words, larger: Words) {
+  require smaller <= larger <= 4 * forecast.sample.words()
+  claim forecast.forms_at(smaller) <= forecast.forms_at(larger)
+
+  if larger < forecast.sample.words() {
+    steadied_never_falls(forecast, :forms, forecast.forms_behind(), smaller, larger)
+  } else if smaller >= forecast.sample.words() {
+    steadied_never_falls(forecast, :forms, forecast.forms_ahead(), smaller, larger)
+  }
+}
+
+type Figure = coverage | forms
+
+// From `first` words to `last`, a figure has to stay between `low` and `high`.
+data Span { first: Words, last: Words, low: Words, high: Words } where low <= high
+
+fn Forecast.coverage_ahead(self) -> Span {
+  low = @coverage_today()
+  Span { first: @sample.words(), last: @horizon(), low, high: max(low, full_coverage - 1) }
+}
+
+fn Forecast.forms_behind(self) -> Span {
+  Span { first: 0, last: @sample.words(), low: 0, high: @sample.forms() }
+}
+
+fn Forecast.forms_ahead(self) -> Span {
+  Span { first: @sample.words(), last: @horizon(), low: @sample.forms(), high: @horizon() }
+}
+
+// The model's formulas only rise, but their floats could round down from one word to the next. So
+// the estimate at the middle of a span is a ceiling for the sizes before it and a floor for those
+// after, and so on in each half. Estimates that are already in order aren't changed.
+fn Forecast.steadied(self, figure: Figure, span: Span, words: Words) -> Words {
+  require span.first <= words <= span.last
+  decreases span.last - span.first
+  claim span.low <= result <= span.high
+
+  middle = (span.first + span.last) / 2
+  level = @estimate(figure, middle).clamp(span.low, span.high)
+  if words < middle {
+    @steadied(figure, Span { ..span, last: middle - 1, high: level }, words)
+  } else if words > middle {
+    @steadied(figure, Span { ..span, first: middle + 1, low: level }, words)
+  } else {
+    level
+  }
+}
+
+proof fn steadied_never_falls(
+  forecast: Forecast,
+  figure: Figure,
+  span: Span,
+  smaller: Words,
+  larger: Words,
+) {
+  require span.first <= smaller <= larger <= span.last
+  decreases span.last - span.first
+  claim forecast.steadied(figure, span, smaller) <= forecast.steadied(figure, span, larger)
+
+  middle = (span.first + span.last) / 2
+  level = forecast.estimate(figure, middle).clamp(span.low, span.high)
+  if larger < middle {
+    before = Span { ..span, last: middle - 1, high: level }
+    steadied_never_falls(forecast, figure, before, smaller, larger)
+  } else if smaller > middle {
+    after = Span { ..span, first: middle + 1, low: level }
+    steadied_never_falls(forecast, figure, after, smaller, larger)
+  }
+}
+
+fn Forecast.estimate(self, figure: Figure, words: Words) -> Int {
+  match figure {
+    :coverage => @estimate_coverage(words).floor().to_int_clamped()
+    :forms => @estimate_forms(words).round().to_int_clamped()
   }
 }
 
 fn Forecast.growth_at(self, words: Words) -> F64 {
   F64(words - @sample.words()) / F64(@sample.words())
+}
+
+fn Forecast.estimate_coverage(self, words: Words) -> F64 {
+  chance = @sample.chance_of_new() * @model.chance_left(@growth_at(words))
+  F64(full_coverage) * (1.0 - chance)
 }
 
 fn Forecast.estimate_forms(self, words: Words) -> F64 {

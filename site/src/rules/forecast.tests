@@ -7,6 +7,13 @@ test "holding an estimate within what's possible only rounds it" (recipe: Recipe
   expect F64(forecast.forms_at(words)).is_near(forecast.estimate_forms(words), 0.501)
 }
 
+test "keeping coverage from falling only rounds it down" (recipe: Recipe, step: u8) {
+  forecast = Forecast(recipe.samples()[each(0..4)])
+  words = forecast.sample.words() + 3 * forecast.sample.words() * Int(step) / 255
+  expect -1e-9 <= forecast.estimate_coverage(words) - F64(forecast.coverage_at(words)) <= 1.0
+  expect (forecast.coverage_at(words) == 10_000) == (forecast.sample.seen_once() == 0)
+}
+
 test "with no form seen once, nothing new is expected" {
   forecast = Forecast(Sample(Counts { words: 6, forms: 3, rare: [0, 3, 0, 0, 0, 0, 0, 0, 0, 0] }))
   expect forecast.coverage_at(24) == 10_000 and forecast.forms_at(24) == 3
