@@ -1,12 +1,15 @@
 // Works backward from a coverage goal to the size of collection that meets it.
 import ./doubts { doubt_about }
-import ./forecast { Coverage, Forecast, Words, full_coverage }
+import ./forecast { Coverage, Forecast, Words, coverage_never_falls, full_coverage }
 
 // No amount of text can be shown to cover everything, so 100% isn't a goal.
 pub type Goal = Coverage where 0 < it < full_coverage
 
 // Up to twice today's size, sound counts leave little for the model to decide.
 pub fn firm_limit(forecast: Forecast) -> Words {
+  spec today = forecast.sample.counts.words
+  claim result == if doubt_about(forecast) is none { 2 * today } else { today }
+
   if doubt_about(forecast) is none { 2 * forecast.sample.words() } else { forecast.sample.words() }
 }
 
@@ -44,6 +47,40 @@ pub fn plan_for(forecast: Forecast, goal: Goal) -> Plan {
   }
 
   :collect(enough, if enough <= firm_limit(forecast) { :firm } else { :rough })
+}
+
+// Nobody pays for more words than the goal takes, or gives up on one that's within reach.
+pub proof fn plan_is_smallest(forecast: Forecast, goal: Goal, size: Words) {
+  require forecast.sample.words() <= size <= 4 * forecast.sample.words()
+  claim (forecast.coverage_at(size) >= goal) == match plan_for(forecast, goal) {
+    :already_met => true
+    :collect(words, _) => size >= words
+    :too_distant => false
+  }
+
+  coverage_never_falls(forecast, size, forecast.horizon())
+  if plan_for(forecast, goal) is :collect(words, _) {
+    if size < words {
+      coverage_never_falls(forecast, size, words - 1)
+    } else {
+      coverage_never_falls(forecast, words, size)
+    }
+  }
+}
+
+// Raising a goal never makes it take fewer words, or makes its estimate more reliable.
+pub proof fn higher_goal_takes_no_less(forecast: Forecast, lower: Goal, higher: Goal) {
+  require lower <= higher
+  claim match (plan_for(forecast, lower), plan_for(forecast, higher)) {
+    (:already_met, _) | (_, :too_distant) => true
+    (:collect(fewer, nearer), :collect(more, farther)) =>
+      fewer <= more and (nearer is :firm or farther is :rough)
+    else => false
+  }
+
+  plan_is_smallest(forecast, lower, forecast.sample.words())
+  plan_is_smallest(forecast, higher, forecast.sample.words())
+  if plan_for(forecast, higher) is :collect(words, _) { plan_is_smallest(forecast, lower, words) }
 }
 
 // Round goals to compare, from just above today's coverage to the first that's too distant.

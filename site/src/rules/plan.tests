@@ -1,4 +1,4 @@
-import ./examples { interviews }
+import ./examples { interviews, pilot, shakespeare }
 import ./sample { Counts, Sample }
 import ./samples { Recipe }
 
@@ -34,6 +34,33 @@ test "a higher goal never takes less, and the best case never takes more" (recip
     expect before <= words and words_needed(forecast.best_case(), goal) <= words
     before = words
   }
+}
+
+fn chance_at(forecast: Forecast, words: Int) -> F64 {
+  growth = F64(words) / F64(forecast.sample.words()) - 1.0
+  forecast.sample.chance_of_new() * forecast.model.chance_left(growth)
+}
+
+test "every goal takes the size that the model's formula gives, to the word" {
+  forecast = Forecast(Sample(each(interviews, pilot, shakespeare)))
+  today = forecast.sample.words()
+  var before = 0
+  for goal in 1..10_000 {
+    words = words_needed(forecast, goal)
+    expect before <= words
+    before = words
+    if words == 0 or words > 4 * today { continue }
+
+    chance = F64(10_000 - goal) / 10_000.0
+    expect chance_at(forecast, words) <= chance < chance_at(forecast, words - 1)
+  }
+}
+
+// Coverage is 94.71% at twice the size.
+test "the last firm goal is the one that's met by twice the size" {
+  forecast = Forecast(Sample(interviews))
+  expect plan_for(forecast, 9471) is :collect(_, :firm)
+  expect plan_for(forecast, 9472) is :collect(_, :rough)
 }
 
 test "nearby goals are round, and end with one that's too distant" {
