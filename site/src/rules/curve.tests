@@ -16,7 +16,16 @@ test "a collection of one word has a curve" {
   expect discovery_curve(Forecast(Sample(one))).all(point => point.forms == point.words)
 }
 
-test "the estimates rise by themselves, so the curve hides no dip" (recipe: Recipe) {
+test "each point has the forms that are forecast for its size" (recipe: Recipe) {
   forecast = Forecast(recipe.samples()[each(0..4)])
   for point in discovery_curve(forecast) { expect point.forms == forecast.forms_at(point.words) }
+}
+
+test "the best case leaves from today, and never goes above the forecast" (recipe: Recipe) {
+  forecast = Forecast(recipe.samples()[each(0..4)])
+  (likely, best) = (discovery_curve(forecast), best_case_curve(forecast))
+  expect best.size == 151 and best[0] == likely[50]
+  for i, point in best {
+    expect point.words == likely[50 + i].words and point.forms <= likely[50 + i].forms
+  }
 }

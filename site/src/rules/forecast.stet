@@ -23,6 +23,8 @@ pub fn Forecast.new(sample: Sample) -> Forecast {
 
 // The forecast in which coverage rises fastest.
 pub fn Forecast.best_case(self) -> Forecast {
+  claim result.sample == @sample
+
   Forecast { sample: @sample, model: @model.best_case(@sample.counts.rare) }
 }
 

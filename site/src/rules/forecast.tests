@@ -1,3 +1,4 @@
+import ./curve { discovery_curve }
 import ./sample { Counts }
 import ./samples { Recipe }
 
@@ -5,6 +6,15 @@ test "holding an estimate within what's possible only rounds it" (recipe: Recipe
   forecast = Forecast(recipe.samples()[each(0..4)])
   words = forecast.horizon() * Int(step) / 255
   expect F64(forecast.forms_at(words)).is_near(forecast.estimate_forms(words), 0.501)
+}
+
+test "the estimates rise by themselves, so neither curve hides a dip" (recipe: Recipe) {
+  likely = Forecast(recipe.samples()[each(0..4)])
+  for forecast in [likely, likely.best_case()] {
+    for point in discovery_curve(forecast) {
+      expect F64(point.forms) == forecast.estimate_forms(point.words).round()
+    }
+  }
 }
 
 test "keeping coverage from falling only rounds it down" (recipe: Recipe, step: u8) {

@@ -1,6 +1,6 @@
 // The discovery curve. Its lines are a stretched SVG, and its labels and dots are HTML, so that
 // they keep their size and shape at any width.
-import ../rules/curve { Point, discovery_curve, last_index, today_index }
+import ../rules/curve { Point, best_case_curve, discovery_curve, last_index, point_at, today_index }
 import ../rules/forecast { Forecast }
 import ../rules/numbers { percent }
 import ../rules/plan { firm_limit, plan_for }
@@ -43,10 +43,10 @@ pub view Chart(outlook: Forecast) {
     >
       <Zones frame={@frame} outlook={outlook}/>
       <Axes frame={@frame}/>
-      <Lines frame={@frame} points={@points} fewest={discovery_curve(outlook.best_case())}/>
+      <Lines frame={@frame} points={@points} fewest={best_case_curve(outlook)}/>
       <Marker frame={@frame} point={@points[today_index]} kind="today" label="Today"/>
       if worksheet.goal is some(goal) and plan_for(outlook, goal) is :collect(words, _) {
-        point = Point { words, forms: outlook.forms_at(words) }
+        point = point_at(outlook, words)
         <Marker frame={@frame} point={point} kind="target" label="{percent(goal)} goal"/>
       }
       if @probed is some(index) {
@@ -104,7 +104,7 @@ view Axes(frame: Plot) {
 view Lines(frame: Plot, points: [Point], fewest: [Point]) {
   <svg viewBox="0 0 100 100" preserveAspectRatio="none" aria-hidden="true">
     ahead = frame.outline(points[today_index..])
-    <polygon class="band" points="{ahead} {frame.outline(fewest[today_index..].reversed())}"/>
+    <polygon class="band" points="{ahead} {frame.outline(fewest.reversed())}"/>
     <polyline class="past" points={frame.outline(points[..today_index + 1])}/>
     <polyline class="future" points={ahead}/>
   </svg>
