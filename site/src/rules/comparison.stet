@@ -2,6 +2,7 @@
 import csv
 import fields
 import ./budget { Rates }
+import ./extension { extension_to }
 import ./forecast { Forecast }
 import ./numbers
 import ./plan { Goal, nearby_goals, plan_for }
@@ -37,16 +38,14 @@ fn option_for(forecast: Forecast, goal: Goal, rates: Rates?) -> Option {
     :too_distant => return Option { goal, verdict: plan.verdict(found) }
   }
 
-  words = size - forecast.sample.words()
-  budget = rates.map(known => known.budget_for(words))
-  forms = forecast.forms_at(size) - forecast.sample.forms()
+  added = extension_to(forecast, size, rates)
   Option {
     goal,
     verdict: plan.verdict(found),
-    words,
-    forms,
-    hours: budget?.hours,
-    cost: budget?.total,
+    words: added.words,
+    forms: added.forms,
+    hours: added.budget?.hours,
+    cost: added.budget?.total,
   }
 }
 

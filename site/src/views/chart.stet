@@ -1,6 +1,7 @@
 // The discovery curve. Its lines are a stretched SVG, and its labels and dots are HTML, so that
 // they keep their size and shape at any width.
 import ../rules/curve { Point, best_case_curve, discovery_curve, last_index, point_at, today_index }
+import ../rules/extension { extension_to }
 import ../rules/forecast { Forecast }
 import ../rules/numbers { percent }
 import ../rules/plan { firm_limit, plan_for }
@@ -65,15 +66,14 @@ pub view Chart(outlook: Forecast) {
 
 fn describe(outlook: Forecast, point: Point) -> Text {
   (words, forms) = (point.words.with_noun("word"), point.forms.with_noun("form"))
-  added = point.words - outlook.sample.words()
-  if added < 0 { return "At {words}: about {forms}." }
+  today = outlook.sample.words()
+  if point.words < today { return "At {words}: about {forms}." }
 
   coverage = percent(outlook.coverage_at(point.words))
-  if added == 0 { return "Today: {words}, {forms} and {coverage} coverage." }
+  if point.words == today { return "Today: {words}, {forms} and {coverage} coverage." }
 
   estimate = "At {words}: about {forms} and {coverage} coverage"
-  rates = worksheet.rates else return "{estimate}."
-  budget = rates.budget_for(added)
+  budget = extension_to(outlook, point.words, worksheet.rates).budget else return "{estimate}."
   "{estimate}, for {budget.hours.with_noun("hour")} and {worksheet.money(budget.total)}."
 }
 

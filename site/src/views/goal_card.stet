@@ -1,4 +1,5 @@
 // The coverage goal, and what it would take.
+import ../rules/extension { extension_to }
 import ../rules/forecast { Forecast, Words, full_coverage, horizon_multiple }
 import ../rules/numbers { percent }
 import ../rules/plan { Goal, Reliability, firm_limit, plan_for }
@@ -72,7 +73,7 @@ view GoalSlider(outlook: Forecast) {
 }
 
 view Estimate(outlook: Forecast, goal: Goal, words: Words, reliability: Reliability) {
-  live added = words - outlook.sample.words()
+  live added = extension_to(outlook, words, worksheet.rates)
   live multiple = (F64(words) / F64(outlook.sample.words())).to_fixed(2)
 
   <p id="verdict" role="status">
@@ -84,24 +85,19 @@ view Estimate(outlook: Forecast, goal: Goal, words: Words, reliability: Reliabil
     }
   </p>
   <dl class="figures">
-    <div><dt>"More words"</dt><dd>{@added.with_commas()}</dd></div>
-    <div>
-      <dt>"New forms"</dt>
-      <dd>{(outlook.forms_at(words) - outlook.sample.forms()).with_commas()}</dd>
-    </div>
-    if worksheet.rates is some(rates) {
-      budget = rates.budget_for(@added)
+    <div><dt>"More words"</dt><dd>{@added.words.with_commas()}</dd></div>
+    <div><dt>"New forms"</dt><dd>{@added.forms.with_commas()}</dd></div>
+    if @added.budget is some(budget) {
       <div><dt>"Recording"</dt><dd>{budget.hours.with_noun("hour")}</dd></div>
       <div><dt>"Cost"</dt><dd>{money(budget.total)}</dd></div>
     }
   </dl>
   <p id="breakdown" class="muted">
-    if worksheet.rates is some(rates) {
-      budget = rates.budget_for(@added)
+    if @added.budget is some(budget) {
       "That's {money(budget.recording)} to record and {money(budget.transcription)} to transcribe."
       if plan_for(outlook.best_case(), goal) is :collect(fewest, _) {
-        best = rates.budget_for(fewest - outlook.sample.words())
-        if best.hours < budget.hours {
+        least = extension_to(outlook.best_case(), fewest, worksheet.rates)
+        if least.budget is some(best) and best.hours < budget.hours {
           " In the best case, {best.hours.with_noun("hour")} and {money(best.total)} would do."
         }
       }
