@@ -85,6 +85,11 @@ pub proof fn higher_goal_takes_no_less(forecast: Forecast, lower: Goal, higher: 
 
 // Round goals to compare, from just above today's coverage to the first that's too distant.
 pub fn nearby_goals(forecast: Forecast) -> List<Goal> {
+  claim every goal in result { goal > forecast.coverage_today() }
+  claim every later in 0..result.size {
+    every earlier in 0..later { result[earlier] < result[later] }
+  }
+
   (today, farthest) = (forecast.coverage_today(), forecast.coverage_at(forecast.horizon()))
   step = [1, 2, 5, 10, 20, 50, 100, 200, 500, 1000].first_where(
     size => size * 7 >= farthest - today

@@ -1,0 +1,30 @@
+import ./examples { interviews }
+import ./sample { Sample }
+import ./samples { Recipe }
+
+test "the table is short, and only its last round goal is too distant" (recipe: Recipe) {
+  forecast = Forecast(recipe.samples()[each(0..4)])
+  rows = compare(forecast, none, Rates {
+    words_per_hour: 100,
+    recording: 100_000_000,
+    transcription: 100_000_000,
+  })
+
+  expect rows.size <= 8
+  for i, row in rows { expect i == rows.size - 1 or (row.cost else 0) > 0 }
+}
+
+test "without rates, the download has words and forms, and leaves the price blank" {
+  text = to_csv(compare(Forecast(Sample(interviews)), 9_999, none), " ")
+  expect text.starts_with("\u{feff}Coverage")
+  expect text.lines() == [
+    "Coverage goal (%),Reliability,More words,New forms,Hours,Cost",
+    "93.5,Firm estimate,62574,4155,,",
+    "94,Firm estimate,199232,12679,,",
+    "94.5,Firm estimate,384999,23336,,",
+    "95,Rough estimate,644726,36934,,",
+    "95.5,Rough estimate,1020348,54716,,",
+    "96,Too distant to estimate reliably,,,,",
+    "99.99,Too distant to estimate reliably,,,,",
+  ]
+}
