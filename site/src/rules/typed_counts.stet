@@ -1,7 +1,7 @@
 // The counts as they stand in the form, and what to say when they can't be used.
 import json { Json }
 import ./numbers
-import ./sample { Contradiction, Count, Counts, Sample, rare_limit }
+import ./sample { Contradiction, Count, Counts, Sample, is_possible, rare_limit }
 
 pub data TypedCounts {
   words: Text = "",
@@ -31,6 +31,17 @@ pub fn count_problem(typed: Str) -> Text? {
 }
 
 pub fn TypedCounts.counts(self) -> Counts? {
+  // Each count comes from its own field, and none is made up for a field that can't be read.
+  claim if result is some(found) {
+    read_count(@words) == found.words
+      and read_count(@forms) == found.forms
+      and every i in 0..rare_limit { read_count(@rare[i]) == found.rare[i] }
+  } else {
+    read_count(@words) is none
+      or read_count(@forms) is none
+      or any i in 0..rare_limit { read_count(@rare[i]) is none }
+  }
+
   var counts = Counts {
     words: try read_count(@words),
     forms: try read_count(@forms),
@@ -45,6 +56,8 @@ pub fn TypedCounts.counts(self) -> Counts? {
 // answer.
 pub fn TypedCounts.reading(self) -> Reading {
   claim if result is :accepted(found) { @counts() == found.counts }
+  claim (result is :accepted(_)) == (@counts() is some(entered) and is_possible(entered))
+  claim (result is :impossible(_, _)) == (@counts() is some(entered) and not is_possible(entered))
 
   counts = @counts() else {
     var fields: List<Text> = [@words, @forms]
