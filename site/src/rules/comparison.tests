@@ -2,7 +2,7 @@ import ./examples { interviews }
 import ./sample { Sample }
 import ./samples { Recipe }
 
-test "the table is short, and only its last round goal is too distant" (recipe: Recipe) {
+test "the table is short, and every row before its last has a price" (recipe: Recipe) {
   forecast = Forecast(recipe.samples()[each(0..4)])
   rows = compare(forecast, none, Rates {
     words_per_hour: 100,

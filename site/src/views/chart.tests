@@ -1,4 +1,6 @@
 import test_tabs { BrowserTab, css, open_tab }
+import ../rules/examples { interviews, pilot, shakespeare }
+import ../rules/sample { Counts, Sample }
 import ../steps { enter_counts }
 
 with test_tabs
@@ -17,6 +19,54 @@ test "the two lines run from the origin, meet at today, and end at the horizon" 
 
   // Chao's curve ends at 108,494 forms.
   expect drawn_points(tab, "svg .band")[future.size] == "83.33,28.99"
+}
+
+// Counts that halve each time give a model whose figures can be worked out by hand.
+const halving = Counts {
+  words: 1_000_000_000_000,
+  forms: 410_000_000_000,
+  rare: [
+    204_800_000_000, 102_400_000_000, 51_200_000_000, 25_600_000_000, 12_800_000_000, 6_400_000_000,
+    3_200_000_000, 1_600_000_000, 800_000_000, 400_000_000,
+  ],
+}
+
+const one_word = Counts { words: 1, forms: 1, rare: [1, 0, 0, 0, 0, 0, 0, 0, 0, 0] }
+const nothing_new = Counts { words: 777, forms: 9, rare: [0, 3, 0, 0, 0, 0, 0, 0, 0, 0] }
+
+fn positions(tab: BrowserTab, line: Str) -> List<(F64, F64)> {
+  drawn_points(tab, line).map(point => {
+    (x, y) = point.cut(',')
+    (x.to_float() else panic("x isn't a number"), y?.to_float() else panic("y isn't a number"))
+  })
+}
+
+// The plot is 4.8 times as wide as today's words, and a quarter higher than the forecast's end.
+test "every point of each line is drawn where it belongs, and no line falls" {
+  counts = each(interviews, pilot, shakespeare, halving, one_word, nothing_new)
+  tab = open_tab("/")
+  enter_counts(tab, counts.words, counts.forms, counts.rare.map(count => Int(count)))
+  (past, future, band) =
+    (positions(tab, "svg .past"), positions(tab, "svg .future"), positions(tab, "svg .band"))
+  expect (past.size, future.size, band.size) == (51, 151, 302)
+  expect band[..151] == future
+  expect past.last() == future.first() and band.last() == future.first()
+
+  likely = Forecast(Sample(counts))
+  (width, height) = (4.8 * F64(counts.words), 1.25 * F64(likely.forms_at(4 * counts.words)))
+  expect future[0].1.is_near(100.0 - 100.0 * F64(counts.forms) / height, 0.0051)
+  for (line, start, forecast) in [
+    (past, 0, likely),
+    (future, 50, likely),
+    (band[151..].reversed(), 50, likely.best_case()),
+  ] {
+    for i, (x, y) in line {
+      words = counts.words * (start + i) / 50
+      expect x.is_near(100.0 * F64(words) / width, 0.0051)
+      expect y.is_near(100.0 - 100.0 * F64(forecast.forms_at(words)) / height, 0.0051)
+      expect i == 0 or (line[i - 1].0 <= x and line[i - 1].1 >= y)
+    }
+  }
 }
 
 fn center(tab: BrowserTab, target: Str) -> (F64, F64) {
@@ -73,4 +123,28 @@ test "the smallest and the largest collections are drawn" {
   expect tab.texts(css("#readout")) == ["Today: 1 word, 1 form and 0% coverage."]
   enter_counts(tab, 1_000_000_000_000, 1_000_000_000_000, [1_000_000_000_000])
   expect tab.texts(css(".x-tick")) == ["0", "1T", "2T", "3T", "4T"]
+}
+
+// The halving counts add 1.2 times the forms seen once, and leave 0.16 of today's chance.
+test "the largest bill is exact, though a float couldn't hold it" {
+  tab = open_tab("/")
+  enter_counts(tab, halving.words, halving.forms, halving.rare.map(count => Int(count)))
+  tab.type("Words spoken", "101")
+  tab.type("Cost to record", "99,999,999")
+  tab.type("Cost to transcribe", "99,999,998")
+  for _ in 0..30 { tab.press_in(css(".plot"), "right") }
+
+  // The model is fitted by a search, which gets the forms right to seven digits.
+  readout = tab.texts(css("#readout"))[0]
+  expect readout.starts_with("At 4,000,000,000,000 words: about 655,760,0")
+  expect readout.ends_with(
+    "96.72% coverage, for 29,702,970,298 hours and 5,940,593,970,491,089,106 ISK."
+  )
+}
+
+test "the readout has no price while a rate can't be read" {
+  tab = open_tab("/")
+  tab.type("Words spoken", "")
+  for _ in 0..10 { tab.press_in(css(".plot"), "right") }
+  expect tab.texts(css("#readout")) == ["At 972,000 words: about 77,543 forms and 94.71% coverage."]
 }

@@ -26,6 +26,26 @@ test "the chosen goal has a row, and a row's button chooses its goal" {
   expect tab.texts(css("tbody [aria-pressed=true]")) == ["95.5%"]
 }
 
+test "each row has the verdict and figures that the card gives its goal" {
+  tab = open_tab("/")
+  tab.click("Examples")
+  tab.click(each("Interview archive", "Pilot study", "Shakespeare"))
+  goals = cells(tab, 1)
+  expect goals.size >= 4
+  for i, goal in goals {
+    tab.click("Aim for {goal}")
+    expect tab.texts(css("#verdict .badge")) == [cells(tab, 2)[i]]
+    figures = [3, 4, 5, 6].map(position => cells(tab, position)[i])
+    if i < goals.size - 1 {
+      expect tab.texts(css(".figures dd"))
+          .map(text => text.replace(" hours", "").replace(" hour", ""))
+        == figures
+    } else {
+      expect tab.count(css(".figures")) == 0 and figures == ["–", "–", "–", "–"]
+    }
+  }
+}
+
 test "the download has the table's figures" {
   tab = open_tab("/")
   tab.type("Coverage goal (%)", "90")
