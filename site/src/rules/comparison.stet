@@ -62,6 +62,7 @@ pub fn compare(forecast: Forecast, chosen: Goal?, rates: Rates?) -> List<Option>
   claim every i in 1..result.size { result[i - 1].goal < result[i].goal }
 
   claim every row in result { follows_its_plan(row, forecast, rates) }
+  claim never panics except ["deep recursion"]
 
   var goals = nearby_goals(forecast)
   if chosen is some(goal) and not goals.has(goal) { goals.push(goal) }

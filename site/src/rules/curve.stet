@@ -28,6 +28,8 @@ pub fn discovery_curve(forecast: Forecast) -> List<Point> {
     point.words == today.words * i / 50 and point.forms == forecast.forms_at(point.words)
   }
 
+  claim never panics except ["deep recursion"]
+
   var points: List<Point> = [point_at(forecast, 0)]
   for i in 1..=last_index {
     words = forecast.sample.words() * i / today_index

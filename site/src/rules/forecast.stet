@@ -102,7 +102,8 @@ fn Forecast.forms_ahead(self) -> Span {
 
 // The model's formulas only rise, but their floats could round down from one word to the next. So
 // the estimate at the middle of a span is a ceiling for the sizes before it and a floor for those
-// after, and so on in each half. Estimates that are already in order aren't changed.
+// after, and so on in each half. Estimates that are already in order aren't changed. The largest
+// span takes 42 calls.
 fn Forecast.steadied(self, figure: Figure, span: Span, words: Words) -> Words {
   require span.first <= words <= span.last
   decreases span.last - span.first

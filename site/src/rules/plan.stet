@@ -36,6 +36,8 @@ pub fn plan_for(forecast: Forecast, goal: Goal) -> Plan {
       and (reliability is :firm) == (words <= 2 * today.words and doubt_about(forecast) is none)
   }
 
+  claim never panics except ["deep recursion"]
+
   if forecast.coverage_today() >= goal { return :already_met }
   if forecast.coverage_at(forecast.horizon()) < goal { return :too_distant }
 
