@@ -80,8 +80,6 @@ pub proof fn higher_goal_takes_no_less(forecast: Forecast, lower: Goal, higher: 
     else => false
   }
 
-  plan_is_smallest(forecast, lower, forecast.sample.words())
-  plan_is_smallest(forecast, higher, forecast.sample.words())
   if plan_for(forecast, higher) is :collect(words, _) { plan_is_smallest(forecast, lower, words) }
 }
 
