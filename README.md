@@ -25,20 +25,28 @@ The chance of a new form is Good and Turing's: the forms seen once, divided by t
 
 ## The rules that it keeps
 
-These are **proved** for all counts up to a trillion, in site/src/rules.
+These are **proved** for all counts up to a trillion, in site/src/rules. The proofs are about the figures that the views are given, and stop before anything is drawn. They show that the figures agree with the forecast and with each other, and not that the forecast is right.
 
-- **Impossible counts are refused, and no others.** The rare counts can't imply more forms or words than the collection holds, and each remaining form needs 11 words. An empty collection, or words left over with no form to belong to, is refused too. The true counts of a collection are always accepted.
-- **The curve's points pass exactly through today's totals, and never fall.** They never show more forms than words, or more new forms than new words. That holds because the estimates are kept within those bounds. That the bounds do no more than round them is only tested.
-- **A goal is too distant exactly when the forecast at four times today's size misses it,** and its row in the comparison then has no figures.
-- **A goal is already met exactly when today's coverage reaches it.** For any other goal within reach, the size that's given meets it by the forecast, and one word less wouldn't.
-- **An estimate is firm only up to twice today's size, and if no doubt was found about the counts.** A doubt is raised by fewer than 50 forms seen once, or twice, by a first count that's less than 1.5 times the second, and by a count that's far from the fitted model. Finding that last kind is only tested.
-- **The hours are the fewest whole ones that hold the words,** and the cost is those hours at the two prices.
+- **Impossible counts are refused, and no others.** The rare counts can't imply more forms or words than the collection holds, and each remaining form needs 11 words. An empty collection, or words left over with no form to belong to, is refused too. The true counts of any other collection are accepted. The form follows the same rule, and takes each count from its own field.
+- **Neither coverage nor the number of forms ever falls as the collection grows,** from today to four times its size, and for forms also from nothing to today. There are never more forms than words, or more new forms than new words. That holds because the model's estimates are kept in order and within those bounds. That this does no more than round them is only tested.
+- **The curve's points run from nothing, pass exactly through today's totals, and never fall.** The goal's marker is never below a point to its left, or above one to its right. The best case's edge of the band starts at today's totals and never falls either.
+- **A goal is too distant exactly when no size up to four times today's meets it,** and its row in the comparison then has no figures.
+- **A goal is already met exactly when today's coverage reaches it.** Any other goal within reach gets the smallest size that meets it by the forecast.
+- **A higher goal never takes fewer words or hours, costs less or brings fewer new forms,** and its estimate is never the more reliable one.
+- **An estimate is firm exactly when it's within twice today's size, and there's no doubt about the counts.** A doubt is raised by fewer than 50 forms seen once, or twice, by a first count that's less than 1.5 times the second, and by a count that's far from the fitted model. Finding that last kind is only tested.
+- **Only the added words are paid for.** The hours are the fewest whole ones that hold them, and the cost is those hours at the two prices. The goal card, the table and the curve's readout get these from one function.
+- **The comparison has one row for the chosen goal and for each round one, in order.** Every row's verdict, words, forms, hours and cost are those of its goal's plan. The round goals are above today's coverage, but how they're picked is only tested.
+- **Working out a plan, the curve or the comparison from a fitted model never overflows or fails a guard.** That leaves out running short of stack, in a recursion that's at most 42 calls deep.
 
-The rest is **only tested**.
+One rule is **checked at run time**: a view can't ask for a figure beyond four times today's size, or for the coverage or cost of a collection that's smaller than today's.
 
-- The forecast's own figures are compared with a separate calculation, with Good and Toulmin's series, and with made-up languages whose true answers are known.
-- Reading typed numbers, and splitting text into forms. A blank count is never taken for a zero.
-- All that the page shows. Page tests read back the figures, the labels, the curve against its axes, the table and the download, and try saving, Undo and links.
+The rest is **only tested**. Each generated collection is tried with unrelated counts and with counts that taper by Zipf's law, and both are tried again at about a trillion words.
+
+- Fitting the model, the chance of a new word, and the forecast's own figures. They're compared with a separate calculation, with Good and Toulmin's series, and with made-up languages whose true answers are known.
+- That the best case never takes more words than the forecast, or shows more forms.
+- The allowance for an uneven count, at both its edges, and every dropped digit in the rare counts of two examples.
+- Reading typed numbers, goals and prices, and splitting text into forms. A blank count is never taken for a zero.
+- All that the page shows. Page tests read back the figures, the labels, every point of the lines and the band for six collections, the markers against the axes, each row of the table against the goal card, and the download. They also try saving, Undo and links.
 
 ## Stet's parts
 
