@@ -128,3 +128,13 @@ test "each count's bar is in proportion to it" {
   widths = [0, 1, 2].map(i => tab.bounding_box(css("#rare-{i} + .bar")).width)
   expect widths[1].is_near(widths[0] / 4.0, 0.5) and widths[2].is_near(widths[0] / 10.0, 0.5)
 }
+
+test "a goal that only a doubted count meets isn't called met, on the page or in the download" {
+  tab = open_tab("/")
+  tab.type("Once", "3,298")
+  expect tab.texts(css("#verdict .badge")) == ["Seems met, but the counts are in doubt"]
+  expect not tab.has_text(css("#verdict"), "needs no more recording")
+  tab.click("Download CSV")
+  text = tab.downloads()[0].text()
+  expect text.lines()[1] == `95,"Seems met, but the counts are in doubt",0,0,0,0`
+}
