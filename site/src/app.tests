@@ -138,3 +138,16 @@ test "a goal that only a doubted count meets isn't called met, on the page or in
   text = tab.downloads()[0].text()
   expect text.lines()[1] == `95,"Seems met, but the counts are in doubt",0,0,0,0`
 }
+
+test "whatever the doubt and the goal, nothing looks sure, and size isn't blamed for it" {
+  (field, typed) = each(("Once", "0"), ("Twice", "49"), ("Once", "3298"), ("4 times", "139"))
+  tab = open_tab("/")
+  sure = css(".badge.success, .badge.primary, .firm")
+  expect tab.count(sure) == 5
+  tab.type(field, typed)
+  for goal in ["50", "93.22", "99.4", "99.99"] {
+    tab.type("Coverage goal (%)", goal)
+    expect tab.count(sure) == 0
+    expect tab.has_text(css("#verdict"), "in doubt") or tab.has_text(css("#verdict"), "Too distant")
+  }
+}

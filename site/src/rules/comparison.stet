@@ -2,6 +2,7 @@
 import csv
 import fields
 import ./budget { Rates }
+import ./doubts { doubt_about }
 import ./extension { extension_to, larger_takes_no_less }
 import ./forecast { Forecast, Words }
 import ./numbers
@@ -63,6 +64,15 @@ pub fn compare(forecast: Forecast, chosen: Goal?, rates: Rates?) -> List<Option>
 
   claim every row in result { follows_its_plan(row, forecast, rates) }
   claim never panics except ["deep recursion"]
+
+  // A row can be read apart from the page and its warning, so doubted counts never sound sure.
+  claim if doubt_about(forecast) is not none {
+    every row in result {
+      row.verdict == "Seems met, but the counts are in doubt"
+        or row.verdict == "Rough estimate"
+        or row.verdict == "Too distant to estimate reliably"
+    }
+  }
 
   var goals = nearby_goals(forecast)
   if chosen is some(goal) and not goals.has(goal) { goals.push(goal) }
