@@ -31,7 +31,7 @@ These are **proved** for all counts up to a trillion, in site/src/rules. The pro
 - **Neither coverage nor the number of forms ever falls as the collection grows,** from today to four times its size, and for forms also from nothing to today. There are never more forms than words, or more new forms than new words. That holds because the model's estimates are kept in order and within those bounds. That this does no more than round them is only tested.
 - **The curve's points run from nothing, pass exactly through today's totals, and never fall.** The goal's marker is never below a point to its left, or above one to its right. The best case's edge of the band starts at today's totals and never falls either.
 - **A goal is too distant exactly when no size up to four times today's meets it,** and its row in the comparison then has no figures.
-- **A goal is already met exactly when today's coverage reaches it.** Any other goal within reach gets the smallest size that meets it by the forecast.
+- **A goal is already met exactly when today's coverage reaches it.** If there's a doubt about the counts, it only "seems met". Any other goal within reach gets the smallest size that meets it by the forecast.
 - **A higher goal never takes fewer words or hours, costs less or brings fewer new forms,** and its estimate is never the more reliable one.
 - **An estimate is firm exactly when it's within twice today's size, and there's no doubt about the counts.** A doubt is raised by fewer than 50 forms seen once, or twice, by a first count that's less than 1.5 times the second, and by a count that's far from the fitted model. Finding that last kind is only tested.
 - **Only the added words are paid for.** The hours are the fewest whole ones that hold them, and the cost is those hours at the two prices. The goal card, the table and the curve's readout get these from one function.

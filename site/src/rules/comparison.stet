@@ -23,7 +23,9 @@ pub Option is fields.Fields
 // This spells out the labels and the sums, so that it shares neither with the code.
 pub spec fn follows_its_plan(row: Option, forecast: Forecast, rates: Rates?) -> Bool {
   match plan_for(forecast, row.goal) {
-    :already_met => row.verdict == "Already met"
+    :already_met(:firm) => row.verdict == "Already met"
+      and has_figures_for(row, forecast, forecast.sample.counts.words, rates)
+    :already_met(:rough) => row.verdict == "Seems met, but the counts are in doubt"
       and has_figures_for(row, forecast, forecast.sample.counts.words, rates)
     :collect(size, :firm) =>
       row.verdict == "Firm estimate" and has_figures_for(row, forecast, size, rates)
@@ -89,7 +91,7 @@ fn option_for(forecast: Forecast, goal: Goal, rates: Rates?) -> Option {
 
   found = plan_for(forecast, goal)
   size = match found {
-    :already_met => forecast.sample.words()
+    :already_met(_) => forecast.sample.words()
     :collect(words, _) => words
     :too_distant => return Option { goal, verdict: plan.verdict(found) }
   }

@@ -15,18 +15,27 @@ pub fn firm_limit(forecast: Forecast) -> Words {
 
 pub type Reliability = firm | rough
 
-pub type Plan = already_met | collect(words: Words, reliability: Reliability) | too_distant
+pub type Plan =
+  | already_met(Reliability)
+  | collect(words: Words, reliability: Reliability)
+  | too_distant
 
 pub table verdict(plan: Plan) -> Str {
-  :already_met        => "Already met"
-  :collect(_, :firm)  => "Firm estimate"
-  :collect(_, :rough) => "Rough estimate"
-  :too_distant        => "Too distant to estimate reliably"
+  :already_met(:firm)  => "Already met"
+  :already_met(:rough) => "Seems met, but the counts are in doubt"
+  :collect(_, :firm)   => "Firm estimate"
+  :collect(_, :rough)  => "Rough estimate"
+  :too_distant         => "Too distant to estimate reliably"
 }
 
 pub fn plan_for(forecast: Forecast, goal: Goal) -> Plan {
   spec today = forecast.sample.counts
-  claim (result is :already_met) == (10_000 * (today.words - today.rare[0]) >= goal * today.words)
+  claim (result is :already_met(_))
+    == (10_000 * (today.words - today.rare[0]) >= goal * today.words)
+  claim if result is :already_met(reliability) {
+    (reliability is :firm) == (doubt_about(forecast) is none)
+  }
+
   claim (result is :too_distant) == (forecast.coverage_at(4 * today.words) < goal)
 
   // A plan stays near the evidence, meets its goal, and wouldn't with one word less.
@@ -38,7 +47,10 @@ pub fn plan_for(forecast: Forecast, goal: Goal) -> Plan {
 
   claim never panics except ["deep recursion"]
 
-  if forecast.coverage_today() >= goal { return :already_met }
+  if forecast.coverage_today() >= goal {
+    return :already_met(if doubt_about(forecast) is none { :firm } else { :rough })
+  }
+
   if forecast.coverage_at(forecast.horizon()) < goal { return :too_distant }
 
   var too_few: Words = forecast.sample.words()
@@ -55,7 +67,7 @@ pub fn plan_for(forecast: Forecast, goal: Goal) -> Plan {
 pub proof fn plan_is_smallest(forecast: Forecast, goal: Goal, size: Words) {
   require forecast.sample.words() <= size <= 4 * forecast.sample.words()
   claim (forecast.coverage_at(size) >= goal) == match plan_for(forecast, goal) {
-    :already_met => true
+    :already_met(_) => true
     :collect(words, _) => size >= words
     :too_distant => false
   }
@@ -74,7 +86,7 @@ pub proof fn plan_is_smallest(forecast: Forecast, goal: Goal, size: Words) {
 pub proof fn higher_goal_takes_no_less(forecast: Forecast, lower: Goal, higher: Goal) {
   require lower <= higher
   claim match (plan_for(forecast, lower), plan_for(forecast, higher)) {
-    (:already_met, _) | (_, :too_distant) => true
+    (:already_met(_), _) | (_, :too_distant) => true
     (:collect(fewer, nearer), :collect(more, farther)) =>
       fewer <= more and (nearer is :firm or farther is :rough)
     else => false

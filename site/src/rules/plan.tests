@@ -5,7 +5,7 @@ import ./samples { Recipe }
 // The sizes come from solving the model's formula for the growth, outside this program.
 test "goals go from met, through firm and rough, to too distant" {
   forecast = Forecast(Sample(interviews))
-  expect plan_for(forecast, 9321) == :already_met
+  expect plan_for(forecast, 9321) == :already_met(:firm)
   expect plan_for(forecast, 9322) is :collect(_, :firm)
   expect plan_for(forecast, 9450) == :collect(870_999, :firm)
   expect plan_for(forecast, 9500) == :collect(1_130_726, :rough)
@@ -20,7 +20,7 @@ test "if no form has ever come twice, every goal is too distant" {
 
 fn words_needed(forecast: Forecast, goal: Goal) -> Int {
   match plan_for(forecast, goal) {
-    :already_met => 0
+    :already_met(_) => 0
     :collect(words, _) => words
     :too_distant => Int.max_value()
   }

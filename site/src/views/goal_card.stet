@@ -1,4 +1,5 @@
 // The coverage goal, and what it would take.
+import ../rules/doubts { doubt_about }
 import ../rules/extension { extension_to }
 import ../rules/forecast { Forecast, Words, full_coverage, horizon_multiple }
 import ../rules/numbers { percent }
@@ -24,7 +25,7 @@ pub view GoalCard(outlook: Forecast) {
     <div class="answer" tabindex="-1">
       if worksheet.goal is some(goal) {
         match plan_for(outlook, goal) {
-          :already_met => <AlreadyMet outlook={outlook}/>
+          :already_met(reliability) => <AlreadyMet outlook={outlook} reliability={reliability}/>
           :collect(words, reliability) => <Estimate
             outlook={outlook}
             goal={goal}
@@ -46,15 +47,20 @@ pub view GoalCard(outlook: Forecast) {
 // The track runs from today's coverage to a little past the horizon, and is colored by reliability.
 // A browser clamps a slider's value to its range, so each new range gets a new slider.
 view GoalSlider(outlook: Forecast) {
-  live firm = outlook.coverage_at(firm_limit(outlook))
+  live firm = if doubt_about(outlook) is none {
+    outlook.coverage_at(firm_limit(outlook))
+  } else {
+    @low
+  }
+
   live farthest = outlook.coverage_at(outlook.horizon())
   live low = outlook.coverage_today().clamp(1, full_coverage - 2)
   live high = (@farthest + (@farthest - @low) / 4 + 1).clamp(@low + 1, full_coverage - 1)
 
   <div class="goal-slider">
     <div class="track">
-      <span class="firm" style.flex-grow={max(@firm - @low, 0)}></span>
-      <span class="rough" style.flex-grow={@farthest - @firm}></span>
+      if @firm > @low { <span class="firm" style.flex-grow={@firm - @low}></span> }
+      <span class="rough" style.flex-grow={max(@farthest - @firm, 0)}></span>
       <span class="distant" style.flex-grow={max(@high - @farthest, 0)}></span>
     </div>
     <input
@@ -81,6 +87,9 @@ view Estimate(outlook: Forecast, goal: Goal, words: Words, reliability: Reliabil
     " The collection would be {@multiple} times its size, "
     match reliability {
       :firm => "which today's counts can speak for."
+      :rough
+        if doubt_about(outlook)
+          is not none => "but the counts are in doubt, as the warning above says."
       :rough => "so count again partway."
     }
   </p>
@@ -107,10 +116,14 @@ view Estimate(outlook: Forecast, goal: Goal, words: Words, reliability: Reliabil
   </p>
 }
 
-view AlreadyMet(outlook: Forecast) {
+view AlreadyMet(outlook: Forecast, reliability: Reliability) {
   <p id="verdict" role="status">
-    <Verdict found={:already_met}/>
-    " The collection covers {percent(outlook.coverage_today())} today, so this goal needs no more recording."
+    <Verdict found={:already_met(reliability)}/>
+    today = percent(outlook.coverage_today())
+    match reliability {
+      :firm => " The collection covers {today} today, so this goal needs no more recording."
+      :rough => " They put coverage at {today} today. Read the warning above before you stop recording."
+    }
   </p>
 }
 

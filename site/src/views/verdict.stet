@@ -5,8 +5,9 @@ pub view Verdict(found: Plan) {
 }
 
 table tone(found: Plan) -> Literal {
-  :already_met        => "success"
-  :collect(_, :firm)  => "primary"
-  :collect(_, :rough) => "warning"
-  :too_distant        => "danger"
+  :already_met(:firm)  => "success"
+  :already_met(:rough) => "warning"
+  :collect(_, :firm)   => "primary"
+  :collect(_, :rough)  => "warning"
+  :too_distant         => "danger"
 }
