@@ -23,3 +23,13 @@ test "clearing twice can be undone, and that leaves the prices alone" {
   tab.click("Undo")
   expect tab.value("Once") == "33000" and tab.value("Currency") == "EUR"
 }
+
+test "Undo asks before it erases counts that were typed afterward" {
+  tab = open_tab("/")
+  tab.click("Clear")
+  tab.type("Words in all", "777")
+  tab.click("Undo")
+  expect tab.value("Words in all") == "777"
+  tab.click("Undo anyway")
+  expect tab.value("Words in all") == "486,000"
+}
