@@ -1,4 +1,4 @@
-import test_tabs { css, open_tab }
+import test_tabs { BrowserTab, css, open_tab }
 
 with test_tabs
 
@@ -32,4 +32,37 @@ test "Undo asks before it erases counts that were typed afterward" {
   expect tab.value("Words in all") == "777"
   tab.click("Undo anyway")
   expect tab.value("Words in all") == "486,000"
+}
+
+fn replace_counts_by(tab: BrowserTab, button: Str) {
+  tab.click(button)
+  if button == "Examples" { tab.click("Shakespeare") }
+  if button == "Count a text" {
+    tab.type("Paste transcripts", "já já nei")
+    tab.click("Use these counts")
+  }
+}
+
+test "Undo takes nothing unasked that was entered later, in any field or tab" {
+  set_time_limit(120s)
+  tabs = [open_tab("/"), open_tab("/")]
+  button = each("Clear", "Examples", "Count a text")
+  field = each("Words in all", "Distinct forms", "10 times", "Coverage goal (%)", "Cost to record")
+
+  // The goal has no field while the counts are blank.
+  if button == "Clear" and field == "Coverage goal (%)" { return }
+  replace_counts_by(tabs[0], button)
+  tabs[each(0, 1)].type(field, "77")
+  tabs[0].click("Undo")
+  if tabs[0].is_visible("Keep mine") { tabs[0].click("Keep mine") }
+  for tab in tabs { expect tab.value(field) == "77" }
+}
+
+test "with no change in between, Undo brings back the counts and the goal at once" {
+  tab = open_tab("/")
+  tab.type("Once", "33000")
+  tab.type("Coverage goal (%)", "94")
+  replace_counts_by(tab, each("Clear", "Examples", "Count a text"))
+  tab.click("Undo")
+  expect tab.value("Once") == "33000" and tab.value("Coverage goal (%)") == "94"
 }
