@@ -1,6 +1,7 @@
 // What the person has entered, and what follows from it.
 import json { Json }
 import storage
+import widgets/dialog
 import widgets/toasts
 import ./rules/examples { Example }
 import ./rules/forecast { Forecast }
@@ -55,7 +56,20 @@ pub action replace_counts(next: TypedCounts, next_goal: Text, notice: Text) {
   before = @saved.value
   if before.counts == next and before.goal == next_goal { return }
   @saved.set(Entries { ..before, counts: next, goal: next_goal })
-  if await toasts.show_with_button(notice, "Undo") {
-    @saved.set(Entries { ..before, prices: @prices })
-  }
+  if not await toasts.show_with_button(notice, "Undo") { return }
+
+  // Work may have gone on meanwhile, in this tab or another.
+  if @counts != next and not await confirm_undo() { return }
+  goal_to_keep = if @typed_goal == next_goal { before.goal } else { @typed_goal }
+  @saved.set(Entries { counts: before.counts, goal: goal_to_keep, prices: @prices })
+}
+
+fn confirm_undo() -> Bool {
+  await dialog.confirm(
+    "Bring back the earlier counts?",
+    detail: "The counts have been changed since then, and those changes would be lost.",
+    accept: "Undo anyway",
+    decline: "Keep mine",
+    is_destructive: true,
+  )
 }
