@@ -41,3 +41,11 @@ test "canceling changes nothing, and the next count starts afresh" {
   tab.click("Count a text")
   expect tab.texts(css("#tally")) == ["0 words, 0 forms"]
 }
+
+test "Escape doesn't throw away a transcript that's being tidied" {
+  tab = open_tab("/")
+  tab.click("Count a text")
+  tab.type("Paste transcripts", "já já nei")
+  tab.press("escape")
+  expect tab.texts(css("#tally")) == ["3 words, 2 forms"]
+}
