@@ -49,3 +49,27 @@ test "Escape doesn't throw away a transcript that's being tidied" {
   tab.press("escape")
   expect tab.texts(css("#tally")) == ["3 words, 2 forms"]
 }
+
+test "text from any source outlasts any number of Escapes, until it's discarded on purpose" {
+  set_time_limit(120s)
+  tab = open_tab("/")
+  tab.add_file("a.txt", "text/plain", "já já nei".bytes)
+  tab.click("Count a text")
+  if each(true, false) {
+    tab.drop_files(css(".counter"), ["a.txt"])
+  } else {
+    tab.type("Paste transcripts", "já já nei")
+  }
+
+  // Every other press answers the question that the one before it raised.
+  for _ in 0..5 {
+    tab.press("escape")
+    expect tab.texts(css("#tally")) == ["3 words, 2 forms"]
+  }
+
+  tab.click("Discard")
+  expect tab.count(css("#tally")) == 0 and tab.value("Words in all") == "486,000"
+  tab.click("Count a text")
+  tab.press("escape")
+  expect tab.count(css("#tally")) == 0
+}
