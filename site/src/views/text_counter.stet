@@ -29,7 +29,25 @@ pub view TextCounter(on.counted: Counts, on.close) {
     @file_notes.push("{Files.name(file)}: {note}")
   }
 
-  <dialog.AlertDialog aria-labelledby="counter-title" on.close={on.close()}>
+  // Escape is easily pressed by accident, and the text isn't saved anywhere.
+  action escape() {
+    skip if running
+
+    if @counts.words > 0 or add_file.running {
+      if not await dialog.confirm(
+        "Discard this text?",
+        accept: "Discard",
+        decline: "Keep it",
+        is_destructive: true,
+      ) {
+        return
+      }
+    }
+
+    await on.close()
+  }
+
+  <dialog.AlertDialog aria-labelledby="counter-title" on.close={escape()}>
     <uploads.DropZone class="stack counter" on.files={for file in value { add_file(file) }}>
       <h2 id="counter-title">"Count a text"</h2>
       <label>
