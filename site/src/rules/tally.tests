@@ -27,3 +27,11 @@ test "texts add up, and the last word of one doesn't run into the next" {
 test "a soft hyphen doesn't split a word, but a no-break space does" {
   expect forms_in("\u{feff}orða\u{ad}forði\u{a0}orðaforði") == ["orðaforði"]
 }
+
+test "a dash that's typed as two hyphens parts two words" {
+  expect forms_in("já--nei") == ["já", "nei"]
+}
+
+test "a word processor's hyphens and ligatures don't make new forms, and nor does an emoji" {
+  expect forms_in("Suður\u{2011}Afríka ﬁskur ❤\u{fe0f}") == ["suður-afríka", "fiskur"]
+}
