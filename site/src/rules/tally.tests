@@ -35,3 +35,50 @@ test "a dash that's typed as two hyphens parts two words" {
 test "a word processor's hyphens and ligatures don't make new forms, and nor does an emoji" {
   expect forms_in("Suður\u{2011}Afríka ﬁskur ❤\u{fe0f}") == ["suður-afríka", "fiskur"]
 }
+
+const vocabulary: List<Text> = ["já", "á", "þú", "fiskur", "suður-afríka", "o'er", "1944"]
+
+const gaps: List<Text> = [
+  " ",
+  "\r\n",
+  "\u{a0}",
+  ", ",
+  "--",
+  "---",
+  "—",
+  " - ",
+  "- ",
+  "…",
+  "--'",
+  "' '",
+  "/",
+  " ❤\u{fe0f} ",
+]
+
+// Each of these changes how a text is stored or printed, and not what it says.
+const disguises: List<(Text, Text)> = [
+  ("-", "\u{2010}"), ("-", "\u{2011}"), ("'", "’"), ("fi", "ﬁ"), ("á", "a\u{301}"), ("þ", "Þ"),
+  ("ur", "\u{ad}ur"), ("ur", "\u{200b}ur"), ("-", "\u{2060}-\u{2060}"), ("f", "f\u{200c}"),
+]
+
+test "the forms are the words that were said, however they're set down" (
+  said: List<(u8, u8)>,
+  changes: List<u8>,
+) {
+  var text = "", expected = Map<Text, Int>()
+  for (word, gap) in said {
+    form = vocabulary[Int(word) % vocabulary.size]
+    text += form + gaps[Int(gap) % gaps.size]
+    expected.get_or_insert(form, 0) += 1
+  }
+
+  for change in changes {
+    (plain, disguised) = disguises[Int(change) % disguises.size]
+    text = text.replace(plain, disguised)
+  }
+
+  var tally = Tally()
+  tally.add_text(text)
+  expect tally.frequencies.size == expected.size
+  for form, times in expected { expect tally.frequencies.get(form) == times }
+}
