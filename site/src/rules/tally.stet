@@ -2,9 +2,6 @@
 import unicode
 import ./sample { Count, Counts, is_possible, rare_limit }
 
-// Web pages hide these inside long Icelandic words, to say where a line may break.
-const soft_hyphen = "\u{ad}"
-
 // How many times a form has been seen.
 pub type Frequency = Count where it >= 1
 
@@ -16,25 +13,49 @@ pub fn Tally.new() -> Tally { Tally { frequencies: Map() } }
 pub fn Tally.add_text(edit self, text: Str) {
   var runs = Map<Text, Int>()
   for run in text.words() { runs.get_or_insert(run, 0) += 1 }
-  for run, times in runs { @add_run(run.replace(soft_hyphen, ""), times) }
-}
-
-fn Tally.add_run(edit self, run: Str, times: Int) {
-  for piece in unicode.split_where(run, c => not unicode.is_word_char(c) and not is_joiner(c)) {
-    word = unicode.trim_where(piece, is_joiner)
-    if word.is_empty() { continue }
-    form = form_of(word)
-    @frequencies[form] = (@frequencies.get(form) else 0) + times
+  for run, times in runs {
+    for form in forms_in_run(run) { @frequencies[form] = (@frequencies.get(form) else 0) + times }
   }
 }
 
 pub fn Tally.counts(self) -> Counts { count_frequencies(@frequencies.values()) }
 
-// These are part of a word only when they're inside it, as in "Suður-Afríka" or "o'er".
-fn is_joiner(c: Char) -> Bool { c is '-' | '\'' | '’' }
+fn forms_in_run(run: Str) -> List<Text> {
+  var forms = List<Text>(), word = "", joiner = ""
+  for c in run.chars {
+    // These can't be seen, like the soft hyphens that web pages put inside long Icelandic words.
+    if unicode.is_default_ignorable(c) { continue }
+    if unicode.is_word_char(c) {
+      word.add(joiner)
+      word.push_char(c)
+      joiner.clear()
+    } else if not word.is_empty() {
+      if joiner.is_empty() and as_joiner(c) is some(plain) {
+        joiner.add(plain)
+      } else {
+        forms.push(form_of(word))
+        word.clear()
+        joiner.clear()
+      }
+    }
+  }
 
-// An accent may be stored apart from its letter, which mustn't make a second form.
-fn form_of(word: Str) -> Text { unicode.nfc(unicode.lower(word)).replace("’", "'") }
+  if not word.is_empty() { forms.push(form_of(word)) }
+  forms
+}
+
+// One of these is part of a word only if it's alone inside it, as in "Suður-Afríka" or "o'er".
+fn as_joiner(c: Char) -> Text? {
+  match c {
+    '-' | '\u{2010}' | '\u{2011}' => "-"
+    '\'' | '’' => "'"
+    else => none
+  }
+}
+
+// An accent may be stored apart from its letter, or two letters as one ligature. Neither makes a
+// second form.
+fn form_of(word: Str) -> Text { unicode.nfkc(unicode.lower(word)) }
 
 pub fn count_frequencies(frequencies: [Frequency]) -> Counts {
   claim result.words == frequencies.sum(times => times) and result.forms == frequencies.size
