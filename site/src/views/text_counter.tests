@@ -73,3 +73,18 @@ test "text from any source outlasts any number of Escapes, until it's discarded 
   tab.press("escape")
   expect tab.count(css("#tally")) == 0
 }
+
+test "a transcript is counted once, even if it's saved on Windows too, and pasted" {
+  tab = open_tab("/")
+  tab.add_file("a.txt", "text/plain", "já já\nnei\n".bytes)
+  tab.add_file("windows.txt", "text/plain", "já já\r\nnei\r\n".bytes)
+  tab.click("Count a text")
+  tab.type("Paste transcripts", "já já\nnei\n")
+  tab.drop_files(css(".counter"), ["a.txt", "windows.txt"])
+  expect tab.texts(css("#tally")) == ["3 words, 2 forms"]
+  expect tab.texts(css(".counter li")) == [
+    "Pasted text: left out, since the same text is already counted",
+    "a.txt: counted",
+    "windows.txt: left out, since the same text is already counted",
+  ]
+}
