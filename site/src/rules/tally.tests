@@ -61,24 +61,44 @@ const disguises: List<(Text, Text)> = [
   ("ur", "\u{ad}ur"), ("ur", "\u{200b}ur"), ("-", "\u{2060}-\u{2060}"), ("f", "f\u{200c}"),
 ]
 
-test "the forms are the words that were said, however they're set down" (
-  said: List<(u8, u8)>,
-  changes: List<u8>,
-) {
-  var text = "", expected = Map<Text, Int>()
-  for (word, gap) in said {
-    form = vocabulary[Int(word) % vocabulary.size]
-    text += form + gaps[Int(gap) % gaps.size]
-    expected.get_or_insert(form, 0) += 1
-  }
+fn word_at(index: u8) -> Text { vocabulary[Int(index) % vocabulary.size] }
 
+// Each item of `said` picks a word, and the gap after it.
+fn set_down(said: [(u8, u8)], changes: [u8]) -> Text {
+  var text = ""
+  for (word, gap) in said { text += word_at(word) + gaps[Int(gap) % gaps.size] }
   for change in changes {
     (plain, disguised) = disguises[Int(change) % disguises.size]
     text = text.replace(plain, disguised)
   }
 
+  text
+}
+
+test "the forms are the words that were said, however they're set down" (
+  said: List<(u8, u8)>,
+  changes: List<u8>,
+) {
+  var expected = Map<Text, Int>()
+  for (word, _) in said { expected.get_or_insert(word_at(word), 0) += 1 }
+
   var tally = Tally()
-  tally.add_text(text)
+  tally.add_text(set_down(said, changes))
   expect tally.frequencies.size == expected.size
   for form, times in expected { expect tally.frequencies.get(form) == times }
+}
+
+test "a text adds nothing if it has the same words in the same order, and otherwise adds them all" (
+  said: List<(u8, u8)>,
+  other_gap: u8,
+  changes: List<u8>,
+) {
+  again =
+    each(said[..], said.reversed()[..], (said + said)[..]).map(((word, _)) => (word, other_gap))
+  is_copy = again.map(((word, _)) => word_at(word)) == said.map(((word, _)) => word_at(word))
+
+  var tally = Tally()
+  tally.add_text(set_down(said, []))
+  tally.add_text(set_down(again, changes))
+  expect tally.counts().words == if is_copy { said.size } else { said.size + again.size }
 }
