@@ -5,17 +5,37 @@ import ./sample { Count, Counts, is_possible, rare_limit }
 // How many times a form has been seen.
 pub type Frequency = Count where it >= 1
 
-pub type Tally { frequencies: Map<Text, Frequency> }
+pub type Tally { frequencies: Map<Text, Frequency>, wordings: Set<Text> }
 
-pub fn Tally.new() -> Tally { Tally { frequencies: Map() } }
+pub fn Tally.new() -> Tally { Tally { frequencies: Map(), wordings: Set() } }
 
-// Most of a text is repeats, so each distinct run between spaces is only taken apart once.
-pub fn Tally.add_text(edit self, text: Str) {
-  var runs = Map<Text, Int>()
-  for run in text.words() { runs.get_or_insert(run, 0) += 1 }
-  for run, times in runs {
-    for form in forms_in_run(run) { @frequencies[form] = (@frequencies.get(form) else 0) + times }
+// Returns false for a copy of a text that's already counted, and leaves it out. It would turn every
+// form that was seen once into one that was seen twice.
+pub fn Tally.add_text(edit self, text: Str) -> Bool {
+  wording = wording_of(text)
+  if not wording.is_empty() and not @wordings.add(wording) { return false }
+  for form in wording.words() {
+    if edit @frequencies.get(form) is some(times) { times += 1 } else { @frequencies[form] = 1 }
   }
+
+  true
+}
+
+// A text's forms in order, with a space after each. Most of a text is repeats, so each distinct run
+// between spaces is only taken apart once.
+fn wording_of(text: Str) -> Text {
+  var wording = "", known = Map<Text, Text>()
+  for run in text.words() {
+    if known.get(run) is some(forms) {
+      wording.add(forms)
+    } else {
+      forms = forms_in_run(run).map(form => "{form} ").join("")
+      wording.add(forms)
+      known[run] = forms
+    }
+  }
+
+  wording
 }
 
 pub fn Tally.counts(self) -> Counts { count_frequencies(@frequencies.values()) }

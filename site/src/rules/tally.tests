@@ -1,6 +1,6 @@
 fn forms_in(text: Str) -> List<Text> {
   var tally = Tally()
-  tally.add_text(text)
+  _ = tally.add_text(text)
   tally.frequencies.keys()
 }
 
@@ -19,8 +19,8 @@ test "a hyphen joins a word, but a dash is no word" {
 
 test "texts add up, and the last word of one doesn't run into the next" {
   var tally = Tally()
-  tally.add_text("já ".repeat(11) + "sko ".repeat(10) + "nei")
-  tally.add_text("nei hestur")
+  _ = tally.add_text("já ".repeat(11) + "sko ".repeat(10) + "nei")
+  _ = tally.add_text("nei hestur")
   expect tally.counts() == Counts { words: 24, forms: 4, rare: [1, 1, 0, 0, 0, 0, 0, 0, 0, 1] }
 }
 
@@ -83,7 +83,7 @@ test "the forms are the words that were said, however they're set down" (
   for (word, _) in said { expected.get_or_insert(word_at(word), 0) += 1 }
 
   var tally = Tally()
-  tally.add_text(set_down(said, changes))
+  _ = tally.add_text(set_down(said, changes))
   expect tally.frequencies.size == expected.size
   for form, times in expected { expect tally.frequencies.get(form) == times }
 }
@@ -98,7 +98,7 @@ test "a text adds nothing if it has the same words in the same order, and otherw
   is_copy = again.map(((word, _)) => word_at(word)) == said.map(((word, _)) => word_at(word))
 
   var tally = Tally()
-  tally.add_text(set_down(said, []))
-  tally.add_text(set_down(again, changes))
+  _ = tally.add_text(set_down(said, []))
+  _ = tally.add_text(set_down(again, changes))
   expect tally.counts().words == if is_copy { said.size } else { said.size + again.size }
 }

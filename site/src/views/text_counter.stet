@@ -5,25 +5,21 @@ import widgets/dialog
 import ../rules/sample { Counts }
 import ../rules/tally { Tally }
 
+const copy_note = "left out, since the same text is already counted"
+
 pub view TextCounter(on.counted: Counts, on.close) {
   var pasted = ""
   var from_files = Tally()
-  var file_texts = Set<Text>()
   var file_notes = List<Text>()
-  live counts = counts_with(@from_files, @pasted)
+  live total = total_with(@from_files, @pasted)
+  live counts = @total.counts
 
   action add_file(file: File) {
     queue if running
 
     note = match await Files.read_text(file) {
       none => "left out, since it isn't UTF-8 text"
-      // A second copy would turn every form that was seen once into one that was seen twice.
-      some(text) if @file_texts.has(text) => "left out, since the same text is already counted"
-      some(text) => {
-        @from_files.add_text(text)
-        _ = @file_texts.add(text)
-        "counted"
-      }
+      some(text) => if @from_files.add_text(text) { "counted" } else { copy_note }
     }
 
     @file_notes.push("{Files.name(file)}: {note}")
@@ -69,6 +65,7 @@ pub view TextCounter(on.counted: Counts, on.close) {
       </div>
       if not @file_notes.is_empty() {
         <ul>
+          if not @total.has_pasted { <li>"Pasted text: {copy_note}"</li> }
           for i, note in @file_notes key i { <li>{note}</li> }
         </ul>
       }
@@ -89,7 +86,9 @@ pub view TextCounter(on.counted: Counts, on.close) {
   </dialog.AlertDialog>
 }
 
-fn counts_with(take so_far: Tally, text: Str) -> Counts {
-  so_far.add_text(text)
-  so_far.counts()
+data Total { counts: Counts, has_pasted: Bool }
+
+fn total_with(take from_files: Tally, pasted: Str) -> Total {
+  has_pasted = from_files.add_text(pasted)
+  Total { counts: from_files.counts(), has_pasted }
 }
