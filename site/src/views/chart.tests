@@ -155,3 +155,14 @@ test "the keyboard can read the point just after today, as the mouse can" {
   tab.press_in(css(".plot"), "right")
   expect tab.has_text(css("#readout"), "At 495,720 words")
 }
+
+test "the keyboard reaches every point that's drawn, in both directions" {
+  set_time_limit(120s)
+  tab = open_tab("/")
+  (key, direction, points) = each(("right", 1, 150), ("left", -1, 50))
+  for step in 1..=points + 1 {
+    tab.press_in(css(".plot"), key)
+    words = 486_000 + direction * 9_720 * min(step, points)
+    expect tab.has_text(css("#readout"), "At {words.with_commas()} words")
+  }
+}
