@@ -39,8 +39,11 @@ pub view Chart(outlook: Forecast) {
       on.pointerdown={probe_at(event.x / event.width)}
       on.mouseleave={@probed = none}
       on.blur={@probed = none}
-      on.keydown.left.prevent={move_probe(-5)}
-      on.keydown.right.prevent={move_probe(5)}
+      on.keydown={
+        if event.alt or event.ctrl or event.meta { return }
+        move_probe(steps_for(event.key) else return)
+        event.prevent_default()
+      }
     >
       <Zones frame={@frame} outlook={outlook}/>
       <Axes frame={@frame}/>
@@ -62,6 +65,17 @@ pub view Chart(outlook: Forecast) {
       <li class="band">"If new forms dry up sooner, down to the best case for cost"</li>
     </ul>
   </section>
+}
+
+// These are the keys of any slider.
+table steps_for(key: Str) -> Int? {
+  "ArrowRight" or "ArrowUp"  => 1
+  "ArrowLeft" or "ArrowDown" => -1
+  "PageUp"                   => 5
+  "PageDown"                 => -5
+  "End"                      => last_index
+  "Home"                     => -last_index
+  else                       => none
 }
 
 fn describe(outlook: Forecast, point: Point) -> Text {

@@ -102,13 +102,17 @@ test "the markers and zones can be read off the axes" {
   expect tab.count(css(".probe")) == 0
 }
 
-test "the arrow keys read along the curve, and stop at its end" {
+test "Page Up, Page Down, Home and End move along the curve, and stop at its ends" {
   tab = open_tab("/")
   expect tab.texts(css("#readout")) == ["Today: 486,000 words, 48,763 forms and 93.21% coverage."]
-  for _ in 0..9 { tab.press_in(css(".plot"), "left") }
+  for _ in 0..9 { tab.press_in(css(".plot"), "pagedown") }
   expect tab.texts(css("#readout")) == ["At 48,600 words: about 9,633 forms."]
-  for _ in 0..41 { tab.press_in(css(".plot"), "right") }
+  for _ in 0..41 { tab.press_in(css(".plot"), "pageup") }
   expect tab.has_text(css("#readout"), "At 1,944,000 words: about 122,238 forms and 95.9% coverage")
+  tab.press("home")
+  expect tab.has_text(css("#readout"), "At 0 words")
+  tab.press("end")
+  expect tab.has_text(css("#readout"), "At 1,944,000 words")
 }
 
 test "a goal is marked only if it has an estimate" {
@@ -133,7 +137,7 @@ test "the largest bill is exact, though a float couldn't hold it" {
   tab.type("Words spoken", "101")
   tab.type("Cost to record", "99,999,999")
   tab.type("Cost to transcribe", "99,999,998")
-  for _ in 0..30 { tab.press_in(css(".plot"), "right") }
+  for _ in 0..30 { tab.press_in(css(".plot"), "pageup") }
 
   // The model is fitted by a search, which gets the forms right to seven digits.
   readout = tab.texts(css("#readout"))[0]
@@ -146,7 +150,7 @@ test "the largest bill is exact, though a float couldn't hold it" {
 test "the readout has no price while a rate can't be read" {
   tab = open_tab("/")
   tab.type("Words spoken", "")
-  for _ in 0..10 { tab.press_in(css(".plot"), "right") }
+  for _ in 0..10 { tab.press_in(css(".plot"), "pageup") }
   expect tab.texts(css("#readout")) == ["At 972,000 words: about 77,543 forms and 94.71% coverage."]
 }
 
