@@ -22,3 +22,7 @@ test "a chance has three significant digits" {
   expect [1.0, 0.19022, 0.06787, 0.0000012, 0.0].map(chance)
     == ["100%", "19.0%", "6.79%", "0.000120%", "0%"]
 }
+
+test "decimals after spaced thousands aren't read as more thousands" {
+  expect read_whole("12 500,000") is none
+}
