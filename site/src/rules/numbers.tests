@@ -26,3 +26,11 @@ test "a chance has three significant digits" {
 test "decimals after spaced thousands aren't read as more thousands" {
   expect read_whole("12 500,000") is none
 }
+
+test "groups are thousands exactly when one kind of mark parts them all" {
+  marks: List<Text> = [",", ".", " ", "\u{a0}", "\u{202f}"]
+  (first, second) = (each(0..5), each(0..5))
+  is_one_kind = first == second or (first >= 2 and second >= 2)
+  expect read_whole("1{marks[first]}250{marks[second]}500")
+    == if is_one_kind { some(1_250_500) } else { none }
+}
