@@ -4,16 +4,21 @@ import unicode
 // Thousands may be grouped in the Icelandic way or the English, as in 12.500 or 12,500. Groups have
 // to be three digits long, so that a fraction such as 12.5 is refused and not read as 125.
 pub fn read_whole(typed: Str) -> Int? {
-  groups =
-    unicode.split_where(unicode.trim(typed), c => c is ',' | '.' | ' ' | '\u{a0}' | '\u{202f}')
+  text = unicode.trim(typed)
+  groups = unicode.split_where(text, c => c is ',' | '.' or is_space(c))
   if groups.size > 1 {
     if not (1 <= groups[0].size <= 3) or groups[0].starts_with("0") { return none }
     if groups[1..].any(group => group.size != 3) { return none }
-    if typed.has(',') and typed.has('.') { return none }
+
+    // A second kind of mark would be a decimal point.
+    has_space = unicode.split_where(text, is_space).size > 1
+    if [text.has(','), text.has('.'), has_space].count(has => has) > 1 { return none }
   }
 
   groups.join("").parse_digits(10)
 }
+
+fn is_space(c: Char) -> Bool { c is ' ' | '\u{a0}' | '\u{202f}' }
 
 // Reads 95, 95.5 or 95,25% as hundredths of a percent.
 pub fn read_percent(typed: Str) -> Int? {
