@@ -38,3 +38,8 @@ test "a link that's cut short says so" {
   tab = open_tab(copied_address().first_bytes(60))
   expect tab.is_visible("That link is damaged, so its figures aren't shown.")
 }
+
+test "a link that has lost a price doesn't show the placeholder as the sender's" {
+  tab = open_tab(copied_address().replace("transcription", "transcrip%20tion"))
+  expect tab.is_visible("That link is damaged, so its figures aren't shown.")
+}
