@@ -43,3 +43,28 @@ test "a link that has lost a price doesn't show the placeholder as the sender's"
   tab = open_tab(copied_address().replace("transcription", "transcrip%20tion"))
   expect tab.is_visible("That link is damaged, so its figures aren't shown.")
 }
+
+// This is written out, since links that have already been sent have to go on working.
+const sent = `{"counts":{"words":"9","forms":"9","rare":["9","0","0","0","0","0","0","0","0","0"]},`
+  + `"goal":"50","prices":{"words_per_hour":"100","recording":"1","transcription":"2","currency":"kr"}}`
+
+test "a link opens if it's whole, and is refused if any entry is missing" {
+  lost = each(
+    "nothing",
+    "counts",
+    "words",
+    "forms",
+    "rare",
+    "goal",
+    "prices",
+    "words_per_hour",
+    "recording",
+    "transcription",
+    "currency",
+  )
+  entries = sent.replace("\"{lost}\"", `"x"`)
+  query: Href = "?entries={entries}"
+  tab = open_tab("/{query}")
+  expect tab.is_visible("That link is damaged, so its figures aren't shown.") == (lost != "nothing")
+  expect tab.value("Once") == if lost == "nothing" { "9" } else { "32,987" }
+}
