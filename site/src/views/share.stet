@@ -24,7 +24,9 @@ action copy_link() {
 
 task open_link {
   text = router.query("entries") else return
-  if json.try_decode<Entries>(text) is some(linked) {
+
+  // Decoding fills in a missing entry with its default, which would pass for the sender's figure.
+  if json.try_decode<Entries>(text) is some(linked) and json.encode(linked) == text {
     await offer(linked)
   } else {
     toasts.show("That link is damaged, so its figures aren't shown.", kind: :error, duration: 0s)
