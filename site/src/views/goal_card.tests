@@ -71,3 +71,11 @@ test "the slider's colors change where the verdict does" {
     expect (93.21 + share * (96.58 - 93.21)).is_near(start, 0.01)
   }
 }
+
+test "a screen reader hears the slider's goal, and not what was typed" {
+  tab = open_tab("/")
+  for (typed, heard) in [("94,5 %", "94.5%"), ("most", "No goal"), ("", "No goal")] {
+    tab.type("Coverage goal (%)", typed)
+    expect tab.attribute("Slide the goal", "aria-valuetext") == heard
+  }
+}
