@@ -67,7 +67,7 @@ view GoalSlider(outlook: Forecast) {
       type="range"
       key={(@low, @high)}
       aria-label="Slide the goal"
-      aria-valuetext="{worksheet.typed_goal}%"
+      aria-valuetext={worksheet.goal.map(goal => percent(goal)) else "No goal"}
       min={@low}
       max={@high}
       value={(worksheet.goal else @low).clamp(@low, @high)}
