@@ -133,6 +133,7 @@ test "a goal that only a doubted count meets isn't called met, on the page or in
   tab = open_tab("/")
   tab.type("Once", "3,298")
   expect tab.texts(css("#verdict .badge")) == ["Seems met, but the counts are in doubt"]
+  expect tab.has_text(css("#verdict"), "They put coverage at 99.32% today.")
   expect not tab.has_text(css("#verdict"), "needs no more recording")
   tab.click("Download CSV")
   text = tab.downloads()[0].text()

@@ -30,6 +30,10 @@ test "a distant goal is labeled and has no price, and a nearer one is offered" {
   tab.type("Coverage goal (%)", "99")
   expect tab.texts(css("#verdict")) == ["Too distant to estimate reliably"]
   expect tab.count(css(".figures")) == 0
+  expect tab.has_text(
+    css("#breakdown"),
+    "Even at 4 times its size, the collection is expected to cover only 95.9%.",
+  )
   tab.click("Aim for 95.9% instead")
   expect tab.texts(css(".figures dd")) == ["1,452,675", "73,256", "162 hours", "12,312,000 ISK"]
 }
@@ -38,6 +42,8 @@ test "a goal that's met needs no recording" {
   tab = open_tab("/")
   tab.type("Coverage goal (%)", "93.21")
   expect tab.texts(css("#verdict .badge")) == ["Already met"] and tab.count(css(".figures")) == 0
+  tab.type("Coverage goal (%)", "90")
+  expect tab.has_text(css("#verdict"), "The collection covers 93.21% today")
 }
 
 test "an unusable goal leaves no old answer behind" {
