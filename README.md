@@ -2,11 +2,11 @@
 
 A web page that estimates how many new word forms more transcribed speech would turn up, and what a coverage goal would cost. It runs in the browser, with no server. It's written in Stet, whose pages are experimental, and has only been tried in Chromium.
 
-1. Enter the collection's words, its distinct forms, and how many forms appear once, twice and so on up to ten times. **Count a text** works these out from transcripts. Thousands may be written as 12,500 or 12.500.
-2. Read the chance that the next word is new, and point along the discovery curve.
+1. Enter the collection's words, its distinct forms, and how many forms appear once, twice and so on up to ten times. **Count a text** works these out from transcripts, and leaves out a file or a pasted text that has the same words in the same order as another. Thousands may be written as 12,500 or 12.500.
+2. Read the chance that the next word is new, and point along the discovery curve, or move along it with the arrow keys, Page Up, Page Down, Home and End.
 3. Set a coverage goal and the prices of a recorded hour, to get the words, hours and cost. Download the comparison of goals, or copy a link for a colleague.
 
-Entries are saved in the browser. The first prices are placeholders, and the interview and pilot examples are simulated, and aren't measurements of Icelandic. The Shakespeare counts were entered without the paper at hand, so check them before citing them.
+Entries are saved in the browser. Undo keeps a goal or a price that was set afterward, and asks before it erases later counts. A link that lacks an entry is refused. The first prices are placeholders, and the interview and pilot examples are simulated, and aren't measurements of Icelandic. The Shakespeare counts were entered without the paper at hand, so check them before citing them.
 
     stet run --watch    # serves the page
     stet prove          # proves the claims
@@ -16,8 +16,12 @@ Entries are saved in the browser. The first prices are placeholders, and the int
 ## Open questions
 
 - **How far is "far beyond the existing sample"?** The brief doesn't say. Here an estimate is firm up to twice today's size, rough up to four times, and too distant after that. Those are rules of thumb, and not confidence levels.
-- **How well does the model suit real Icelandic speech?** No such data was at hand. On simulated text it errs toward too many hours. But real speech comes in topics, and new speakers bring new forms, which pushes the other way.
-- **How low may the first count be?** One that's less than 1.5 times the second is doubted, since Zipf's law makes it at least 2 times. That catches any dropped digit in the interviews' or Shakespeare's first count. A slip that leaves plausible counts can't be noticed, and in a sample as small as the pilot, most slips in the later counts pass for luck.
+- **Should anything be called firm before it's been tried on real Icelandic speech?** No such data was at hand. On simulated text in random order, firm estimates asked for between 3% too few words and 23% too many. But real speech comes in topics, which ten counts can't show. The first third of an English manual gave a 3.6% chance of a new word and raised no doubt, yet 12.4% of the words in its last third were new. Shuffled, it gave 5.1% and 4.9%. The alternative is to call every estimate rough until the page has been checked on interviews that were held back.
+- **How low may the first count be?** One that's less than 1.5 times the second is doubted, since Zipf's law makes it at least 2 times. That catches any dropped digit in the interviews' or Shakespeare's first count. A vocabulary that's running out comes close, though: one simulated collection of five million words had 1.62.
+- **Should the page ask for a figure to check the counts against,** such as the hours recorded so far? A slip that leaves plausible counts isn't noticed. In the interviews, an extra zero in the words, or 23,987 for 32,987, turns 72 hours into "Already met". In the pilot, most dropped digits in the later counts pass for luck, and move its goal's words by up to 13%.
+- **Should a repeated passage be left out?** Only a copy of a whole text is. In a simulated archive, counting 5% of it twice cut a firm estimate from 43 hours to 16, and raised no doubt. Dropping repeated lines would catch that, but would also drop things that really were said twice.
+- **What counts as a word?** Points and commas part words, so "t.d." and "1.500" are two each. A dropped file is read as plain text, even if it has markup, as ELAN's files do. The alternative is to follow the institute's own conventions.
+- **Should Clear, an example or a counted text ask before it replaces the counts?** Each offers Undo for ten seconds, and after that or a reload the old counts are gone.
 
 ## The method
 
@@ -34,6 +38,7 @@ These are **proved** for all counts up to a trillion, in site/src/rules. The pro
 - **A goal is already met exactly when today's coverage reaches it.** If there's a doubt about the counts, it only "seems met". Any other goal within reach gets the smallest size that meets it by the forecast.
 - **A higher goal never takes fewer words or hours, costs less or brings fewer new forms,** and its estimate is never the more reliable one.
 - **An estimate is firm exactly when it's within twice today's size, and there's no doubt about the counts.** A doubt is raised by fewer than 50 forms seen once, or twice, by a first count that's less than 1.5 times the second, and by a count that's far from the fitted model. Finding that last kind is only tested.
+- **While the counts are in doubt, no row of the comparison says "Already met" or "Firm estimate".** That the goal card, the slider and the curve don't look sure either is only tested.
 - **Only the added words are paid for.** The hours are the fewest whole ones that hold them, and the cost is those hours at the two prices. The goal card, the table and the curve's readout get these from one function.
 - **The comparison has one row for the chosen goal and for each round one, in order.** Every row's verdict, words, forms, hours and cost are those of its goal's plan. The round goals are above today's coverage, but how they're picked is only tested.
 - **Working out a plan, the curve or the comparison from a fitted model never overflows or fails a guard.** That leaves out running short of stack, in a recursion that's at most 42 calls deep.
@@ -45,8 +50,8 @@ The rest is **only tested**. Each generated collection is tried with unrelated c
 - Fitting the model, the chance of a new word, and the forecast's own figures. They're compared with a separate calculation, with Good and Toulmin's series, and with made-up languages whose true answers are known.
 - That the best case never takes more words than the forecast, or shows more forms.
 - The allowance for an uneven count, at both its edges, and every dropped digit in the rare counts of two examples.
-- Reading typed numbers, goals and prices, and splitting text into forms. A blank count is never taken for a zero.
-- All that the page shows. Page tests read back the figures, the labels, every point of the lines and the band for six collections, the markers against the axes, each row of the table against the goal card, and the download. They also try saving, Undo and links.
+- Reading typed numbers, goals and prices, splitting text into forms, and noticing a copy of a text. A blank count is never taken for a zero.
+- All that the page shows. Page tests read back the figures, the labels, every point of the lines and the band for six collections, the markers against the axes, each row of the table against the goal card, and the download. They also try saving, Undo from two tabs, Escape in the counter, the keyboard along the whole curve, and damaged links.
 
 ## Stet's parts
 
