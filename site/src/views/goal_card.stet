@@ -81,15 +81,14 @@ view GoalSlider(outlook: Forecast) {
 view Estimate(outlook: Forecast, goal: Goal, words: Words, reliability: Reliability) {
   live added = extension_to(outlook, words, worksheet.rates)
   live multiple = (F64(words) / F64(outlook.sample.words())).to_fixed(2)
+  live is_doubted = doubt_about(outlook) is not none
 
   <p id="verdict" role="status">
     <Verdict found={:collect(words, reliability)}/>
     " The collection would be {@multiple} times its size, "
     match reliability {
       :firm => "which today's counts can speak for."
-      :rough
-        if doubt_about(outlook)
-          is not none => "but the counts are in doubt, as the warning above says."
+      :rough if @is_doubted => "but the counts are in doubt, as the warning above says."
       :rough => "so count again partway."
     }
   </p>
