@@ -5,40 +5,71 @@ import ./sample { Count, Counts, is_possible, rare_limit }
 // How many times a form has been seen.
 pub type Frequency = Count where it >= 1
 
-pub type Tally { frequencies: Map<Text, Frequency>, wordings: Set<Text> }
+// Forms are numbered from 0, in the order that they're met.
+type FormId = i32 where it >= 0
 
-pub fn Tally.new() -> Tally { Tally { frequencies: Map(), wordings: Set() } }
-
-// Returns false for a copy of a text that's already counted, and leaves it out. It would turn every
-// form that was seen once into one that was seen twice.
-pub fn Tally.add_text(edit self, text: Str) -> Bool {
-  wording = wording_of(text)
-  if not wording.is_empty() and not @wordings.add(wording) { return false }
-  for form in wording.words() {
-    if edit @frequencies.get(form) is some(times) { times += 1 } else { @frequencies[form] = 1 }
-  }
-
-  true
+// `frequencies` has an item for each form, at its id.
+pub type Tally {
+  ids: Map<Text, FormId> = Map(),
+  frequencies: List<Count> = [],
+  wordings: Set<List<FormId>> = Set(),
 }
 
-// A text's forms in order, with a space after each. Most of a text is repeats, so each distinct run
-// between spaces is only taken apart once.
-fn wording_of(text: Str) -> Text {
-  var wording = "", known = Map<Text, Text>()
+pub type Outcome = counted | whole_copy | not_utf8
+
+// Most runs between spaces hold one form, and come many times. Those are only taken apart once.
+type KnownRuns = Map<Text, FormId>
+
+pub fn Tally.new() -> Tally { Tally {} }
+
+// A text is none if its file isn't UTF-8.
+pub fn Tally.add_texts(edit self, texts: [Text?]) -> List<Outcome> {
+  var outcomes = List<Outcome>(), known = KnownRuns()
+  for text in texts {
+    outcomes.push(if text is some(readable) { @add(readable, edit known) } else { :not_utf8 })
+  }
+
+  outcomes
+}
+
+pub fn Tally.add_text(edit self, text: Str) -> Outcome {
+  var known = KnownRuns()
+  @add(text, edit known)
+}
+
+// A copy would turn every form that was seen once into one that was seen twice.
+fn Tally.add(edit self, text: Str, edit known: KnownRuns) -> Outcome {
+  wording = wording_of(text, edit @ids, edit known)
+  if not wording.is_empty() and not @wordings.add(wording) { return :whole_copy }
+
+  @frequencies.grow_by(@ids.size - @frequencies.size, 0)
+  for id in wording { @frequencies[id] += 1 }
+  :counted
+}
+
+// A text's forms in order. Each new one is given the next id.
+fn wording_of(text: Str, edit ids: Map<Text, FormId>, edit known: KnownRuns) -> List<FormId> {
+  var wording = List<FormId>()
   for run in text.words() {
-    if known.get(run) is some(forms) {
-      wording.add(forms)
-    } else {
-      forms = forms_in_run(run).map(form => "{form} ").join("")
-      wording.add(forms)
-      known[run] = forms
+    if known.get(run) is some(id) {
+      wording.push(id)
+      continue
+    }
+
+    forms = forms_in_run(run)
+    for form in forms {
+      id = ids.get_or_insert(form, FormId(ids.size))
+      wording.push(id)
+      if forms.size == 1 { known[run] = id }
     }
   }
 
   wording
 }
 
-pub fn Tally.counts(self) -> Counts { count_frequencies(@frequencies.values()) }
+pub fn Tally.counts(self) -> Counts {
+  count_frequencies(@frequencies.map(times => Frequency(times)))
+}
 
 fn forms_in_run(run: Str) -> List<Text> {
   var forms = List<Text>(), word = "", joiner = ""

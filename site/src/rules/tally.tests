@@ -1,7 +1,7 @@
 fn forms_in(text: Str) -> List<Text> {
   var tally = Tally()
   _ = tally.add_text(text)
-  tally.frequencies.keys()
+  tally.ids.keys()
 }
 
 test "case, punctuation and the way an accent is stored don't make a new form" {
@@ -85,7 +85,7 @@ test "the forms are the words that were said, however they're set down" (
   var tally = Tally()
   _ = tally.add_text(set_down(said, changes))
   expect tally.frequencies.size == expected.size
-  for form, times in expected { expect tally.frequencies.get(form) == times }
+  for form, times in expected { expect tally.frequencies[tally.ids[form]] == times }
 }
 
 test "a text adds nothing if it has the same words in the same order, and otherwise adds them all" (

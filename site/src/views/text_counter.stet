@@ -3,9 +3,7 @@ import browser
 import uploads
 import widgets/dialog
 import ../rules/sample { Counts }
-import ../rules/tally { Tally }
-
-const copy_note = "left out, since the same text is already counted"
+import ../rules/tally { Outcome, Tally }
 
 pub view TextCounter(on.counted: Counts, on.close) {
   var pasted = ""
@@ -14,22 +12,21 @@ pub view TextCounter(on.counted: Counts, on.close) {
   live total = total_with(@from_files, @pasted)
   live counts = @total.counts
 
-  action add_file(file: File) {
+  // The tally is copied after each wait, so all the files are read before any is counted.
+  action add_files(files: List<File>) {
     queue if running
 
-    note = match await Files.read_text(file) {
-      none => "left out, since it isn't UTF-8 text"
-      some(text) => if @from_files.add_text(text) { "counted" } else { copy_note }
-    }
-
-    @file_notes.push("{Files.name(file)}: {note}")
+    var texts = List<Text?>()
+    for file in files { texts.push(await Files.read_text(file)) }
+    outcomes = @from_files.add_texts(texts)
+    for i, file in files { @file_notes.push("{Files.name(file)}: {note(outcomes[i])}") }
   }
 
   // Escape is easily pressed by accident, and the text isn't saved anywhere.
   action escape() {
     skip if running
 
-    if @counts.words > 0 or add_file.running {
+    if @counts.words > 0 or add_files.running {
       if not await dialog.confirm(
         "Discard this text?",
         accept: "Discard",
@@ -44,7 +41,7 @@ pub view TextCounter(on.counted: Counts, on.close) {
   }
 
   <dialog.AlertDialog aria-labelledby="counter-title" on.close={escape()}>
-    <uploads.DropZone class="stack counter" on.files={for file in value { add_file(file) }}>
+    <uploads.DropZone class="stack counter" on.files={add_files(value)}>
       <h2 id="counter-title">"Count a text"</h2>
       <label>
         "Paste transcripts"
@@ -55,28 +52,29 @@ pub view TextCounter(on.counted: Counts, on.close) {
         "count as words. The text isn't saved or sent anywhere."
       </small>
       <div class="row">
-        <uploads.FileButton
-          accept=".txt,text/plain"
-          on.files={for file in value { add_file(file) }}
-        >
+        <uploads.FileButton accept=".txt,text/plain" on.files={add_files(value)}>
           "Add text files"
         </uploads.FileButton>
         <small class="muted">"or drop them here"</small>
       </div>
       if not @file_notes.is_empty() {
         <ul>
-          if not @total.has_pasted { <li>"Pasted text: {copy_note}"</li> }
+          if @total.pasted != :counted { <li>"Pasted text: {note(@total.pasted)}"</li> }
           for i, note in @file_notes key i { <li>{note}</li> }
         </ul>
       }
       <footer class="row">
         <strong id="tally" role="status">
-          "{@counts.words.with_noun("word")}, {@counts.forms.with_noun("form")}"
+          if add_files.running {
+            "Counting…"
+          } else {
+            "{@counts.words.with_noun("word")}, {@counts.forms.with_noun("form")}"
+          }
         </strong>
         <button class="end" on.click={on.close()}>"Cancel"</button>
         <button
           class="primary"
-          disabled={@counts.words == 0 or add_file.running}
+          disabled={@counts.words == 0 or add_files.running}
           on.click={on.counted(@counts)}
         >
           "Use these counts"
@@ -86,9 +84,17 @@ pub view TextCounter(on.counted: Counts, on.close) {
   </dialog.AlertDialog>
 }
 
-data Total { counts: Counts, has_pasted: Bool }
+data Total { counts: Counts, pasted: Outcome }
 
 fn total_with(take from_files: Tally, pasted: Str) -> Total {
-  has_pasted = from_files.add_text(pasted)
-  Total { counts: from_files.counts(), has_pasted }
+  outcome = from_files.add_text(pasted)
+  Total { counts: from_files.counts(), pasted: outcome }
+}
+
+fn note(outcome: Outcome) -> Text {
+  match outcome {
+    :counted => "counted"
+    :whole_copy => "left out, since the same text is already counted"
+    :not_utf8 => "left out, since it isn't UTF-8 text"
+  }
 }
