@@ -1,4 +1,4 @@
-import test_tabs { css, open_tab }
+import test_tabs { BrowserTab, css, open_tab }
 
 with test_tabs
 
@@ -87,4 +87,65 @@ test "a transcript is counted once, even if it's saved on Windows too, and paste
     "a.txt: counted",
     "windows.txt: left out, since the same text is already counted",
   ]
+}
+
+// The text "w1 w2 w3", from one number to another.
+fn numbered(first: Int, last: Int) -> Text {
+  List.filled_by(last - first + 1, i => "w{first + i}").join(" ")
+}
+
+// Opens the counter, and drops these files on it in turn. Each is a name and a text.
+fn counter_with(files: [(Text, Text)]) -> BrowserTab {
+  tab = open_tab("/")
+  tab.click("Count a text")
+  for (name, text) in files {
+    tab.add_file(name, "text/plain", text.bytes)
+    tab.drop_files(css(".counter"), [name])
+  }
+
+  tab
+}
+
+test "a passage that two files share is counted once, however it's set down" {
+  second = each(numbered(101, 300), numbered(101, 300).upper_ascii().replace(" ", ",\n"))
+  tab = counter_with([("a.txt", numbered(1, 200)), ("b.txt", second)])
+  expect tab.texts(css("#tally")) == ["300 words, 300 forms"]
+  expect tab.texts(css(".counter li"))
+    == ["a.txt: counted", "b.txt: counted, but 100 words were left out as repeats"]
+  tab.click("Use these counts")
+  expect tab.value("Once") == "300"
+}
+
+test "a repeat of 50 words is left out, and one of 49 is counted" {
+  (first, note, counts) = each(
+    (151, "b.txt: counted, but 50 words were left out as repeats", ["300", "300", "0"]),
+    (152, "b.txt: counted", ["349", "251", "49"]),
+  )
+
+  tab = counter_with([("a.txt", numbered(1, 200)), ("b.txt", numbered(first, 300))])
+  expect tab.texts(css(".counter li"))[1] == note
+  tab.click("Use these counts")
+  for i, field in ["Words in all", "Once", "Twice"] { expect tab.value(field) == counts[i] }
+}
+
+test "pasted text loses a passage that it repeats, but only once the earlier one has ended" {
+  tab = counter_with([])
+  tab.type("Paste transcripts", "{numbered(1, 60)} sko {numbered(1, 60)}")
+  expect tab.texts(css("#tally")) == ["61 words, 61 forms"]
+  expect tab.texts(css(".counter li"))
+    == ["Pasted text: counted, but 60 words were left out as repeats"]
+  tab.type("Paste transcripts", "já ".repeat(99))
+  expect tab.texts(css("#tally")) == ["99 words, 1 form"] and tab.count(css(".counter ul")) == 0
+  tab.type("Paste transcripts", "já ".repeat(100))
+  expect tab.texts(css("#tally")) == ["50 words, 1 form"]
+}
+
+test "pasted text comes after the files, even if it was pasted first" {
+  tab = counter_with([])
+  tab.type("Paste transcripts", numbered(101, 300))
+  tab.add_file("a.txt", "text/plain", numbered(1, 200).bytes)
+  tab.drop_files(css(".counter"), ["a.txt"])
+  expect tab.texts(css("#tally")) == ["300 words, 300 forms"]
+  expect tab.texts(css(".counter li"))
+    == ["Pasted text: counted, but 100 words were left out as repeats", "a.txt: counted"]
 }
