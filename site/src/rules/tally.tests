@@ -102,3 +102,95 @@ test "a text adds nothing if it has the same words in the same order, and otherw
   _ = tally.add_text(set_down(again, changes))
   expect tally.counts().words == if is_copy { said.size } else { said.size + again.size }
 }
+
+// Random words would never repeat for long, so texts are built from these pieces. A chant goes
+// round a few words. A quotation may begin anywhere in what's been said, so it can run on from one
+// text into the next, or into itself.
+type Piece = fresh(Length) | chant(Period, Length) | quotation(u16, Length) | next_text | copied(u8)
+type Pieces = List<Piece> where it.size <= 12
+type Period = Int where 1 <= it <= 3
+
+table Length | words: Int {
+  one        | 1
+  half       | 25
+  just_under | 49
+  exact      | 50
+  just_over  | 51
+  long       | 120
+}
+
+// Each word is a number.
+fn texts_from(pieces: [Piece]) -> List<List<Int>> {
+  var texts = List<List<Int>>(), said = List<Int>(), start = 0
+  for piece in pieces {
+    match piece {
+      :fresh(length) => for _ in 0..length.words { said.push(said.size) }
+      :chant(period, length) => for i in 0..length.words { said.push(i % period) }
+      :quotation(from, length) => if not said.is_empty() {
+        first = Int(from) % said.size
+        for i in 0..length.words { said.push(said[first + i]) }
+      }
+      :next_text | :copied(_) => {
+        texts.push(said[start..])
+        start = said.size
+        if piece is :copied(which) { texts.push(texts[Int(which) % texts.size]) }
+      }
+    }
+  }
+
+  texts.push(said[start..])
+  texts
+}
+
+fn spelled(text: [Int]) -> Text { text.map(word => "w{word}").join(" ") }
+
+fn shared_start(one: [Int], other: [Int]) -> Int {
+  var length = 0
+  while length < min(one.size, other.size) and one[length] == other[length] { length += 1 }
+  length
+}
+
+// The rule as README.md gives it, with every passage tried against every earlier one.
+fn words_to_count(text: [Int], earlier_texts: [List<Int>]) -> List<Int> {
+  if earlier_texts.any(earlier => earlier == text) { return [] }
+
+  var kept = List<Int>(), repeat_end = 0
+  for at, word in text {
+    var sources: List<List<Int>> = copy earlier_texts
+    sources.push(text[..at])
+    for source in sources {
+      for from in 0..source.size {
+        length = shared_start(source[from..], text[at..])
+        if length >= 50 { repeat_end = max(repeat_end, at + length) }
+      }
+    }
+
+    if at >= repeat_end { kept.push(word) }
+  }
+
+  kept
+}
+
+test "every word is counted, but for whole copies and repeats of 50 words or more" (
+  pieces: Pieces,
+) {
+  texts = texts_from(pieces)
+  var tally = Tally(), expected = Map<Text, Int>()
+  for i, text in texts {
+    kept = words_to_count(text, texts[..i])
+    for word in kept { expected.get_or_insert("w{word}", 0) += 1 }
+    _ = tally.add_text(spelled(text))
+  }
+
+  for form, times in expected { expect tally.frequencies[tally.ids[form]] == times }
+  expect tally.counts().words == expected.values().sum()
+}
+
+test "whatever is repeated, every form is counted, and the counts are accepted" (pieces: Pieces) {
+  texts = texts_from(pieces)
+  var tally = Tally()
+  _ = tally.add_texts(texts.map(text => some(spelled(text))))
+  forms = Set.of(texts.flat_map(text => text)).size
+  expect tally.counts().forms == forms
+  if forms > 0 { expect sample.Sample(tally.counts()) succeeds }
+}
