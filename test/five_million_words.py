@@ -12,6 +12,9 @@ LIMIT_SECONDS = 10
 CASES = {
     "one file": ("[speech(5e6)]", "5,000,000"),
     "500 files": ("Array.from({length: 500}, () => speech(1e4))", "5,000,000"),
+    "one passage twice": ("[(speech(2.5e6) + ' ').repeat(2)]", "2,500,000"),
+    "one word over and over": ("['já '.repeat(5e6)]", "50"),
+    "repeats of 49 words": ("[Array.from({length: 1e5}, (_, i) => 'já '.repeat(49) + i).join(' ')]", "5,000,000"),
 }
 
 HELPERS = """

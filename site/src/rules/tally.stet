@@ -1,21 +1,27 @@
 // Counts the words in transcripts, for someone who has the text and not the figures.
 import unicode
+import ./repeats { FormId, History }
 import ./sample { Count, Counts, is_possible, rare_limit }
 
 // How many times a form has been seen.
 pub type Frequency = Count where it >= 1
-
-// Forms are numbered from 0, in the order that they're met.
-type FormId = i32 where it >= 0
 
 // `frequencies` has an item for each form, at its id.
 pub type Tally {
   ids: Map<Text, FormId> = Map(),
   frequencies: List<Count> = [],
   wordings: Set<List<FormId>> = Set(),
+  history: History = History(),
 }
+  // Leaving out repeats loses no form: each one that's been met is counted at least once.
+  claim @frequencies.size == @ids.size
+  claim every times in @frequencies { times >= 1 }
+  claim every id in @history.words { id < @ids.size }
+  claim every wording in @wordings {
+    every id in wording { id < @ids.size }
+  }
 
-pub type Outcome = counted | whole_copy | not_utf8
+pub type Outcome = counted(words_lost: Int) | whole_copy(words: Int) | not_utf8
 
 // Most runs between spaces hold one form, and come many times. Those are only taken apart once.
 type KnownRuns = Map<Text, FormId>
@@ -37,18 +43,32 @@ pub fn Tally.add_text(edit self, text: Str) -> Outcome {
   @add(text, edit known)
 }
 
-// A copy would turn every form that was seen once into one that was seen twice.
+// A copy or a repeat would turn every form that was seen once into one that was seen twice.
 fn Tally.add(edit self, text: Str, edit known: KnownRuns) -> Outcome {
   wording = wording_of(text, edit @ids, edit known)
-  if not wording.is_empty() and not @wordings.add(wording) { return :whole_copy }
+  if not wording.is_empty() and not @wordings.add(wording) { return :whole_copy(wording.size) }
 
   @frequencies.grow_by(@ids.size - @frequencies.size, 0)
-  for id in wording { @frequencies[id] += 1 }
-  :counted
+  is_repeated = @history.add(wording)
+  for i, id in wording {
+    invariant every earlier in 0..(old @ids).size { @frequencies[earlier] >= 1 }
+    invariant every earlier in wording[..i] {
+      earlier < @frequencies.size and @frequencies[earlier] >= 1
+    }
+
+    if not is_repeated[i] { @frequencies[id] += 1 }
+  }
+
+  :counted(is_repeated.count(is_lost => is_lost))
 }
 
 // A text's forms in order. Each new one is given the next id.
 fn wording_of(text: Str, edit ids: Map<Text, FormId>, edit known: KnownRuns) -> List<FormId> {
+  claim ids.size >= (old ids).size
+  claim every id in (old ids).size..ids.size {
+    any word in result { word == id }
+  }
+
   var wording = List<FormId>()
   for run in text.words() {
     if known.get(run) is some(id) {
@@ -68,6 +88,9 @@ fn wording_of(text: Str, edit ids: Map<Text, FormId>, edit known: KnownRuns) -> 
 }
 
 pub fn Tally.counts(self) -> Counts {
+  claim result.forms == @ids.size
+  claim @ids.is_empty() or is_possible(result)
+
   count_frequencies(@frequencies.map(times => Frequency(times)))
 }
 

@@ -63,6 +63,8 @@ const disguises: List<(Text, Text)> = [
 
 fn word_at(index: u8) -> Text { vocabulary[Int(index) % vocabulary.size] }
 
+fn words_of(said: [(u8, u8)]) -> List<Int> { said.map(((word, _)) => Int(word) % vocabulary.size) }
+
 // Each item of `said` picks a word, and the gap after it.
 fn set_down(said: [(u8, u8)], changes: [u8]) -> Text {
   var text = ""
@@ -80,7 +82,9 @@ test "the forms are the words that were said, however they're set down" (
   changes: List<u8>,
 ) {
   var expected = Map<Text, Int>()
-  for (word, _) in said { expected.get_or_insert(word_at(word), 0) += 1 }
+  for word in words_to_count(words_of(said), []) {
+    expected.get_or_insert(vocabulary[word], 0) += 1
+  }
 
   var tally = Tally()
   _ = tally.add_text(set_down(said, changes))
@@ -88,7 +92,7 @@ test "the forms are the words that were said, however they're set down" (
   for form, times in expected { expect tally.frequencies[tally.ids[form]] == times }
 }
 
-test "a text adds nothing if it has the same words in the same order, and otherwise adds them all" (
+test "a text adds nothing if it has the same words in the same order, and else all but repeats" (
   said: List<(u8, u8)>,
   other_gap: u8,
   changes: List<u8>,
@@ -100,7 +104,9 @@ test "a text adds nothing if it has the same words in the same order, and otherw
   var tally = Tally()
   _ = tally.add_text(set_down(said, []))
   _ = tally.add_text(set_down(again, changes))
-  expect tally.counts().words == if is_copy { said.size } else { said.size + again.size }
+  first = words_to_count(words_of(said), []).size
+  second = words_to_count(words_of(again), [words_of(said)]).size
+  expect tally.counts().words == if is_copy { first } else { first + second }
 }
 
 // Random words would never repeat for long, so texts are built from these pieces. A chant goes
@@ -179,7 +185,10 @@ test "every word is counted, but for whole copies and repeats of 50 words or mor
   for i, text in texts {
     kept = words_to_count(text, texts[..i])
     for word in kept { expected.get_or_insert("w{word}", 0) += 1 }
-    _ = tally.add_text(spelled(text))
+    is_copy = not text.is_empty() and texts[..i].has(text)
+    lost = text.size - kept.size
+    expect tally.add_text(spelled(text))
+      == if is_copy { Outcome.whole_copy(lost) } else { :counted(lost) }
   }
 
   for form, times in expected { expect tally.frequencies[tally.ids[form]] == times }
@@ -193,4 +202,13 @@ test "whatever is repeated, every form is counted, and the counts are accepted" 
   forms = Set.of(texts.flat_map(text => text)).size
   expect tally.counts().forms == forms
   if forms > 0 { expect sample.Sample(tally.counts()) succeeds }
+}
+
+test "no passage spans two texts, whether it's the earlier one or the repeat" {
+  whole = List.filled_by(98, i => i)
+  (start, end, both) = (spelled(whole[..49]), spelled(whole[49..]), spelled(whole))
+  var tally = Tally()
+  for text in each([start, end, both], [both, start, end]) {
+    expect tally.add_text(text) == :counted(0)
+  }
 }

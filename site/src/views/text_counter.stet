@@ -11,6 +11,7 @@ pub view TextCounter(on.counted: Counts, on.close) {
   var file_notes = List<Text>()
   live total = total_with(@from_files, @pasted)
   live counts = @total.counts
+  live has_pasted_note = @total.pasted != :counted(0)
 
   // The tally is copied after each wait, so all the files are read before any is counted.
   action add_files(files: List<File>) {
@@ -57,9 +58,9 @@ pub view TextCounter(on.counted: Counts, on.close) {
         </uploads.FileButton>
         <small class="muted">"or drop them here"</small>
       </div>
-      if not @file_notes.is_empty() {
+      if @has_pasted_note or not @file_notes.is_empty() {
         <ul>
-          if @total.pasted != :counted { <li>"Pasted text: {note(@total.pasted)}"</li> }
+          if @has_pasted_note { <li>"Pasted text: {note(@total.pasted)}"</li> }
           for i, note in @file_notes key i { <li>{note}</li> }
         </ul>
       }
@@ -93,8 +94,10 @@ fn total_with(take from_files: Tally, pasted: Str) -> Total {
 
 fn note(outcome: Outcome) -> Text {
   match outcome {
-    :counted => "counted"
-    :whole_copy => "left out, since the same text is already counted"
+    :counted(0) => "counted"
+    :counted(lost) => "counted, but {lost.with_commas()} words were left out as repeats"
+    :whole_copy(words) =>
+      "left out, since the same text is already counted ({words.with_noun("word")})"
     :not_utf8 => "left out, since it isn't UTF-8 text"
   }
 }

@@ -27,7 +27,7 @@ test "files add to the pasted text, but not a copy or one that isn't UTF-8" {
   expect tab.texts(css("#tally")) == ["5 words, 3 forms"]
   expect tab.texts(css(".counter li")) == [
     "a.txt: counted",
-    "copy.txt: left out, since the same text is already counted",
+    "copy.txt: left out, since the same text is already counted (3 words)",
     "latin1.txt: left out, since it isn't UTF-8 text",
   ]
 }
@@ -83,9 +83,9 @@ test "a transcript is counted once, even if it's saved on Windows too, and paste
   tab.drop_files(css(".counter"), ["a.txt", "windows.txt"])
   expect tab.texts(css("#tally")) == ["3 words, 2 forms"]
   expect tab.texts(css(".counter li")) == [
-    "Pasted text: left out, since the same text is already counted",
+    "Pasted text: left out, since the same text is already counted (3 words)",
     "a.txt: counted",
-    "windows.txt: left out, since the same text is already counted",
+    "windows.txt: left out, since the same text is already counted (3 words)",
   ]
 }
 
@@ -142,7 +142,7 @@ test "pasted text loses a passage that it repeats, but only once the earlier one
 
 test "pasted text comes after the files, even if it was pasted first" {
   tab = counter_with([])
-  tab.type("Paste transcripts", numbered(101, 300))
+  tab.paste("Paste transcripts", numbered(101, 300))
   tab.add_file("a.txt", "text/plain", numbered(1, 200).bytes)
   tab.drop_files(css(".counter"), ["a.txt"])
   expect tab.texts(css("#tally")) == ["300 words, 300 forms"]
