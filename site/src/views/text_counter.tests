@@ -149,3 +149,16 @@ test "pasted text comes after the files, even if it was pasted first" {
   expect tab.texts(css(".counter li"))
     == ["Pasted text: counted, but 100 words were left out as repeats", "a.txt: counted"]
 }
+
+const elan = `<?xml version="1.0"?><ANNOTATION_VALUE>já já nei</ANNOTATION_VALUE>`
+
+test "an ELAN file is left out, whether it's dropped or pasted, but a transcriber's tag isn't" {
+  note = "left out, since it's XML. Export it as plain text."
+  tab = counter_with([("a.eaf", elan)])
+  expect tab.texts(css("#tally")) == ["0 words, 0 forms"] and tab.is_disabled("Use these counts")
+  tab.type("Paste transcripts", elan)
+  expect tab.texts(css("#tally")) == ["0 words, 0 forms"]
+  expect tab.texts(css(".counter li")) == ["Pasted text: {note}", "a.eaf: {note}"]
+  tab.type("Paste transcripts", "<hlær> já já nei")
+  expect tab.texts(css("#tally")) == ["4 words, 3 forms"]
+}
