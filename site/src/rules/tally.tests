@@ -212,3 +212,21 @@ test "no passage spans two texts, whether it's the earlier one or the repeat" {
     expect tally.add_text(text) == :counted(0)
   }
 }
+
+test "XML leaves no trace in the tally, whatever blank it begins with" (pieces: Pieces) {
+  blank = each("", "\u{feff}", " \t\r\n", "\u{feff}\n\u{a0}")
+  var tally = Tally(), without_xml = Tally()
+  for text in texts_from(pieces) {
+    xml = "{blank}<?xml version='1.0'?><speech>{spelled(text)}</speech>"
+    _ = tally.add_text(xml)
+    _ = tally.add_texts([some(xml), some(spelled(text))])
+    _ = without_xml.add_text(spelled(text))
+  }
+
+  expect tally.counts() == without_xml.counts()
+}
+
+test "a text is only taken for XML if it begins as XML does" {
+  var tally = Tally()
+  expect tally.add_text(each("já <?xml", "<xml>", "<? xml", "?xml")) == :counted(0)
+}
