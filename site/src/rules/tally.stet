@@ -21,7 +21,7 @@ pub type Tally {
     every id in wording { id < @ids.size }
   }
 
-pub type Outcome = counted(words_lost: Int) | whole_copy(words: Int) | not_utf8
+pub type Outcome = counted(words_lost: Int) | whole_copy(words: Int) | xml | not_utf8
 
 // Most runs between spaces hold one form, and come many times. Those are only taken apart once.
 type KnownRuns = Map<Text, FormId>
@@ -45,6 +45,8 @@ pub fn Tally.add_text(edit self, text: Str) -> Outcome {
 
 // A copy or a repeat would turn every form that was seen once into one that was seen twice.
 fn Tally.add(edit self, text: Str, edit known: KnownRuns) -> Outcome {
+  if unicode.trim(text).starts_with("<?xml") { return :xml }
+
   wording = wording_of(text, edit @ids, edit known)
   if not wording.is_empty() and not @wordings.add(wording) { return :whole_copy(wording.size) }
 

@@ -27,7 +27,7 @@ pub view TextCounter(on.counted: Counts, on.close) {
   action escape() {
     skip if running
 
-    if @counts.words > 0 or add_files.running {
+    if @counts.words > 0 or @total.pasted is :xml or add_files.running {
       if not await dialog.confirm(
         "Discard this text?",
         accept: "Discard",
@@ -98,6 +98,7 @@ fn note(outcome: Outcome) -> Text {
     :counted(lost) => "counted, but {lost.with_commas()} words were left out as repeats"
     :whole_copy(words) =>
       "left out, since the same text is already counted ({words.with_noun("word")})"
+    :xml => "left out, since it's XML. Export it as plain text."
     :not_utf8 => "left out, since it isn't UTF-8 text"
   }
 }

@@ -162,3 +162,11 @@ test "an ELAN file is left out, whether it's dropped or pasted, but a transcribe
   tab.type("Paste transcripts", "<hlær> já já nei")
   expect tab.texts(css("#tally")) == ["4 words, 3 forms"]
 }
+
+test "Escape asks about pasted XML too, though none of it is counted" {
+  tab = counter_with([])
+  tab.type("Paste transcripts", elan)
+  tab.press("escape")
+  tab.click("Keep it")
+  expect tab.value("Paste transcripts") == elan
+}
