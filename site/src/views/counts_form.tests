@@ -1,4 +1,6 @@
 import test_tabs { css, open_tab }
+import ../rules/budget { Pace }
+import ../rules/sample { Count }
 
 with test_tabs
 
@@ -8,4 +10,22 @@ test "an extra zero in the words shows as ten times the hours, and changes no ve
   tab.type("Words in all", "4,860,000")
   expect tab.texts(css("#hours")) == ["That's 540.0 hours at 9,000 words an hour."]
   expect tab.texts(css("#verdict .badge")) == ["Already met"]
+}
+
+test "the hours are the words at the pace, to the nearest tenth" (words: Count, pace: Pace) {
+  tab = open_tab("/")
+  tab.type("Words in all", "{words}")
+  tab.type("Words spoken", "{pace}")
+  tenths = (F64(10 * words) / F64(pace)).round().to_int_clamped()
+  hours = "{(tenths / 10).with_commas()}.{tenths % 10}"
+  expect tab.texts(css("#hours")) == ["That's {hours} hours at {pace.with_commas()} words an hour."]
+}
+
+test "the hours need the words and the pace, and no other entry" {
+  field = each("Words in all", "Words spoken", "Distinct forms", "Once", "Cost to record")
+  tab = open_tab("/")
+  for unreadable in ["", "12.5"] {
+    tab.type(field, unreadable)
+    expect tab.count(css("#hours")) == if field is "Words in all" | "Words spoken" { 0 } else { 1 }
+  }
 }
