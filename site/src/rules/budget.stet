@@ -31,6 +31,14 @@ pub fn Rates.budget_for(self, words: Words) -> Budget {
   }
 }
 
+// How long the words take to say, in tenths of an hour.
+pub fn tenths_of_hours(words: Words, pace: Pace) -> Int {
+  // It's the nearest tenth, and a tie goes up.
+  claim (2 * result - 1) * pace <= 20 * words < (2 * result + 1) * pace
+
+  (20 * words + pace) / (2 * pace)
+}
+
 test "an hour that's begun is paid for" {
   rates = Rates { words_per_hour: 9_000, recording: 10, transcription: 70 }
   expect rates.budget_for(0).total == 0

@@ -25,7 +25,7 @@ pub fn TypedRates.money(self, amount: Int) -> Text {
   "{amount.with_commas()} {@currency.trim()}".trim()
 }
 
-fn read_pace(typed: Str) -> Pace? { Pace.of(try numbers.read_whole(typed)) }
+pub fn read_pace(typed: Str) -> Pace? { Pace.of(try numbers.read_whole(typed)) }
 
 fn read_price(typed: Str) -> Price? { Price.of(try numbers.read_whole(typed)) }
 

@@ -1,4 +1,6 @@
+import ../rules/budget { tenths_of_hours }
 import ../rules/typed_counts { count_problem, read_count }
+import ../rules/typed_rates { read_pace }
 import ../worksheet
 import ./field { Field }
 import ./sources { ExampleNote, Sources }
@@ -25,9 +27,23 @@ pub view CountsForm() {
         on.type={worksheet.set_forms(value)}
       />
     </div>
+    <HoursSoFar/>
     <RareCounts/>
     <ExampleNote/>
   </section>
+}
+
+// Researchers know how many hours they have, so this gives away a slip in the words.
+view HoursSoFar() {
+  words = read_count(worksheet.counts.words) else return
+  pace = read_pace(worksheet.prices.words_per_hour) else return
+  tenths = tenths_of_hours(words, pace)
+
+  <p id="hours">
+    "That's "
+    <strong>"{(tenths / 10).with_commas()}.{tenths % 10} hours"</strong>
+    " at {pace.with_commas()} words an hour."
+  </p>
 }
 
 view RareCounts() {
