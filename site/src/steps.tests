@@ -1,4 +1,5 @@
 // Steps that the page tests share.
+import csv
 import test_tabs { BrowserTab, css }
 
 // Types a whole collection. The rare counts that aren't given are zero.
@@ -6,4 +7,15 @@ pub fn enter_counts(tab: BrowserTab, words: Int, forms: Int, rare: [Int]) {
   tab.type("Words in all", "{words}")
   tab.type("Distinct forms", "{forms}")
   for i in 0..10 { tab.type(css("#rare-{i}"), "{rare.get(i) else 0}") }
+}
+
+pub const warning_about_order = "This assumes that words come in no special order. Real speakers return to their own topics, so expect less coverage and a higher cost."
+
+// Downloads the comparison, and gives its cells. An empty row has one empty cell.
+pub fn download(tab: BrowserTab) -> List<List<Text>> {
+  tab.click("Download CSV")
+  file = tab.downloads().last() else panic("nothing was downloaded")
+  text = file.text()
+  var reader = csv.reader_with_blank_lines(text, ',')
+  reader.read_all()
 }

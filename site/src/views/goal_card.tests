@@ -1,4 +1,5 @@
 import test_tabs { css, open_tab }
+import ../steps { warning_about_order }
 
 with test_tabs
 
@@ -84,4 +85,11 @@ test "a screen reader hears the slider's goal, and not what was typed" {
     tab.type("Coverage goal (%)", typed)
     expect tab.attribute("Slide the goal", "aria-valuetext") == heard
   }
+}
+
+test "a firm estimate says what it assumes" {
+  tab = open_tab("/")
+  tab.type("Coverage goal (%)", "93.22")
+  expect tab.texts(css("#verdict .badge")) == ["Firm estimate"]
+  expect tab.texts(css(".goal #assumption")) == [warning_about_order]
 }

@@ -1,4 +1,5 @@
 import test_tabs { BrowserTab, css, open_tab }
+import ../steps { download, warning_about_order }
 
 with test_tabs
 
@@ -66,4 +67,28 @@ test "no column is cut off on a tablet or a small laptop" {
       (tab.bounding_box(css(".comparison")), tab.bounding_box(css("td", text: "8,664,000 ISK")))
     expect cost.x + cost.width <= card.x + card.width
   }
+}
+
+test "after the goals and an empty row, the download has the warning and the entries" {
+  rows = download(open_tab("/")).map(row => row.join(": "))
+  expect rows[4] == "95: Rough estimate: 644726: 36934: 72: 5472000"
+  expect rows[7..] == [
+    "",
+    "Warning: {warning_about_order}",
+    "Words in all: 486000",
+    "Distinct forms: 48763",
+    "Forms seen once: 32987",
+    "Forms seen twice: 6112",
+    "Forms seen 3 times: 2486",
+    "Forms seen 4 times: 1391",
+    "Forms seen 5 times: 880",
+    "Forms seen 6 times: 573",
+    "Forms seen 7 times: 492",
+    "Forms seen 8 times: 375",
+    "Forms seen 9 times: 315",
+    "Forms seen 10 times: 243",
+    "Words spoken in an hour: 9000",
+    "Cost to record an hour (ISK): 16000",
+    "Cost to transcribe an hour (ISK): 60000",
+  ]
 }
