@@ -93,3 +93,20 @@ test "a firm estimate says what it assumes" {
   expect tab.texts(css("#verdict .badge")) == ["Firm estimate"]
   expect tab.texts(css(".goal #assumption")) == [warning_about_order]
 }
+
+test "every answer has the warning, except the one that gives no estimate" {
+  (field, typed, verdict) = each(
+    ("Words in all", "4,860,000", "Already met"),
+    ("Once", "3,298", "Seems met, but the counts are in doubt"),
+    ("Coverage goal (%)", "94", "Firm estimate"),
+    ("Coverage goal (%)", "94.72", "Rough estimate"),
+    ("4 times", "139", "Rough estimate"),
+    ("Cost to record", "", "Rough estimate"),
+    ("Coverage goal (%)", "99", "Too distant to estimate reliably"),
+  )
+
+  tab = open_tab("/")
+  tab.type(field, typed)
+  expect tab.texts(css("#verdict .badge")) == [verdict]
+  expect tab.has_text(css(".goal"), warning_about_order) == not verdict.starts_with("Too distant")
+}

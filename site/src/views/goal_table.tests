@@ -92,3 +92,36 @@ test "after the goals and an empty row, the download has the warning and the ent
     "Cost to transcribe an hour (ISK): 60000",
   ]
 }
+
+test "a download has the page's warnings, and all that a colleague needs to make it again" {
+  set_time_limit(120s)
+  (field, typed) = each(
+    ("Words in all", "1.000.000.000.000"),
+    ("Once", "0"),
+    ("Twice", "49"),
+    ("Once", "3298"),
+    ("4 times", "139"),
+    ("Words spoken", "7 500"),
+    ("Words spoken", ""),
+    ("Cost to record", "=1+1"),
+    ("Cost to transcribe", "0"),
+  )
+
+  tab = open_tab("/")
+  tab.type(field, typed)
+  rows = download(tab)
+  gap = rows.find_where(row => row.join("").is_empty()) else panic("there's no empty row")
+  (warnings, entries) = (rows[gap + 1..rows.size - 15], rows[rows.size - 15..])
+  expect warnings.map(row => row[1])
+    == tab.texts(css("#assumption")) + tab.texts(css(".results .alert"))
+
+  // One entry that can't be read doesn't take the others with it.
+  expect entries.count(row => row[1].is_empty()) == tab.count(css("[aria-invalid=true]"))
+
+  var ids: List<Text> = ["words", "forms"]
+  for i in 0..10 { ids.push("rare-{i}") }
+  ids += ["pace", "recording", "transcription"]
+  colleague = open_tab("/", browser: "colleague")
+  for i, id in ids { colleague.type(css("#{id}"), entries[i][1]) }
+  expect download(colleague) == rows
+}
