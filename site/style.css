@@ -88,6 +88,7 @@ main { display: grid; grid-template: auto 1fr / 21.5rem minmax(0, 1fr); gap: 1re
 /* The height is held, so that the chart below stays still while the goal slides. */
 .answer { display: grid; gap: 0.7rem; align-content: start; justify-items: start; min-height: 7.75rem }
 .answer .badge { margin-inline-end: 0.3rem; font-size: 0.85rem }
+#assumption { padding-inline-start: 0.75rem; border-inline-start: 2px solid var(--rough) }
 .figures { display: flex; flex-wrap: wrap; gap: 0.5rem 1rem; width: 100%; margin: 0 }
 .figures div { flex: 1 0 auto; min-width: 7.5rem; padding-inline-start: 0.75rem; border-inline-start: 2px solid var(--border) }
 .figures dt { color: var(--muted-foreground) }

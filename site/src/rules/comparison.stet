@@ -2,11 +2,13 @@
 import csv
 import fields
 import ./budget { Rates }
-import ./doubts { doubt_about }
+import ./doubts { doubt_about, order_warning }
 import ./extension { extension_to, larger_takes_no_less }
 import ./forecast { Forecast, Words }
 import ./numbers
 import ./plan { Goal, higher_goal_takes_no_less, nearby_goals, plan_for }
+import ./typed_counts { how_often }
+import ./typed_rates { TypedRates, read_pace, read_price }
 
 // A figure is none if the goal is too distant, or if it needs rates that can't be read.
 pub data Option {
@@ -139,20 +141,61 @@ spec fn is_in_order(lower: Int?, higher: Int?) -> Bool {
   lower is some(less) and 0 <= less <= more
 }
 
-pub fn to_csv(options: [Option], currency: Str) -> Text {
+// The rows are worked out here, so that they can't come from other entries than those below them.
+pub fn to_csv(forecast: Forecast, chosen: Goal?, prices: TypedRates) -> Text {
   var sheet = csv.Writer.for_people(',')
-  cost = if currency.is_blank() { "Cost" } else { "Cost ({currency.trim()})" }
+  cost = with_currency("Cost", prices)
   sheet.write_row(["Coverage goal (%)", "Reliability", "More words", "New forms", "Hours", cost])
-  for option in options {
+  for option in compare(forecast, chosen, prices.rates()) {
     sheet.write_cell(numbers.percent_digits(option.goal))
     sheet.write_cell(option.verdict)
     for figure in [option.words, option.forms, option.hours, option.cost] {
-      sheet.write_cell(figure.map(number => "{number}") else "")
+      sheet.write_cell(cell(figure))
     }
 
     sheet.end_row()
   }
 
-  // Excel needs this mark to read the file as UTF-8.
-  "\u{feff}{sheet.take_text()}"
+  goals = sheet.take_text()
+  for (label, value) in basis(forecast, prices) { sheet.write_row([label, value]) }
+
+  // Excel needs this mark to read the file as UTF-8. The writer won't write an empty row.
+  "\u{feff}{goals}\r\n{sheet.take_text()}"
+}
+
+// What the estimates rest on, as labels and values, since a download is read away from the page.
+fn basis(forecast: Forecast, prices: TypedRates) -> List<(Text, Text)> {
+  spec today = forecast.sample.counts
+  spec first = if doubt_about(forecast) is none { 1 } else { 2 }
+  claim result.size == first + 15 and result[0].1 == order_warning
+  claim if doubt_about(forecast) is some(doubt) { result[1].1 == doubt.advice }
+  claim result[first].1 == "{today.words}" and result[first + 1].1 == "{today.forms}"
+  claim every i in 0..10 { result[first + 2 + i].1 == "{today.rare[i]}" }
+  claim if prices.rates() is some(rates) {
+    result[first + 12].1 == "{rates.words_per_hour}"
+      and result[first + 13].1 == "{rates.recording}"
+      and result[first + 14].1 == "{rates.transcription}"
+  }
+
+  var rows: List<(Text, Text)> = [("Warning", order_warning)]
+  if doubt_about(forecast) is some(doubt) { rows.push(("Doubt", doubt.advice)) }
+
+  counts = forecast.sample.counts
+  rows.push(("Words in all", "{counts.words}"))
+  rows.push(("Distinct forms", "{counts.forms}"))
+  for i, count in counts.rare {
+    rows.push(("Forms seen {how_often(i + 1).lower_ascii()}", "{count}"))
+  }
+
+  (recording, transcription) = (read_price(prices.recording), read_price(prices.transcription))
+  rows.push(("Words spoken in an hour", cell(read_pace(prices.words_per_hour))))
+  rows.push((with_currency("Cost to record an hour", prices), cell(recording)))
+  rows.push((with_currency("Cost to transcribe an hour", prices), cell(transcription)))
+  rows
+}
+
+fn cell(figure: Int?) -> Text { figure.map(number => "{number}") else "" }
+
+fn with_currency(label: Str, prices: TypedRates) -> Text {
+  if prices.currency.is_blank() { label } else { "{label} ({prices.currency.trim()})" }
 }

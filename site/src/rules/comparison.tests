@@ -15,9 +15,9 @@ test "the table is short, and every row before its last has a price" (recipe: Re
 }
 
 test "without rates, the download has words and forms, and leaves the price blank" {
-  text = to_csv(compare(Forecast(Sample(interviews)), 9_999, none), " ")
+  text = to_csv(Forecast(Sample(interviews)), 9_999, TypedRates { recording: "", currency: " " })
   expect text.starts_with("\u{feff}Coverage")
-  expect text.lines() == [
+  expect text.lines()[..9] == [
     "Coverage goal (%),Reliability,More words,New forms,Hours,Cost",
     "93.5,Firm estimate,62574,4155,,",
     "94,Firm estimate,199232,12679,,",
@@ -26,5 +26,12 @@ test "without rates, the download has words and forms, and leaves the price blan
     "95.5,Rough estimate,1020348,54716,,",
     "96,Too distant to estimate reliably,,,,",
     "99.99,Too distant to estimate reliably,,,,",
+    "",
+  ]
+
+  expect text.lines()[22..] == [
+    "Words spoken in an hour,9000",
+    "Cost to record an hour,",
+    "Cost to transcribe an hour,60000",
   ]
 }

@@ -8,6 +8,9 @@ pub table Doubt  | advice: Str {
   uneven         | "The ten counts don't taper as the model expects, so every forecast is rough. Check for a mistyped count, or a transcript that's included twice."
 }
 
+// Ten counts can't show topics, so this goes with every estimate, doubted or not.
+pub const order_warning = "This assumes that words come in no special order. Real speakers return to their own topics, so expect less coverage and a higher cost."
+
 // With fewer than this, luck alone moves the ratio of the first two counts by about a sixth.
 const enough_forms = 50
 

@@ -23,6 +23,14 @@ pub fn written(counts: Counts) -> TypedCounts {
   typed
 }
 
+pub fn how_often(times: Int) -> Text {
+  match times {
+    1 => "Once"
+    2 => "Twice"
+    else => "{times} times"
+  }
+}
+
 pub fn read_count(typed: Str) -> Count? { Count.of(try numbers.read_whole(typed)) }
 
 pub fn count_problem(typed: Str) -> Text? {

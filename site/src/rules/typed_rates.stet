@@ -27,7 +27,7 @@ pub fn TypedRates.money(self, amount: Int) -> Text {
 
 pub fn read_pace(typed: Str) -> Pace? { Pace.of(try numbers.read_whole(typed)) }
 
-fn read_price(typed: Str) -> Price? { Price.of(try numbers.read_whole(typed)) }
+pub fn read_price(typed: Str) -> Price? { Price.of(try numbers.read_whole(typed)) }
 
 pub fn pace_problem(typed: Str) -> Text? {
   if read_pace(typed) is not none { return none }

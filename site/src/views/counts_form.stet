@@ -1,5 +1,5 @@
 import ../rules/budget { tenths_of_hours }
-import ../rules/typed_counts { count_problem, read_count }
+import ../rules/typed_counts { count_problem, how_often, read_count }
 import ../rules/typed_rates { read_pace }
 import ../worksheet
 import ./field { Field }
@@ -65,12 +65,4 @@ view RareCounts() {
       </Field>
     }
   </fieldset>
-}
-
-fn how_often(times: Int) -> Text {
-  match times {
-    1 => "Once"
-    2 => "Twice"
-    else => "{times} times"
-  }
 }

@@ -1,5 +1,5 @@
 // The coverage goal, and what it would take.
-import ../rules/doubts { doubt_about }
+import ../rules/doubts { doubt_about, order_warning }
 import ../rules/extension { extension_to }
 import ../rules/forecast { Forecast, Words, full_coverage, horizon_multiple }
 import ../rules/numbers { percent }
@@ -113,6 +113,7 @@ view Estimate(outlook: Forecast, goal: Goal, words: Words, reliability: Reliabil
       "Correct the figures under “One recorded hour” to see hours and cost."
     }
   </p>
+  <Assumption/>
 }
 
 view AlreadyMet(outlook: Forecast, reliability: Reliability) {
@@ -124,6 +125,11 @@ view AlreadyMet(outlook: Forecast, reliability: Reliability) {
       :rough => " They put coverage at {today} today. Read the warning above before you stop recording."
     }
   </p>
+  <Assumption/>
+}
+
+view Assumption() {
+  <p id="assumption">{order_warning}</p>
 }
 
 view TooDistant(outlook: Forecast) {

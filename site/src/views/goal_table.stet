@@ -24,7 +24,7 @@ pub view GoalTable(outlook: Forecast) {
 
   fn download() {
     Files.download(
-      File([comparison.to_csv(@options, worksheet.prices.currency)], "coverage-goals.csv")
+      File([comparison.to_csv(outlook, worksheet.goal, worksheet.prices)], "coverage-goals.csv")
     )
   }
 
