@@ -110,3 +110,14 @@ test "every answer has the warning, except the one that gives no estimate" {
   expect tab.texts(css("#verdict .badge")) == [verdict]
   expect tab.has_text(css(".goal"), warning_about_order) == not verdict.starts_with("Too distant")
 }
+
+test "the multiple is rounded up, so that it agrees with the verdict" {
+  tab = open_tab("/")
+  for (goal, verdict, multiple) in [("94.72", "Rough", "2.01"), ("93.22", "Firm", "1.01")] {
+    tab.type("Coverage goal (%)", goal)
+    expect tab.has_text(
+      css("#verdict"),
+      "{verdict} estimate The collection would be {multiple} times",
+    )
+  }
+}
