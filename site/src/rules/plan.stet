@@ -13,6 +13,17 @@ pub fn firm_limit(forecast: Forecast) -> Words {
   if doubt_about(forecast) is none { 2 * forecast.sample.words() } else { forecast.sample.words() }
 }
 
+// A size as a multiple of today's, in hundredths.
+pub fn size_multiple(forecast: Forecast, size: Words) -> Int {
+  spec today = forecast.sample.counts.words
+  claim (result - 1) * today < 100 * size <= result * today
+
+  // It never seems to be on the other side of a limit from the size itself.
+  claim every limit in [1, 2, 4] { (result <= 100 * limit) == (size <= limit * today) }
+
+  (200 * size + forecast.sample.words()) / (2 * forecast.sample.words())
+}
+
 pub type Reliability = firm | rough
 
 pub type Plan =

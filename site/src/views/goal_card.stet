@@ -3,7 +3,7 @@ import ../rules/doubts { doubt_about, order_warning }
 import ../rules/extension { extension_to }
 import ../rules/forecast { Forecast, Words, full_coverage, horizon_multiple }
 import ../rules/numbers { percent }
-import ../rules/plan { Goal, Reliability, firm_limit, plan_for }
+import ../rules/plan { Goal, Reliability, firm_limit, plan_for, size_multiple }
 import ../worksheet { money }
 import ./field { Field }
 import ./verdict { Verdict }
@@ -80,12 +80,12 @@ view GoalSlider(outlook: Forecast) {
 
 view Estimate(outlook: Forecast, goal: Goal, words: Words, reliability: Reliability) {
   live added = extension_to(outlook, words, worksheet.rates)
-  live multiple = (F64(words) / F64(outlook.sample.words())).to_fixed(2)
+  live multiple = size_multiple(outlook, words)
   live is_doubted = doubt_about(outlook) is not none
 
   <p id="verdict" role="status">
     <Verdict found={:collect(words, reliability)}/>
-    " The collection would be {@multiple} times its size, "
+    " The collection would be {@multiple / 100}.{(@multiple % 100).zero_pad(2)} times its size, "
     match reliability {
       :firm => "which today's counts can speak for."
       :rough if @is_doubted => "but the counts are in doubt, as the warning above says."
