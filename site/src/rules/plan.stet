@@ -21,7 +21,7 @@ pub fn size_multiple(forecast: Forecast, size: Words) -> Int {
   // It never seems to be on the other side of a limit from the size itself.
   claim every limit in [1, 2, 4] { (result <= 100 * limit) == (size <= limit * today) }
 
-  (200 * size + forecast.sample.words()) / (2 * forecast.sample.words())
+  (100 * size).ceil_div(forecast.sample.words())
 }
 
 pub type Reliability = firm | rough
