@@ -1,5 +1,5 @@
 import test_tabs { css, open_tab }
-import ../steps { warning_about_order }
+import ../steps { enter_counts, warning_about_order }
 
 with test_tabs
 
@@ -120,4 +120,12 @@ test "the multiple is rounded up, so that it agrees with the verdict" {
       "{verdict} estimate The collection would be {multiple} times",
     )
   }
+}
+
+test "with no goal in reach, the advice is to collect more" {
+  tab = open_tab("/")
+  enter_counts(tab, 100_000, 99_999, [99_998, 1])
+  expect tab.texts(css("#verdict")) == ["Too distant to estimate reliably"]
+  expect not tab.has_text(css(".goal"), "nearer")
+  expect tab.has_text(css("#breakdown"), "so collect more and count again.")
 }
