@@ -129,3 +129,16 @@ test "with no goal in reach, the advice is to collect more" {
   expect not tab.has_text(css(".goal"), "nearer")
   expect tab.has_text(css("#breakdown"), "so collect more and count again.")
 }
+
+test "a nearer goal is advised exactly when one can be priced, at any coverage" {
+  set_time_limit(120s)
+  (once, twice) = each((99_998, 1), (3_000, 1), (3_000, 1_000))
+  common = each(0, 10_000)
+  tab = open_tab("/")
+  enter_counts(tab, once + 2 * twice + 77 * common, once + twice + common, [once, twice])
+  tab.type("Coverage goal (%)", "99.99")
+  is_any_priced = tab.has_text(css("tbody"), "ISK")
+  expect tab.has_text(css(".goal"), "Budget for a nearer goal") == is_any_priced
+  expect tab.has_text(css(".goal"), "Aim for") == is_any_priced
+  expect tab.has_text(css(".goal"), "collect more") == not is_any_priced
+}
