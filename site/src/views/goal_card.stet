@@ -134,6 +134,7 @@ view Assumption() {
 
 view TooDistant(outlook: Forecast) {
   live farthest = outlook.coverage_at(outlook.horizon())
+  live has_nearer_goal = @farthest > outlook.coverage_today()
 
   <p id="verdict" role="status">
     <Verdict found={:too_distant}/>
@@ -141,9 +142,13 @@ view TooDistant(outlook: Forecast) {
   <p id="breakdown">
     "Even at {horizon_multiple} times its size, the collection is expected to cover only {percent(@farthest)}. "
     "Today's counts say too little about what lies beyond that to put a price on it. "
-    "Budget for a nearer goal, and then count again."
+    if @has_nearer_goal {
+      "Budget for a nearer goal, and then count again."
+    } else {
+      "No goal above today's coverage is in reach, so collect more and count again."
+    }
   </p>
-  if @farthest > outlook.coverage_today() {
+  if @has_nearer_goal {
     <button on.click={worksheet.choose_goal(@farthest)}>
       "Aim for {percent(@farthest)} instead"
     </button>
