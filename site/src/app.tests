@@ -1,5 +1,5 @@
 import test_tabs { css, open_tab }
-import ./steps { enter_counts }
+import ./steps { download, enter_counts }
 
 with test_tabs
 
@@ -151,4 +151,12 @@ test "whatever the doubt and the goal, nothing looks sure, and size isn't blamed
     expect tab.count(sure) == 0
     expect tab.has_text(css("#verdict"), "in doubt") or tab.has_text(css("#verdict"), "Too distant")
   }
+}
+
+test "99,998 forms seen once aren't called few, on the page or in the download" {
+  tab = open_tab("/")
+  enter_counts(tab, 100_000, 99_999, [99_998, 1])
+  doubt = "There are so few forms seen twice that luck could move every figure here a long way. Treat them all as rough."
+  expect tab.texts(css(".results .alert")) == [doubt]
+  expect download(tab).has(["Doubt", doubt])
 }
