@@ -97,3 +97,16 @@ test "a count is doubted as soon as it's past its allowance, on either side" {
     expect doubt_about(Forecast(Sample(counts))) == :uneven
   }
 }
+
+test "a count is named as too few exactly when it's under fifty" {
+  (once, twice) = (each(1, 49, 50, 99_998), each(0, 1, 49, 50, 99_998))
+  counts = Counts {
+    words: once + 2 * twice,
+    forms: once + twice,
+    rare: [once, twice, 0, 0, 0, 0, 0, 0, 0, 0],
+  }
+
+  advice = doubt_about(Forecast(Sample(counts)))?.advice else ""
+  named = advice.cut_text("so few").1 else ""
+  expect named.contains("once") == (once < 50) and named.contains("twice") == (twice < 50)
+}
