@@ -3,7 +3,9 @@ import ./forecast { Forecast }
 
 pub table Doubt  | advice: Str {
   none_seen_once | "No form appears just once, so nothing new is expected. That's rare in real speech: check that your list wasn't cut off at a lowest frequency."
-  too_few        | "There are so few forms seen once or twice that luck could move every figure here a long way. Treat them all as rough."
+  few_once       | "There are so few forms seen once that luck could move every figure here a long way. Treat them all as rough."
+  few_twice      | "There are so few forms seen twice that luck could move every figure here a long way. Treat them all as rough."
+  few_of_both    | "There are so few forms seen once or twice that luck could move every figure here a long way. Treat them all as rough."
   low_first      | "Speech usually has far more forms seen once than twice, so every forecast is rough. Check the first count for a dropped digit."
   uneven         | "The ten counts don't taper as the model expects, so every forecast is rough. Check for a mistyped count, or a transcript that's included twice."
 }
@@ -18,13 +20,17 @@ pub fn doubt_about(forecast: Forecast) -> Doubt? {
   spec once = forecast.sample.counts.rare[0]
   spec twice = forecast.sample.counts.rare[1]
   claim (result == :none_seen_once) == (once == 0)
-  claim (result == :too_few) == (once > 0 and (once < 50 or twice < 50))
+  claim (result == :few_once) == (0 < once < 50 and twice >= 50)
+  claim (result == :few_twice) == (once >= 50 and twice < 50)
+  claim (result == :few_of_both) == (0 < once < 50 and twice < 50)
   claim (result == :low_first) == (once >= 50 and twice >= 50 and 2 * once < 3 * twice)
   claim (result is none) == (twice >= 50 and 2 * once >= 3 * twice and not is_uneven(forecast))
 
   rare = forecast.sample.counts.rare
   if rare[0] == 0 { return :none_seen_once }
-  if min(rare[0], rare[1]) < enough_forms { return :too_few }
+  if max(rare[0], rare[1]) < enough_forms { return :few_of_both }
+  if rare[0] < enough_forms { return :few_once }
+  if rare[1] < enough_forms { return :few_twice }
 
   // By Zipf's law, the first count is at least twice the second. The model can bend to fit one
   // that's much too low, so `is_uneven` may not notice.

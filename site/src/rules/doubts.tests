@@ -41,8 +41,8 @@ test "a dropped digit in the first count is noticed even if the model fits the r
 test "thin counts are doubted" {
   for (once, twice, doubt) in [
     (0, 60, Doubt.none_seen_once),
-    (49, 60, :too_few),
-    (200, 49, :too_few),
+    (49, 60, :few_once),
+    (200, 49, :few_twice),
   ] {
     counts = Counts { words: 9_000, forms: 400, rare: [once, twice, 20, 10, 5, 3, 2, 1, 1, 0] }
     expect doubt_about(Forecast(Sample(counts))) == doubt
@@ -51,13 +51,13 @@ test "thin counts are doubted" {
 
 test "fifty forms are enough, and the first count has to be half as large again as the second" {
   cases: List<(Int, Int, Doubt?)> = [
-    (1, 50, :too_few),
-    (49, 50, :too_few),
-    (50, 49, :too_few),
+    (1, 50, :few_once),
+    (49, 50, :few_once),
+    (50, 49, :few_twice),
     (50, 50, :low_first),
     (74, 50, :low_first),
     (75, 50, none),
-    (75, 49, :too_few),
+    (75, 49, :few_twice),
   ]
 
   for (once, twice, doubt) in cases {
