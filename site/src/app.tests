@@ -84,6 +84,7 @@ test "a first count that has lost its leading digit is pointed out, and isn't ca
   enter_counts(tab, 884_647, 31_534, [4_376, 4_343, 2_292, 1_463, 1_043, 837, 638, 519, 430, 364])
   tab.type("Coverage goal (%)", "99.6")
   expect tab.has_text(css(".results .alert"), "Check the first count for a dropped digit.")
+  expect tab.has_text(css(".results .alert"), "a narrow vocabulary")
   expect tab.texts(css("#verdict .badge")) == ["Rough estimate"]
   expect not tab.screen().contains("Firm")
 }

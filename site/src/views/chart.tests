@@ -170,3 +170,7 @@ test "the keyboard reaches every point that's drawn, in both directions" {
     expect tab.has_text(css("#readout"), "At {words.with_commas()} words")
   }
 }
+
+test "the band is named as the best case" {
+  expect open_tab("/").texts(css(".legend .band")) == ["Best case: new forms run out sooner"]
+}

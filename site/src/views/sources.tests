@@ -7,6 +7,7 @@ test "an example brings its counts and a goal, and is named until it's changed" 
   expect tab.has_text(css("#example-note"), "simulated")
   tab.click("Examples")
   tab.click("Shakespeare")
+  expect tab.has_text(css("#example-note"), "the counts weren't checked against the paper")
   expect tab.texts(css("#chance")) == ["1.63%"] and tab.value("Slide the goal") == "9900"
   expect tab.texts(css(".figures dd")) == ["1,089,597", "13,584", "122 hours", "9,272,000 ISK"]
   tab.type("Once", "14000")
