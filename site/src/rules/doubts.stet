@@ -6,7 +6,7 @@ pub table Doubt  | advice: Str {
   few_once       | "There are so few forms seen once that luck could move every figure here a long way. Treat them all as rough."
   few_twice      | "There are so few forms seen twice that luck could move every figure here a long way. Treat them all as rough."
   few_of_both    | "There are so few forms seen once or twice that luck could move every figure here a long way. Treat them all as rough."
-  low_first      | "Speech usually has far more forms seen once than twice, so every forecast is rough. Check the first count for a dropped digit."
+  low_first      | "Speech usually has far more forms seen once than twice, so every forecast is rough. Check the first count for a dropped digit. If it's right, the cause may be a narrow vocabulary."
   uneven         | "The ten counts don't taper as the model expects, so every forecast is rough. Check for a mistyped count, or a transcript that's included twice."
 }
 

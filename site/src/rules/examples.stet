@@ -4,7 +4,7 @@ import ./sample { Counts }
 pub table Example | title: Str          | goal: Str | note: Str {
   interviews      | "Interview archive" | "95"      | "simulated counts for 54 hours of interviews."
   pilot           | "Pilot study"       | "84"      | "simulated counts for a two-hour pilot."
-  shakespeare     | "Shakespeare"       | "99"      | "all of Shakespeare, from Efron and Thisted (1976)."
+  shakespeare     | "Shakespeare"       | "99"      | "all of Shakespeare, from Efron and Thisted (1976), though the counts weren't checked against the paper."
 }
 
 pub fn Example.counts(self) -> Counts {
@@ -29,7 +29,7 @@ pub const pilot = Counts {
   rare: [3_424, 428, 179, 111, 74, 58, 39, 28, 23, 22],
 }
 
-// These are Spevack's counts, as Efron and Thisted give them.
+// These are Spevack's counts, from Efron and Thisted, but weren't checked against their paper.
 pub const shakespeare = Counts {
   words: 884_647,
   forms: 31_534,

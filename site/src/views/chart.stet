@@ -62,7 +62,7 @@ pub view Chart(outlook: Forecast) {
     <ul class="legend muted">
       <li class="past">"So far (reconstructed)"</li>
       <li class="future">"Forecast"</li>
-      <li class="band">"If new forms dry up sooner, down to the best case for cost"</li>
+      <li class="band">"Best case: new forms run out sooner"</li>
     </ul>
   </section>
 }
