@@ -85,8 +85,8 @@ main { display: grid; grid-template: auto 1fr / 21.5rem minmax(0, 1fr); gap: 1re
 .track .rough { background: #dba83a }
 .track .distant { background: repeating-linear-gradient(90deg, var(--muted-foreground) 0 2px, transparent 2px 6px); opacity: 0.5 }
 
-/* The height is held, so that the chart below stays still while the goal slides. */
-.answer { display: grid; gap: 0.7rem; align-content: start; justify-items: start; min-height: 7.75rem }
+/* The height is held, so that the table below stays still while the goal slides. */
+.answer { display: grid; gap: 0.7rem; align-content: start; justify-items: start; min-height: 10.75rem }
 .answer .badge { margin-inline-end: 0.3rem; font-size: 0.85rem }
 #assumption { padding-inline-start: 0.75rem; border-inline-start: 2px solid var(--rough) }
 .figures { display: flex; flex-wrap: wrap; gap: 0.5rem 1rem; width: 100%; margin: 0 }

@@ -142,3 +142,13 @@ test "a nearer goal is advised exactly when one can be priced, at any coverage" 
   expect tab.has_text(css(".goal"), "Aim for") == is_any_priced
   expect tab.has_text(css(".goal"), "collect more") == not is_any_priced
 }
+
+test "on a laptop, the card keeps its height as the goal slides" {
+  tab = open_tab("/")
+  tab.resize(1280, 900)
+  height = tab.bounding_box(css(".goal")).height
+  for goal in ["9321", "9400", "9650"] {
+    tab.type("Slide the goal", goal)
+    expect tab.bounding_box(css(".goal")).height.is_near(height, 0.5)
+  }
+}
