@@ -2,26 +2,28 @@
 
 A web page that estimates how many new word forms more transcribed speech would turn up, and what a coverage goal would cost. It runs in the browser, with no server. It's written in Stet, whose pages are experimental, and has only been tried in Chromium.
 
-1. Enter the collection's words, its distinct forms, and how many forms appear once, twice and so on up to ten times. **Count a text** works these out from transcripts, and leaves out a file or a pasted text that has the same words in the same order as another. Thousands may be written as 12,500 or 12.500.
+1. Enter the collection's words, its distinct forms, and how many forms appear once, twice and so on up to ten times. **Count a text** works these out from transcripts. Thousands may be written as 12,500 or 12.500. Check the hours under the two totals against the hours that you have.
 2. Read the chance that the next word is new, and point along the discovery curve, or move along it with the arrow keys, Page Up, Page Down, Home and End.
 3. Set a coverage goal and the prices of a recorded hour, to get the words, hours and cost. Download the comparison of goals, or copy a link for a colleague.
 
-Entries are saved in the browser. Undo keeps a goal or a price that was set afterward, and asks before it erases later counts. A link that lacks an entry is refused. The first prices are placeholders, and the interview and pilot examples are simulated, and aren't measurements of Icelandic. The Shakespeare counts were entered without the paper at hand, so check them before citing them.
+Entries are saved in the browser. Clear, an example and a counted text each offer Undo for ten seconds, and after that or a reload the old counts are gone. Undo keeps a goal or a price that was set afterward, and asks before it erases later counts. A link that lacks an entry is refused. The first prices are placeholders, and the interview and pilot examples are simulated, and aren't measurements of Icelandic. The Shakespeare counts weren't checked against the paper, and the page says so.
 
     stet run --watch    # serves the page
     stet prove          # proves the claims
     stet test           # runs the tests, some of them in Chromium
+    stet test --scripts # also times five million words on the built page
     stet release        # writes site/dist, to be served at the top of a site
 
-## Open questions
+## Rules and limits
 
-- **How far is "far beyond the existing sample"?** The brief doesn't say. Here an estimate is firm up to twice today's size, rough up to four times, and too distant after that. Those are rules of thumb, and not confidence levels.
-- **Should anything be called firm before it's been tried on real Icelandic speech?** No such data was at hand. On simulated text in random order, firm estimates asked for between 3% too few words and 23% too many. But real speech comes in topics, which ten counts can't show. The first third of an English manual gave a 3.6% chance of a new word and raised no doubt, yet 12.4% of the words in its last third were new. Shuffled, it gave 5.1% and 4.9%. The alternative is to call every estimate rough until the page has been checked on interviews that were held back.
-- **How low may the first count be?** One that's less than 1.5 times the second is doubted, since Zipf's law makes it at least 2 times. That catches any dropped digit in the interviews' or Shakespeare's first count. A vocabulary that's running out comes close, though: one simulated collection of five million words had 1.62.
-- **Should the page ask for a figure to check the counts against,** such as the hours recorded so far? A slip that leaves plausible counts isn't noticed. In the interviews, an extra zero in the words, or 23,987 for 32,987, turns 72 hours into "Already met". In the pilot, most dropped digits in the later counts pass for luck, and move its goal's words by up to 13%.
-- **Should a repeated passage be left out?** Only a copy of a whole text is. In a simulated archive, counting 5% of it twice cut a firm estimate from 43 hours to 16, and raised no doubt. Dropping repeated lines would catch that, but would also drop things that really were said twice.
-- **What counts as a word?** Points and commas part words, so "t.d." and "1.500" are two each. A dropped file is read as plain text, even if it has markup, as ELAN's files do. The alternative is to follow the institute's own conventions.
-- **Should Clear, an example or a counted text ask before it replaces the counts?** Each offers Undo for ten seconds, and after that or a reload the old counts are gone.
+- **An estimate is firm up to twice today's size, and rough up to four times. There are no figures beyond.** Those are rules of thumb, and not confidence levels. If no goal is in reach, the card says to collect more and count again.
+- **Even a firm estimate assumes that words come in no special order.** Real speakers return to their own topics, so expect less coverage and a higher cost. The goal card says so with every answer but "Too distant". The page hasn't been tried on real Icelandic speech. On simulated text in random order, firm estimates asked for between 3% too few words and 23% too many. But the first third of an English manual gave a 3.6% chance of a new word and raised no doubt, and 12.4% of the words in its last third were new.
+- **A download carries its warnings and its entries.** After the goals and an empty row come that warning, any doubt, the twelve counts, the pace and the two prices. A pace or a price that can't be read is left blank.
+- **A first count that's less than 1.5 times the second is doubted,** since Zipf's law makes it at least 2 times. The cause may be a dropped digit or a narrow vocabulary.
+- **A slip that leaves plausible counts isn't noticed.** In the interviews, an extra zero in the words, or 23,987 for 32,987, turns 72 hours into "Already met". The hours under the totals let a researcher see the first. They need only the words and the pace, and change no verdict.
+- **A passage of 50 or more words that repeats an earlier one, form for form, is left out whole.** The earlier one is in an earlier text, or ends before the repeat begins, and may itself have been left out as a repeat. No passage spans two texts. Files come in the order added, and then the pasted text. A repeat of under 50 words isn't noticed, but a copy of a whole text is left out at any length. If a text loses words in either way, its note says how many.
+- **A text that begins with `<?xml` is left out,** as an ELAN file does, even after a byte order mark or white space. Its note says to export it as plain text. Other markup isn't noticed. A file that isn't UTF-8 is left out for that reason, whatever it holds.
+- **Points and commas part words,** so "t.d." and "1.500" are two each.
 
 ## The method
 
@@ -41,6 +43,10 @@ These are **proved** for all counts up to a trillion, in site/src/rules. The pro
 - **While the counts are in doubt, no row of the comparison says "Already met" or "Firm estimate".** That the goal card, the slider and the curve don't look sure either is only tested.
 - **Only the added words are paid for.** The hours are the fewest whole ones that hold them, and the cost is those hours at the two prices. The goal card, the table and the curve's readout get these from one function.
 - **The comparison has one row for the chosen goal and for each round one, in order.** Every row's verdict, words, forms, hours and cost are those of its goal's plan. The round goals are above today's coverage, but how they're picked is only tested.
+- **The multiple of today's size is rounded up to a hundredth,** so a size that's over twice today's is never 2.00 times. The hours under the totals are rounded to the nearest tenth.
+- **A word is marked as repeated only if it's in a passage of 50 words that matches one which ends before it.** That every such passage is found, and that just the marked words are left out, is only tested.
+- **Leaving out repeats never loses a form, and the counts are possible unless there are no words.** Splitting the text into those forms is only tested.
+- **The download's closing lines hold the warning, any doubt and the twelve counts,** and the pace and both prices whenever the rows are priced. Their labels, and writing them into the file, are only tested.
 - **Working out a plan, the curve or the comparison from a fitted model never overflows or fails a guard.** That leaves out running short of stack, in a recursion that's at most 42 calls deep.
 
 One rule is **checked at run time**: a view can't ask for a figure beyond four times today's size, or for the coverage or cost of a collection that's smaller than today's.
@@ -50,8 +56,10 @@ The rest is **only tested**. Each generated collection is tried with unrelated c
 - Fitting the model, the chance of a new word, and the forecast's own figures. They're compared with a separate calculation, with Good and Toulmin's series, and with made-up languages whose true answers are known.
 - That the best case never takes more words than the forecast, or shows more forms.
 - The allowance for an uneven count, at both its edges, and every dropped digit in the rare counts of two examples.
-- Reading typed numbers, goals and prices, splitting text into forms, and noticing a copy of a text. A blank count is never taken for a zero.
-- All that the page shows. Page tests read back the figures, the labels, every point of the lines and the band for six collections, the markers against the axes, each row of the table against the goal card, and the download. They also try saving, Undo from two tabs, Escape in the counter, the keyboard along the whole curve, and damaged links.
+- Reading typed numbers, goals and prices, splitting text into forms, and noticing XML or a copy of a text. A blank count is never taken for a zero.
+- The counts of texts that quote each other, and the words that each loses, against a plain search for repeats.
+- That five million words count within ten seconds in Chromium, as one file or 500, with no repeats or with nothing else.
+- All that the page shows. Page tests read back the figures, the labels, every point of the lines and the band for six collections, the markers against the axes, each row of the table against the goal card, and the download, which they make again from its own entries. They also try saving, Undo from two tabs, Escape in the counter, the keyboard along the whole curve, and damaged links.
 
 ## Stet's parts
 
