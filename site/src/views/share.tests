@@ -68,3 +68,16 @@ test "a link opens if it's whole, and is refused if any entry is missing" {
   expect tab.is_visible("That link is damaged, so its figures aren't shown.") == (lost != "nothing")
   expect tab.value("Once") == if lost == "nothing" { "9" } else { "32,987" }
 }
+
+// An earlier version of the page wrote this.
+const earlier_entries = `{"counts":{"words":"486,000","forms":"48,763","rare":["32,987","6,112","2,486","1,391","880","573","492","375","315","243"]},"goal":"94","prices":{"words_per_hour":"9,000","recording":"16,000","transcription":"60,000","currency":"ISK"}}`
+
+test "entries that an earlier version saved or linked still open" {
+  link: Href = "/?entries={earlier_entries}"
+  (linked, saved) = (open_tab("{link}", browser: "colleague"), open_tab("/"))
+  saved.store(:local, "how-much-more-text", earlier_entries)
+  saved.reload()
+  for tab in [linked, saved] {
+    expect tab.texts(css(".figures dd"))[2..] == ["23 hours", "1,748,000 ISK"]
+  }
+}
