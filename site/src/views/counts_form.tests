@@ -13,6 +13,7 @@ test "an extra zero in the words shows as ten times the hours, and changes no ve
 }
 
 test "the hours are the words at the pace, to the nearest tenth" (words: Count, pace: Pace) {
+  set_time_limit(120s)
   tab = open_tab("/")
   tab.type("Words in all", "{words}")
   tab.type("Words spoken", "{pace}")

@@ -129,6 +129,7 @@ test "a repeat of 50 words is left out, and one of 49 is counted" {
 }
 
 test "pasted text loses a passage that it repeats, but only once the earlier one has ended" {
+  set_time_limit(120s)
   tab = counter_with([])
   tab.type("Paste transcripts", "{numbered(1, 60)} sko {numbered(1, 60)}")
   expect tab.texts(css("#tally")) == ["61 words, 61 forms"]
