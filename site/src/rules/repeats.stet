@@ -43,7 +43,7 @@ pub fn History.add(edit self, text: [FormId]) -> List<Bool> {
     if result[i] { (old @words).has(text[i]) or text[..i].has(text[i]) }
   }
 
-  @make_room(@words.size + text.size)
+  @make_room(text.size)
   from = @words.size
   @words.extend(text)
   is_repeated = find_repeats(@words, from, edit @slots)
@@ -52,7 +52,8 @@ pub fn History.add(edit self, text: [FormId]) -> List<Bool> {
 }
 
 // Keeps the table under two thirds full, so that a search soon comes to an empty slot.
-fn History.make_room(edit self, words: Int) {
+pub fn History.make_room(edit self, more_words: Int) {
+  words = @words.size + more_words
   if 3 * words < 2 * @slots.size { return }
   @slots = List.filled(3 * words, empty_slot)
   _ = find_repeats(@words, 0, edit @slots)

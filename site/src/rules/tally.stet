@@ -26,10 +26,15 @@ pub type Outcome = counted(words_lost: Int) | whole_copy(words: Int) | xml | not
 // Most runs between spaces hold one form, and come many times. Those are only taken apart once.
 type KnownRuns = Map<Text, FormId>
 
+const typical_word_bytes = 7
+
 pub fn Tally.new() -> Tally { Tally {} }
 
 // A text is none if its file isn't UTF-8.
 pub fn Tally.add_texts(edit self, texts: [Text?]) -> List<Outcome> {
+  // A guess at the words saves rebuilding the history's table as each file comes.
+  @history.make_room(texts.sum(text => text?.size else 0) / typical_word_bytes)
+
   var outcomes = List<Outcome>(), known = KnownRuns()
   for text in texts {
     outcomes.push(if text is some(readable) { @add(readable, edit known) } else { :not_utf8 })
