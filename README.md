@@ -2,11 +2,11 @@
 
 A web page that estimates how many new word forms more transcribed speech would turn up, and what a coverage goal would cost. It runs in the browser, with no server. It's written in Stet, whose pages are experimental, and has only been tried in Chromium.
 
-1. Enter the collection's words, its distinct forms, and how many forms appear once, twice and so on up to ten times. **Count a text** works these out from transcripts. Thousands may be written as 12,500 or 12.500. Check the hours under the two totals against the hours that you have.
+1. Enter the collection's words and its distinct forms, and choose a way of counting. **By word,** add how many forms appear once, twice and so on up to ten times. **By recording,** add the recordings, how many forms are found in exactly one to ten of them, and the unshared words, which are all the words whose form is in only one recording. Speakers repeat their own words, so prefer that way if you have five recordings or more. **Count a text** works both out from transcripts. Thousands may be written as 12,500 or 12.500. Check the hours under the two totals against the hours that you have.
 2. Read the chance that the next word is new, and point along the discovery curve, or move along it with the arrow keys, Page Up, Page Down, Home and End.
 3. Set a coverage goal and the prices of a recorded hour, to get the words, hours and cost. Download the comparison of goals, or copy a link for a colleague.
 
-Entries are saved in the browser. Clear, an example and a counted text each offer Undo for ten seconds, and after that or a reload the old counts are gone. Undo keeps a goal or a price that was set afterward, and asks before it erases later counts. A link that lacks an entry is refused. The first prices are placeholders, and the interview and pilot examples are simulated, and aren't measurements of Icelandic. The Shakespeare counts weren't checked against the paper, and the page says so.
+Entries are saved in the browser. Clear, an example and a counted text each offer Undo for ten seconds, and after that or a reload the old counts are gone. Undo keeps a way of counting, a goal or a price that was set afterward, and asks before it erases later counts. Each way keeps its own counts, but for the two totals. Clear blanks both, and leaves the choice. A link that lacks an entry is refused, but links and entries from before there was a choice open by word. The first prices are placeholders, and the interview and pilot examples are simulated, and aren't measurements of Icelandic. The Shakespeare counts weren't checked against the paper, and the page says so.
 
     stet run --watch    # serves the page
     stet prove          # proves the claims
@@ -17,17 +17,28 @@ Entries are saved in the browser. Clear, an example and a counted text each offe
 ## Rules and limits
 
 - **An estimate is firm up to twice today's size, and rough up to four times. There are no figures beyond.** Those are rules of thumb, and not confidence levels. If no goal is in reach, the card says to collect more and count again.
-- **Even a firm estimate assumes that words come in no special order.** Real speakers return to their own topics, so expect less coverage and a higher cost. The goal card says so with every answer but "Too distant". The page hasn't been tried on real Icelandic speech. On simulated text in random order, firm estimates asked for between 3% too few words and 23% too many. But the first third of an English manual gave a 3.6% chance of a new word and raised no doubt, and 12.4% of the words in its last third were new.
-- **A download carries its warnings and its entries.** After the goals and an empty row come that warning, any doubt, the twelve counts, the pace and the two prices. A pace or a price that can't be read is left blank.
+- **By recording, even a firm estimate assumes that new recordings are like the ones you have.** New regions, speakers or topics will cost more. It takes 5 recordings, and fewer than 12 is a doubt, which is shown ahead of any other.
+- **By word, it assumes that words come in no special order.** Real speakers return to their own topics, so expect less coverage and a higher cost. The goal card gives the chosen way's warning with every answer but "Too distant". The page hasn't been tried on real Icelandic speech. On simulated text in random order, firm estimates by word asked for between 3% too few words and 23% too many. But the first third of an English manual gave a 3.6% chance of a new word and raised no doubt, and 12.4% of the words in its last third were new.
+- **A download carries its warnings and its entries.** After the goals and an empty row come the way of counting, its warning, any doubt, its twelve or fourteen counts, the pace and the two prices. A pace or a price that can't be read is left blank.
 - **A first count that's less than 1.5 times the second is doubted,** since Zipf's law makes it at least 2 times. The cause may be a dropped digit or a narrow vocabulary.
 - **A slip that leaves plausible counts isn't noticed.** In the interviews, an extra zero in the words, or 23,987 for 32,987, turns 72 hours into "Already met". The hours under the totals let a researcher see the first. They need only the words and the pace, and change no verdict.
+- **Each file, and the pasted text, is one recording if any of its words are counted.** The counter can't tell that a file holds two interviews, or half of one. A repeated passage belongs only to the recording where it first came. "Use these counts" fills in both ways and chooses "By recording". With under five recordings it chooses "By word", and blanks the counts by recording. Removing a file, or changing the box for markup, counts all the texts afresh.
+- **Speaker names, time stamps and notes are skipped by three rules,** unless the box is unticked. That comes after the check for XML, and before copies and repeats are looked for. In each line, it skips:
+  1. Everything from a "[" to the next "]", as if it were a space.
+  2. Each piece between white space that has no letter, and has a colon between two digits.
+  3. The first remaining piece, if it ends in a colon.
+
+  A line ends at a line feed or a carriage return. Any Unicode white space parts pieces, and characters that can't be seen are ignored, as they are in words. The skipped words in the totals include those of a text that's then left out as a copy.
+- **It guesses no further.** These still count as words: a name of two words ("Jón Þór:"), a name with no space after its colon ("ANNA:já") or with something before it ("- ANNA:", or the arrow between two time stamps), a stamp with a letter or no colon ("10:30am", "01.02"), a note in other brackets, and one that isn't closed on its line. These are skipped though they were spoken: a time or a score ("14:30", "2:1"), and a line's first word if a colon follows it.
 - **A passage of 50 or more words that repeats an earlier one, form for form, is left out whole.** The earlier one is in an earlier text, or ends before the repeat begins, and may itself have been left out as a repeat. No passage spans two texts. Files come in the order added, and then the pasted text. A repeat of under 50 words isn't noticed, but a copy of a whole text is left out at any length. If a text loses words in either way, its note says how many.
-- **A text that begins with `<?xml` is left out,** as an ELAN file does, even after a byte order mark or white space. Its note says to export it as plain text. Other markup isn't noticed. A file that isn't UTF-8 is left out for that reason, whatever it holds.
+- **A text that begins with `<?xml` is left out,** as an ELAN file does, even after a byte order mark or white space. Its note says to export it as plain text. Other tags aren't noticed. A file that isn't UTF-8 is left out for that reason, whatever it holds.
 - **Points and commas part words,** so "t.d." and "1.500" are two each.
 
 ## The method
 
 The chance of a new form is Good and Turing's: the forms seen once, divided by the words. Coverage is the rest, rounded down to 0.01%. The forecast is Fisher's negative binomial model, fitted to the ten counts as in Efron and Thisted (1976). The best case uses Chao's curve. The curve before today is what a random part of the collection would hold, with a guess at how the common forms are spread.
+
+By recording, the chance is the unshared words, divided by all the words. The model and the best case are fitted in the same way, to the ten counts by recording. The chance falls from today's as that model says, and new forms are forecast from the forms found in one recording. The curve before today is what a random part of the recordings would hold.
 
 ## The rules that it keeps
 
