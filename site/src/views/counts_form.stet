@@ -61,7 +61,9 @@ view RareCounts() {
         problem={count_problem(typed)}
         on.type={worksheet.set_rare(i, value)}
       >
-        <span class="bar" style.width="{100 * @sizes[i] / @largest}%"></span>
+        if @sizes[i] > 0 {
+          <span class="bar" style.width="{100 * @sizes[i] / @largest}%"></span>
+        }
       </Field>
     }
   </fieldset>

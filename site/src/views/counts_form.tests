@@ -30,3 +30,11 @@ test "the hours need the words and the pace, and no other entry" {
     expect tab.count(css("#hours")) == if field is "Words in all" | "Words spoken" { 0 } else { 1 }
   }
 }
+
+test "a count of 0 gets no bar, but the smallest other count does" {
+  tab = open_tab("/")
+  for (typed, bars) in [("0", 0), ("1", 1), ("", 0)] {
+    tab.type("Twice", typed)
+    expect tab.count(css("#rare-1 + .bar")) == bars and tab.count(css(".bar")) == 9 + bars
+  }
+}
