@@ -1,7 +1,7 @@
 // The counts as they stand in the form, and what to say when they can't be used.
 import json { Json }
 import ./numbers
-import ./sample { Contradiction, Count, Counts, Sample, is_possible, rare_limit }
+import ./sample { Contradiction, Count, Counts, Recordings, Sample, is_possible, rare_limit }
 
 pub data TypedCounts {
   words: Text = "",
@@ -92,5 +92,24 @@ pub fn explain(counts: Counts, reason: Contradiction) -> Text {
         + "That takes at least {needed.with_commas()} words in all, but the collection has only {words}."
     }
     :words_without_forms => "The rare counts include every form, yet they explain only {rare_words} of the collection's {counts.words.with_commas()}."
+    :in_too_many_recordings(recordings, found_in) =>
+      "No form can be found in {found_in} recordings, since the collection has only {recordings.count}."
+    :too_few_recordings_for_common_forms(recordings) =>
+      "The rare counts leave {counts.common_forms().with_noun("form")} found in 11 or more recordings, but the collection has only {recordings.count}."
+    :more_unshared_than_words(recordings) =>
+      "A collection of {words} can't hold {unshared(recordings)}."
+    :too_few_unshared_words(recordings) =>
+      "Each form that's found in one recording needs an unshared word. That takes {counts.rare[0].with_commas()}, but the collection has {unshared(recordings)}."
+    :unshared_words_without_forms(recordings) =>
+      "No form is found in just one recording, so the collection can't have {unshared(recordings)}."
+    :too_few_shared_words(recordings) =>
+      "The forms found in several recordings take at least {counts.fewest_shared_words().with_noun("word")}, "
+        + "but the unshared words leave them {(counts.words - recordings.unshared_words).with_commas()}."
+    :shared_words_without_forms(recordings) =>
+      "Every form is found in just one recording, so all {words} must be unshared, and not {recordings.unshared_words.with_commas()}."
+    :empty_recordings(recordings) =>
+      "Every recording needs a word, but these counts can fill only {counts.most_recordings(recordings.unshared_words).with_commas()} of the {recordings.count.with_commas()}."
   }
 }
+
+fn unshared(recordings: Recordings) -> Text { recordings.unshared_words.with_noun("unshared word") }
