@@ -44,8 +44,11 @@ main { display: grid; grid-template: auto 1fr / 21.5rem minmax(0, 1fr); gap: 1re
 .field .problem:empty { position: absolute }
 .pair { display: grid; grid-template-columns: 1fr 1fr; gap: 0.75rem }
 
+.ways { display: flex; gap: 1.25rem; margin: 0; padding: 0; border: 0 }
+
 .rare-counts { display: grid; gap: 0.25rem; margin: 0; padding: 0; border: 0 }
 .rare-counts .field { grid-template-columns: 4rem 7rem 1fr; column-gap: 0.6rem; align-items: center }
+.rare-counts.by_recording .field { grid-template-columns: 6rem 7rem 1fr }
 .rare-counts label { font-weight: normal }
 .rare-counts .bar { min-width: 1px; height: 0.9rem; border-radius: 0 3px 3px 0; background: var(--known) }
 .rare-counts .field:first-of-type .bar { background: var(--new) }

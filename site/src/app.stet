@@ -1,7 +1,8 @@
 import icons { Icon }
 import widgets/dialog
 import widgets/toasts
-import ./rules/doubts { doubt_about }
+import ./rules/doubts { advice, doubt_about }
+import ./rules/sample { min_recordings }
 import ./rules/typed_counts
 import ./views/chart { Chart }
 import ./views/counts_form { CountsForm }
@@ -30,7 +31,7 @@ view Page() {
       <div class="results">
         if worksheet.outlook is some(outlook) {
           if doubt_about(outlook) is some(doubt) {
-            <p class="alert warning" role="status">{doubt.advice}</p>
+            <p class="alert warning" role="status">{advice(outlook.sample.way(), doubt)}</p>
           }
           <NextWord outlook={outlook}/>
           <Chart outlook={outlook}/>
@@ -63,6 +64,11 @@ view NoEstimate() {
         <Icon name={icons.circle_alert}/>
         <h2>"A count can't be read"</h2>
         <p>"Correct the marked field to see the estimate."</p>
+      }
+      :too_few_recordings => {
+        <Icon name={icons.circle_alert}/>
+        <h2>"Too few recordings"</h2>
+        <p>"Counting by recording takes {min_recordings} or more. With fewer, choose “By word”."</p>
       }
       :impossible(counts, reason) => {
         <Icon name={icons.circle_alert}/>

@@ -19,3 +19,18 @@ pub fn download(tab: BrowserTab) -> List<List<Text>> {
   var reader = csv.reader_with_blank_lines(text, ',')
   reader.read_all()
 }
+
+// Chooses "By recording", and types the counts that it adds to those of `enter_counts`.
+pub fn enter_recordings(tab: BrowserTab, recordings: Int, unshared_words: Int) {
+  tab.click("By recording")
+  tab.type("Recordings", "{recordings}")
+  tab.type("Unshared words", "{unshared_words}")
+}
+
+// What the form shows, from the words down to the tenth rare count.
+pub fn shown_counts(tab: BrowserTab) -> Text {
+  var ids: List<Text> = ["words", "forms"]
+  if tab.is_checked("By recording") { ids += ["recordings", "unshared-words"] }
+  for i in 0..10 { ids.push("rare-{i}") }
+  ids.map(id => tab.value(css("#{id}"))).join(" ").trim()
+}

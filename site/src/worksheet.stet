@@ -7,6 +7,7 @@ import ./rules/examples { Example }
 import ./rules/forecast { Forecast }
 import ./rules/numbers
 import ./rules/plan { Goal }
+import ./rules/sample { Way }
 import ./rules/typed_counts { TypedCounts }
 import ./rules/typed_rates { TypedRates }
 
@@ -15,6 +16,7 @@ pub data Entries {
   counts: TypedCounts = typed_counts.written(examples.interviews),
   goal: Text = Example.interviews.goal,
   prices: TypedRates = TypedRates {},
+  way: Way = :by_word,
 }
 
 pub Entries is Json
@@ -23,10 +25,11 @@ live saved = storage.slot("how-much-more-text", Entries {})
 
 pub live entries = @saved.value
 pub live counts = @entries.counts
+pub live way = @entries.way
 pub live typed_goal = @entries.goal
 pub live prices = @entries.prices
 
-pub live reading = @counts.reading()
+pub live reading = @counts.reading(@way)
 pub live outlook: Forecast? = if @reading is :accepted(sample) { Forecast(sample) } else { none }
 pub live goal = read_goal(@typed_goal)
 pub live rates = @prices.rates()
@@ -39,7 +42,20 @@ pub fn set_words(typed: Text) { @saved.change(it => it.counts.words = typed) }
 
 pub fn set_forms(typed: Text) { @saved.change(it => it.counts.forms = typed) }
 
-pub fn set_rare(index: Int, typed: Text) { @saved.change(it => it.counts.rare[index] = typed) }
+pub fn set_way(chosen: Way) { @saved.change(it => it.way = chosen) }
+
+pub fn set_rare(shown: Way, index: Int, typed: Text) {
+  @saved.change(it => match shown {
+    :by_word => it.counts.rare[index] = typed
+    :by_recording => it.counts.by_recording.rare[index] = typed
+  })
+}
+
+pub fn set_recordings(typed: Text) { @saved.change(it => it.counts.by_recording.recordings = typed) }
+
+pub fn set_unshared_words(typed: Text) {
+  @saved.change(it => it.counts.by_recording.unshared_words = typed)
+}
 
 pub fn set_goal(typed: Text) { @saved.change(it => it.goal = typed) }
 
@@ -50,18 +66,19 @@ pub fn set_prices(typed: TypedRates) { @saved.change(it => it.prices = typed) }
 pub fn set_entries(next: Entries) { @saved.set(next) }
 
 // Replaces all the counts at once, and offers to bring the old ones back.
-pub action replace_counts(next: TypedCounts, next_goal: Text, notice: Text) {
+pub action replace_counts(next: TypedCounts, next_way: Way, next_goal: Text, notice: Text) {
   overlap if running
 
   before = @saved.value
-  if before.counts == next and before.goal == next_goal { return }
-  @saved.set(Entries { ..before, counts: next, goal: next_goal })
+  if before.counts == next and before.way == next_way and before.goal == next_goal { return }
+  @saved.set(Entries { ..before, counts: next, way: next_way, goal: next_goal })
   if not await toasts.show_with_button(notice, "Undo") { return }
 
   // Work may have gone on meanwhile, in this tab or another.
   if @counts != next and not await confirm_undo() { return }
   goal_to_keep = if @typed_goal == next_goal { before.goal } else { @typed_goal }
-  @saved.set(Entries { counts: before.counts, goal: goal_to_keep, prices: @prices })
+  way_to_keep = if @way == next_way { before.way } else { @way }
+  @saved.set(Entries { counts: before.counts, goal: goal_to_keep, prices: @prices, way: way_to_keep })
 }
 
 fn confirm_undo() -> Bool {

@@ -2,7 +2,7 @@
 import csv
 import fields
 import ./budget { Rates }
-import ./doubts { doubt_about, order_warning }
+import ./doubts { advice, doubt_about, warning }
 import ./extension { extension_to, larger_takes_no_less }
 import ./forecast { Forecast, Words }
 import ./numbers
@@ -167,8 +167,8 @@ pub fn to_csv(forecast: Forecast, chosen: Goal?, prices: TypedRates) -> Text {
 fn basis(forecast: Forecast, prices: TypedRates) -> List<(Text, Text)> {
   spec today = forecast.sample.counts
   spec first = if doubt_about(forecast) is none { 1 } else { 2 }
-  claim result.size == first + 15 and result[0].1 == order_warning
-  claim if doubt_about(forecast) is some(doubt) { result[1].1 == doubt.advice }
+  claim result.size == first + 15 and result[0].1 == warning(today.way())
+  claim if doubt_about(forecast) is some(doubt) { result[1].1 == advice(today.way(), doubt) }
   claim result[first].1 == "{today.words}" and result[first + 1].1 == "{today.forms}"
   claim every i in 0..10 { result[first + 2 + i].1 == "{today.rare[i]}" }
   claim if prices.rates() is some(rates) {
@@ -177,8 +177,9 @@ fn basis(forecast: Forecast, prices: TypedRates) -> List<(Text, Text)> {
       and result[first + 14].1 == "{rates.transcription}"
   }
 
-  var rows: List<(Text, Text)> = [("Warning", order_warning)]
-  if doubt_about(forecast) is some(doubt) { rows.push(("Doubt", doubt.advice)) }
+  way = forecast.sample.way()
+  var rows: List<(Text, Text)> = [("Warning", warning(way))]
+  if doubt_about(forecast) is some(doubt) { rows.push(("Doubt", advice(way, doubt))) }
 
   counts = forecast.sample.counts
   rows.push(("Words in all", "{counts.words}"))

@@ -3,7 +3,7 @@ import ./sample { Sample }
 import ./samples { Recipe }
 
 test "the table is short, and every row before its last has a price" (recipe: Recipe) {
-  forecast = Forecast(recipe.samples()[each(0..4)])
+  forecast = Forecast(recipe.samples()[each(0..8)])
   rows = compare(forecast, none, Rates {
     words_per_hour: 100,
     recording: 100_000_000,

@@ -1,4 +1,4 @@
-import ./examples { interviews }
+import ./examples { interviews, speakers_by_recording }
 import ./sample { Counts, Sample }
 import ./samples { Recipe }
 
@@ -11,18 +11,26 @@ test "the curve runs from nothing, through today, to four times today's size" {
   expect points[200].words == 1_944_000
 }
 
+// These come from solving the model's formulas outside this program.
+test "by recording, new forms are forecast from the forms found in one recording" {
+  forecast = Forecast(Sample(speakers_by_recording))
+  points = discovery_curve(forecast)
+  expect [50, 100, 200].map(i => points[i].forms) == [75_371, 122_535, 195_996]
+  expect best_case_curve(forecast)[150].forms == 173_965
+}
+
 test "a collection of one word has a curve" {
   one = Counts { words: 1, forms: 1, rare: [1, 0, 0, 0, 0, 0, 0, 0, 0, 0] }
   expect discovery_curve(Forecast(Sample(one))).all(point => point.forms == point.words)
 }
 
 test "each point has the forms that are forecast for its size" (recipe: Recipe) {
-  forecast = Forecast(recipe.samples()[each(0..4)])
+  forecast = Forecast(recipe.samples()[each(0..8)])
   for point in discovery_curve(forecast) { expect point.forms == forecast.forms_at(point.words) }
 }
 
 test "the best case leaves from today, and never goes above the forecast" (recipe: Recipe) {
-  forecast = Forecast(recipe.samples()[each(0..4)])
+  forecast = Forecast(recipe.samples()[each(0..8)])
   (likely, best) = (discovery_curve(forecast), best_case_curve(forecast))
   expect best.size == 151 and best[0] == likely[50]
   for i, point in best {

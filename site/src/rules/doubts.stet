@@ -1,17 +1,39 @@
 // Signs that counts are possible, but shouldn't be leaned on.
 import ./forecast { Forecast }
+import ./sample { Way }
 
-pub table Doubt  | advice: Str {
-  none_seen_once | "No form appears just once, so nothing new is expected. That's rare in real speech: check that your list wasn't cut off at a lowest frequency."
-  few_once       | "There are so few forms seen once that luck could move every figure here a long way. Treat them all as rough."
-  few_twice      | "There are so few forms seen twice that luck could move every figure here a long way. Treat them all as rough."
-  few_of_both    | "There are so few forms seen once or twice that luck could move every figure here a long way. Treat them all as rough."
-  low_first      | "Speech usually has far more forms seen once than twice, so every forecast is rough. Check the first count for a dropped digit. If it's right, the cause may be a narrow vocabulary."
-  uneven         | "The ten counts don't taper as the model expects, so every forecast is rough. Check for a mistyped count, or a transcript that's included twice."
+pub type Doubt =
+  | few_recordings
+  | none_seen_once
+  | few_once
+  | few_twice
+  | few_of_both
+  | low_first
+  | uneven
+
+pub table advice(way: Way, doubt: Doubt) -> Str {
+  _             | :few_recordings => "With fewer than 12 recordings, one unusual speaker could move every figure here a long way. Treat them all as rough."
+  :by_word      | :none_seen_once => "No form appears just once, so nothing new is expected. That's rare in real speech: check that your list wasn't cut off at a lowest frequency."
+  :by_word      | :few_once       => "There are so few forms seen once that luck could move every figure here a long way. Treat them all as rough."
+  :by_word      | :few_twice      => "There are so few forms seen twice that luck could move every figure here a long way. Treat them all as rough."
+  :by_word      | :few_of_both    => "There are so few forms seen once or twice that luck could move every figure here a long way. Treat them all as rough."
+  :by_word      | :low_first      => "Speech usually has far more forms seen once than twice, so every forecast is rough. Check the first count for a dropped digit. If it's right, the cause may be a narrow vocabulary."
+  :by_word      | :uneven         => "The ten counts don't taper as the model expects, so every forecast is rough. Check for a mistyped count, or a transcript that's included twice."
+  :by_recording | :none_seen_once => "No form is found in just one recording, so nothing new is expected. That's rare in real speech: check that your list wasn't cut off at a lowest frequency."
+  :by_recording | :few_once       => "There are so few forms found in one recording that luck could move every figure here a long way. Treat them all as rough."
+  :by_recording | :few_twice      => "There are so few forms found in two recordings that luck could move every figure here a long way. Treat them all as rough."
+  :by_recording | :few_of_both    => "There are so few forms found in one or two recordings that luck could move every figure here a long way. Treat them all as rough."
+  :by_recording | :low_first      => "Speech usually has far more forms found in one recording than in two, so every forecast is rough. Check the first count for a dropped digit. If it's right, the cause may be a narrow vocabulary."
+  :by_recording | :uneven         => "The ten counts by recording don't taper as the model expects, so every forecast is rough. Check for a mistyped count, or a recording that's included twice."
 }
 
 // Ten counts can't show topics, so this goes with every estimate, doubted or not.
-pub const order_warning = "This assumes that words come in no special order. Real speakers return to their own topics, so expect less coverage and a higher cost."
+pub table warning(way: Way) -> Str {
+  :by_word      => "This assumes that words come in no special order. Real speakers return to their own topics, so expect less coverage and a higher cost."
+  :by_recording => "This assumes that new recordings are like the ones you have. New regions, speakers or topics will cost more."
+}
+
+const enough_recordings = 12
 
 // With fewer than this, luck alone moves the ratio of the first two counts by about a sixth.
 const enough_forms = 50
@@ -19,12 +41,20 @@ const enough_forms = 50
 pub fn doubt_about(forecast: Forecast) -> Doubt? {
   spec once = forecast.sample.counts.rare[0]
   spec twice = forecast.sample.counts.rare[1]
-  claim (result == :none_seen_once) == (once == 0)
-  claim (result == :few_once) == (0 < once < 50 and twice >= 50)
-  claim (result == :few_twice) == (once >= 50 and twice < 50)
-  claim (result == :few_of_both) == (0 < once < 50 and twice < 50)
-  claim (result == :low_first) == (once >= 50 and twice >= 50 and 2 * once < 3 * twice)
-  claim (result is none) == (twice >= 50 and 2 * once >= 3 * twice and not is_uneven(forecast))
+  spec has_few = forecast.sample.counts.recordings is some(given) and given.count < 12
+  claim (result == :few_recordings) == has_few
+  claim has_few or (result == :none_seen_once) == (once == 0)
+  claim has_few or (result == :few_once) == (0 < once < 50 and twice >= 50)
+  claim has_few or (result == :few_twice) == (once >= 50 and twice < 50)
+  claim has_few or (result == :few_of_both) == (0 < once < 50 and twice < 50)
+  claim has_few or (result == :low_first) == (once >= 50 and twice >= 50 and 2 * once < 3 * twice)
+  claim (result is none)
+    == (not has_few and twice >= 50 and 2 * once >= 3 * twice and not is_uneven(forecast))
+
+  if forecast.sample.counts.recordings is some(recordings)
+      and recordings.count < enough_recordings {
+    return :few_recordings
+  }
 
   rare = forecast.sample.counts.rare
   if rare[0] == 0 { return :none_seen_once }

@@ -1,5 +1,5 @@
 import ./examples { interviews, pilot, shakespeare }
-import ./sample { Counts, Sample }
+import ./sample { Counts, Recordings, Sample }
 import ./samples { Recipe, enlarged }
 
 test "ordinary collections raise no doubt" {
@@ -106,7 +106,42 @@ test "a count is named as too few exactly when it's under fifty" {
     rare: [once, twice, 0, 0, 0, 0, 0, 0, 0, 0],
   }
 
-  advice = doubt_about(Forecast(Sample(counts)))?.advice else ""
-  named = advice.cut_text("so few").1 else ""
-  expect named.contains("once") == (once < 50) and named.contains("twice") == (twice < 50)
+  found = doubt_about(Forecast(Sample(counts)))
+  for (way, first, second) in [(Way.by_word, "once", "twice"), (:by_recording, " one ", " two ")] {
+    said = found.map(doubt => "{advice(way, doubt)}") else ""
+    named = said.cut_text("so few").1 else ""
+    expect named.contains(first) == (once < 50) and named.contains(second) == (twice < 50)
+  }
+}
+
+test "fewer than 12 recordings is the first doubt, and with 12 the ten counts are judged" {
+  cases: List<(Int, Int, Doubt?)> = [
+    (0, 60, :none_seen_once),
+    (49, 50, :few_once),
+    (75, 49, :few_twice),
+    (49, 49, :few_of_both),
+    (74, 50, :low_first),
+    (900, 50, none),
+    (600, 300, none),
+    (3_000, 1_500, :uneven),
+    (75, 50, none),
+  ]
+
+  for (in_one, in_two, doubt) in cases {
+    for count in [11, 12] {
+      counts = Counts {
+        words: 90_000,
+        forms: 5_000,
+        rare: [in_one, in_two, 20, 10, 5, 3, 2, 1, 1, 0],
+        recordings: Recordings { count, unshared_words: 2 * in_one },
+      }
+
+      found = doubt_about(Forecast(Sample(counts)))
+      expect found == if count == 11 { some(Doubt.few_recordings) } else { doubt }
+    }
+  }
+}
+
+test "every doubt by recording speaks of recordings" {
+  for doubt in Doubt.all { expect advice(:by_recording, doubt).contains("recording") }
 }

@@ -1,5 +1,5 @@
 // Collections to try the page with.
-import ./sample { Counts }
+import ./sample { Counts, Recordings }
 
 pub table Example | title: Str          | goal: Str | note: Str {
   interviews      | "Interview archive" | "95"      | "simulated counts for 54 hours of interviews."
@@ -34,4 +34,12 @@ pub const shakespeare = Counts {
   words: 884_647,
   forms: 31_534,
   rare: [14_376, 4_343, 2_292, 1_463, 1_043, 837, 638, 519, 430, 364],
+}
+
+// These are simulated too, with speakers who repeat their own words.
+pub const speakers_by_recording = Counts {
+  words: 486_000,
+  forms: 75_371,
+  rare: [53_870, 9_747, 3_730, 1_829, 1_170, 808, 593, 445, 336, 300],
+  recordings: Recordings { count: 54, unshared_words: 67_442 },
 }

@@ -1,7 +1,7 @@
 // What a collection is expected to look like at other sizes. The model's floats become whole
 // numbers here, and are held within what's possible, so that no claim depends on how they round.
 import ./model { Model }
-import ./sample { Sample, max_count, rare_limit }
+import ./sample { Counts, Sample, max_count, rare_limit }
 
 // Nothing is estimated beyond this many times today's size.
 pub const horizon_multiple = 4
@@ -32,10 +32,10 @@ pub fn Forecast.horizon(self) -> Words { horizon_multiple * @sample.words() }
 
 pub fn Forecast.coverage_today(self) -> Coverage {
   spec words = @sample.counts.words
-  spec covered = words - @sample.counts.rare[0]
+  spec covered = words - @sample.uncovered_words()
   claim result * words <= 10_000 * covered < (result + 1) * words
 
-  full_coverage * (@sample.words() - @sample.seen_once()) / @sample.words()
+  full_coverage * (@sample.words() - @sample.uncovered_words()) / @sample.words()
 }
 
 pub fn Forecast.coverage_at(self, words: Words) -> Coverage {
@@ -169,7 +169,8 @@ fn Forecast.estimate_forms(self, words: Words) -> F64 {
 // only bends the start of the curve, and has no bearing on a budget.
 const common_shape = 0.25
 
-// The forms that would vanish if this share of the words were dropped at random.
+// The forms that would vanish if this share of the words, or of the recordings, were dropped at
+// random.
 fn forms_lost(sample: Sample, dropped: F64) -> F64 {
   counts = sample.counts
   var lost = 0.0
@@ -177,7 +178,18 @@ fn forms_lost(sample: Sample, dropped: F64) -> F64 {
   if counts.common_forms() == 0 { return lost }
 
   common = F64(counts.common_forms())
-  surplus = F64(counts.common_words()) / common - F64(rare_limit + 1)
+  surplus = common_average(counts) - F64(rare_limit + 1)
   surplus_dropped = (1.0 + surplus * (1.0 - dropped) / common_shape).pow(-common_shape)
   lost + common * dropped.powi(rare_limit + 1) * surplus_dropped
+}
+
+// How often a common form is seen. By recording, the counts only set a limit to that. Within it,
+// Zipf's law is taken to hold, so that 11 in k of these forms are in k recordings or more.
+fn common_average(counts: Counts) -> F64 {
+  common = F64(counts.common_forms())
+  recordings = counts.recordings else return F64(counts.common_words()) / common
+
+  least = F64(rare_limit + 1)
+  spare_words = counts.words - recordings.unshared_words - counts.fewest_shared_words()
+  least + min(least * (F64(recordings.count) / least).ln(), F64(spare_words) / common)
 }

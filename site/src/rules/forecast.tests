@@ -1,15 +1,17 @@
+import random
 import ./curve { discovery_curve }
+import ./collections { true_counts }
 import ./sample { Counts }
 import ./samples { Recipe }
 
 test "holding an estimate within what's possible only rounds it" (recipe: Recipe, step: u8) {
-  forecast = Forecast(recipe.samples()[each(0..4)])
+  forecast = Forecast(recipe.samples()[each(0..8)])
   words = forecast.horizon() * Int(step) / 255
   expect F64(forecast.forms_at(words)).is_near(forecast.estimate_forms(words), 0.501)
 }
 
 test "the estimates rise by themselves, so neither curve hides a dip" (recipe: Recipe) {
-  likely = Forecast(recipe.samples()[each(0..4)])
+  likely = Forecast(recipe.samples()[each(0..8)])
   for forecast in [likely, likely.best_case()] {
     for point in discovery_curve(forecast) {
       expect F64(point.forms) == forecast.estimate_forms(point.words).round()
@@ -18,7 +20,7 @@ test "the estimates rise by themselves, so neither curve hides a dip" (recipe: R
 }
 
 test "keeping coverage from falling only rounds it down" (recipe: Recipe, step: u8) {
-  forecast = Forecast(recipe.samples()[each(0..4)])
+  forecast = Forecast(recipe.samples()[each(0..8)])
   words = forecast.sample.words() + 3 * forecast.sample.words() * Int(step) / 255
   expect -1e-9 <= forecast.estimate_coverage(words) - F64(forecast.coverage_at(words)) <= 1.0
   expect (forecast.coverage_at(words) == 10_000) == (forecast.sample.seen_once() == 0)
@@ -64,5 +66,38 @@ test "forecasts come close to the truth in a Zipfian language" {
   for words in [40_000, 80_000] {
     (likely, best) = (forecast.coverage_at(words), forecast.best_case().coverage_at(words))
     expect F64(likely) <= true_coverage(language, words) <= F64(best)
+  }
+}
+
+// Each speaker draws from one Zipfian language, but a third of the time repeats a word of their
+// own.
+fn simulated_recordings(count: Size) -> List<List<Int>> {
+  var rng = random.new(1), collection = List<List<Int>>()
+  for _ in 0..count {
+    var said = List<Int>()
+    for i in 0..300 {
+      is_repeat = i > 0 and rng.below(3) == 0
+      said.push(
+        if is_repeat { said[rng.below(i)] } else { (1e5).pow(rng.float()).to_int_clamped() }
+      )
+    }
+
+    collection.push(said)
+  }
+
+  collection
+}
+
+test "by recording, the figures come close to the truth for speakers who repeat themselves" {
+  collection = simulated_recordings(140)
+  forecast = Forecast(Sample(true_counts(collection[..30]) else panic("there are 30 recordings")))
+  fresh = collection[60..].flat_map(recording => recording)
+  for (count, tolerance) in [(5, 0.05), (15, 0.05), (30, 0.0), (60, 0.05)] {
+    known = Set.of(collection[..count].flat_map(recording => recording))
+    expect (F64(forecast.forms_at(300 * count)) / F64(known.size)).is_near(1.0, tolerance)
+    if count >= 30 {
+      coverage = 10_000 * fresh.count(word => known.has(word)) / fresh.size
+      expect (forecast.coverage_at(300 * count) - coverage).abs() <= 200
+    }
   }
 }

@@ -42,7 +42,7 @@ pub table verdict(plan: Plan) -> Str {
 pub fn plan_for(forecast: Forecast, goal: Goal) -> Plan {
   spec today = forecast.sample.counts
   claim (result is :already_met(_))
-    == (10_000 * (today.words - today.rare[0]) >= goal * today.words)
+    == (10_000 * (today.words - forecast.sample.uncovered_words()) >= goal * today.words)
   claim if result is :already_met(reliability) {
     (reliability is :firm) == (doubt_about(forecast) is none)
   }

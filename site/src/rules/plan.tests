@@ -1,4 +1,4 @@
-import ./examples { interviews, pilot, shakespeare }
+import ./examples { interviews, pilot, shakespeare, speakers_by_recording }
 import ./sample { Counts, Sample }
 import ./samples { Recipe }
 
@@ -11,6 +11,15 @@ test "goals go from met, through firm and rough, to too distant" {
   expect plan_for(forecast, 9500) == :collect(1_130_726, :rough)
   expect plan_for(forecast, 9590) == :collect(1_938_675, :rough)
   expect plan_for(forecast, 9591) == :too_distant
+}
+
+test "by recording, the chance starts from the unshared words, and falls as the model says" {
+  forecast = Forecast(Sample(speakers_by_recording))
+  expect plan_for(forecast, 8612) == :already_met(:firm)
+  expect plan_for(forecast, 8613) is :collect(_, :firm)
+  expect plan_for(forecast, 8800) == :collect(486_000 + 250_416, :firm)
+  expect plan_for(forecast, 9000) == :collect(486_000 + 735_580, :rough)
+  expect plan_for(forecast, 9200) == :too_distant
 }
 
 test "if no form has ever come twice, every goal is too distant" {
@@ -27,7 +36,7 @@ fn words_needed(forecast: Forecast, goal: Goal) -> Int {
 }
 
 test "a higher goal never takes less, and the best case never takes more" (recipe: Recipe) {
-  forecast = Forecast(recipe.samples()[each(0..4)])
+  forecast = Forecast(recipe.samples()[each(0..8)])
   var before = 1
   for goal in nearby_goals(forecast) {
     words = words_needed(forecast, goal)
@@ -42,7 +51,7 @@ fn chance_at(forecast: Forecast, words: Int) -> F64 {
 }
 
 test "every goal takes the size that the model's formula gives, to the word" {
-  forecast = Forecast(Sample(each(interviews, pilot, shakespeare)))
+  forecast = Forecast(Sample(each(interviews, pilot, shakespeare, speakers_by_recording)))
   today = forecast.sample.words()
   var before = 0
   for goal in 1..10_000 {

@@ -1,9 +1,13 @@
 // The counts that describe a collection, and the check that some collection could have them.
+import json { Json }
 
+// The two ways of counting the rare forms.
 pub table Way  | label: Str {
   by_word      | "By word"
   by_recording | "By recording"
 }
+
+pub Way is Json
 
 // A form is rare if it was seen this many times or fewer, and is otherwise common. By recording,
 // it's seen once for each recording that has it, however often it's said there.
@@ -170,5 +174,19 @@ pub fn Sample.forms(self) -> Count { @counts.forms }
 
 pub fn Sample.seen_once(self) -> Count { @counts.rare[0] }
 
+pub fn Sample.way(self) -> Way { @counts.way() }
+
+// The words that would have been new, had their word or their recording come last.
+pub fn Sample.uncovered_words(self) -> Count {
+  claim result == match @counts.recordings {
+    some(recordings) => recordings.unshared_words
+    none => @counts.rare[0]
+  }
+
+  claim @counts.rare[0] <= result <= @counts.words
+
+  @counts.recordings?.unshared_words else @seen_once()
+}
+
 // The chance that the next word is a new form, by Good and Turing's estimate.
-pub fn Sample.chance_of_new(self) -> F64 { F64(@seen_once()) / F64(@words()) }
+pub fn Sample.chance_of_new(self) -> F64 { F64(@uncovered_words()) / F64(@words()) }

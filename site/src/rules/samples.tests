@@ -1,4 +1,4 @@
-import ./sample { Counts, Sample, max_count }
+import ./sample { Counts, Recordings, Sample, max_count }
 
 // In Zipfian text, the forms seen once are a fixed share of all the forms, which sets the taper.
 pub type SeenOnce = Int where 1_000 <= it <= 2_000_000
@@ -11,11 +11,29 @@ pub data Recipe {
   spare_words: u32,
   seen_once: SeenOnce,
   percent_seen_once: PercentSeenOnce,
+  spare_unshared_words: u32,
+  spare_recordings: u32,
 }
 
-// Every recipe gives all four kinds, so that none is left to luck.
+// Every recipe gives all eight kinds, so that none is left to luck.
 pub fn Recipe.samples(self) -> List<Sample> {
-  [@scattered(), @tapering(), enlarged(@scattered()), enlarged(@tapering())]
+  by_word: List<Sample> = [@scattered(), @tapering()]
+  [by_word, by_word.map(small => @by_recording(small))].flat_map(pair => pair + pair.map(enlarged))
+}
+
+// The same counts, taken to be by recording. A form that's in ten is added, so that there are
+// always words enough for five recordings.
+fn Recipe.by_recording(self, by_word: Sample) -> Sample {
+  var counts = by_word.counts
+  spare = if counts.rare[0] > 0 { Int(@spare_unshared_words) } else { 0 }
+  counts.rare[9] += 1
+  counts.forms += 1
+  counts.words += 10 + spare
+
+  unshared_words = counts.rare[0] + spare
+  fewest = if counts.common_forms() > 0 { 11 } else { 10 }
+  count = min(fewest + Int(@spare_recordings), counts.most_recordings(unshared_words))
+  accepted(Counts { ..counts, recordings: Recordings { count, unshared_words } })
 }
 
 // Ten counts that have nothing to do with each other.
@@ -51,6 +69,7 @@ pub fn enlarged(small: Sample) -> Sample {
   factor = max_count / small.words()
   var counts = small.counts
   for edit count in counts.rare { count *= factor }
+  if edit counts.recordings is some(recordings) { recordings.unshared_words *= factor }
   counts.forms *= factor
   counts.words = if counts.common_forms() > 0 { max_count } else { counts.words * factor }
   accepted(counts)
@@ -68,5 +87,6 @@ test "each recipe gives counts that taper, and counts near a trillion words" (re
     }
   }
 
-  for large in samples[2..] { expect large.words() > max_count * 3 / 4 }
+  for large in samples[2..4] + samples[6..] { expect large.words() > max_count * 3 / 4 }
+  for i, sample in samples { expect (sample.way() is :by_recording) == (i >= 4) }
 }

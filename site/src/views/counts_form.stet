@@ -1,5 +1,6 @@
 import ../rules/budget { tenths_of_hours }
-import ../rules/typed_counts { count_problem, how_often, read_count }
+import ../rules/sample { Way }
+import ../rules/typed_counts { count_problem, how_often, read_count, recordings_problem }
 import ../rules/typed_rates { read_pace }
 import ../worksheet
 import ./field { Field }
@@ -28,7 +29,9 @@ pub view CountsForm() {
       />
     </div>
     <HoursSoFar/>
-    <RareCounts/>
+    <WayChoice/>
+    if worksheet.way is :by_recording { <RecordingTotals/> }
+    <RareCounts key={worksheet.way} way={worksheet.way}/>
     <ExampleNote/>
   </section>
 }
@@ -46,20 +49,66 @@ view HoursSoFar() {
   </p>
 }
 
-view RareCounts() {
-  live sizes = worksheet.counts.rare.map(typed => read_count(typed) else 0)
+view WayChoice() {
+  <fieldset class="ways">
+    <legend>"Way of counting"</legend>
+    for way in Way.all {
+      <label>
+        <input
+          type="radio"
+          name="way"
+          checked={worksheet.way == way}
+          on.change={worksheet.set_way(way)}
+        />
+        {way.label}
+      </label>
+    }
+  </fieldset>
+}
+
+view RecordingTotals() {
+  live typed = worksheet.counts.by_recording
+
+  <div class="pair">
+    <Field
+      id="recordings"
+      label="Recordings"
+      inputmode="numeric"
+      typed={@typed.recordings}
+      problem={recordings_problem(@typed.recordings)}
+      on.type={worksheet.set_recordings(value)}
+    />
+    <Field
+      id="unshared-words"
+      label="Unshared words"
+      inputmode="numeric"
+      typed={@typed.unshared_words}
+      problem={count_problem(@typed.unshared_words)}
+      on.type={worksheet.set_unshared_words(value)}
+    />
+  </div>
+  <small class="muted">
+    "Unshared words are all the words whose form is found in only one recording."
+  </small>
+}
+
+view RareCounts(way: Way) {
+  live fields = worksheet.counts.rare_counts(way)
+  live sizes = @fields.map(typed => read_count(typed) else 0)
   live largest = max(@sizes.max() else 0, 1)
 
-  <fieldset class="rare-counts">
-    <legend>"Forms that appear exactly…"</legend>
-    for i, typed in worksheet.counts.rare key i {
+  <fieldset class="rare-counts {way.name}">
+    <legend>
+      if way is :by_word { "Forms that appear exactly…" } else { "Forms found in exactly…" }
+    </legend>
+    for i, typed in @fields key i {
       <Field
         id="rare-{i}"
-        label={how_often(i + 1)}
+        label={if way is :by_word { how_often(i + 1) } else { (i + 1).with_noun("recording") }}
         inputmode="numeric"
         typed={typed}
         problem={count_problem(typed)}
-        on.type={worksheet.set_rare(i, value)}
+        on.type={worksheet.set_rare(way, i, value)}
       >
         if @sizes[i] > 0 {
           <span class="bar" style.width="{100 * @sizes[i] / @largest}%"></span>

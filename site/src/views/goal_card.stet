@@ -1,5 +1,5 @@
 // The coverage goal, and what it would take.
-import ../rules/doubts { doubt_about, order_warning }
+import ../rules/doubts { doubt_about, warning }
 import ../rules/extension { extension_to }
 import ../rules/forecast { Forecast, Words, full_coverage, horizon_multiple }
 import ../rules/numbers { percent }
@@ -113,7 +113,7 @@ view Estimate(outlook: Forecast, goal: Goal, words: Words, reliability: Reliabil
       "Correct the figures under “One recorded hour” to see hours and cost."
     }
   </p>
-  <Assumption/>
+  <Assumption outlook={outlook}/>
 }
 
 view AlreadyMet(outlook: Forecast, reliability: Reliability) {
@@ -125,11 +125,11 @@ view AlreadyMet(outlook: Forecast, reliability: Reliability) {
       :rough => " They put coverage at {today} today. Read the warning above before you stop recording."
     }
   </p>
-  <Assumption/>
+  <Assumption outlook={outlook}/>
 }
 
-view Assumption() {
-  <p id="assumption">{order_warning}</p>
+view Assumption(outlook: Forecast) {
+  <p id="assumption">{warning(outlook.sample.way())}</p>
 }
 
 view TooDistant(outlook: Forecast) {

@@ -1,10 +1,12 @@
 // A link carries all the entries, so that a colleague sees the same budget.
 import browser
 import icons { Icon }
-import json
+import json { Json }
 import router
 import widgets/dialog
 import widgets/toasts
+import ../rules/sample { rare_limit }
+import ../rules/typed_rates { TypedRates }
 import ../worksheet { Entries }
 
 pub view ShareButton() {
@@ -25,8 +27,7 @@ action copy_link() {
 task open_link {
   text = router.query("entries") else return
 
-  // Decoding fills in a missing entry with its default, which would pass for the sender's figure.
-  if json.try_decode<Entries>(text) is some(linked) and json.encode(linked) == text {
+  if json.try_decode<Entries>(text) is some(linked) and is_whole(text, linked) {
     await offer(linked)
   } else {
     toasts.show("That link is damaged, so its figures aren't shown.", kind: :error, duration: 0s)
@@ -34,6 +35,22 @@ task open_link {
 
   // Otherwise a reload would bring the link's figures back over later changes.
   router.replace("/")
+}
+
+// This is all that a link held before there was a way to choose.
+data EarlierCounts is Json { words: Text, forms: Text, rare: [Text; rare_limit] }
+data EarlierEntries is Json { counts: EarlierCounts, goal: Text, prices: TypedRates }
+
+// Decoding fills in a missing entry with its default, which would pass for the sender's figure.
+fn is_whole(text: Str, linked: Entries) -> Bool {
+  counts = EarlierCounts {
+    words: linked.counts.words,
+    forms: linked.counts.forms,
+    rare: linked.counts.rare,
+  }
+
+  earlier = EarlierEntries { counts, goal: linked.goal, prices: linked.prices }
+  text == json.encode(linked) or text == json.encode(earlier)
 }
 
 fn offer(linked: Entries) {

@@ -79,5 +79,29 @@ test "entries that an earlier version saved or linked still open" {
   saved.reload()
   for tab in [linked, saved] {
     expect tab.texts(css(".figures dd"))[2..] == ["23 hours", "1,748,000 ISK"]
+    expect tab.is_checked("By word")
   }
+}
+
+const sent_by_recording =
+  `{"counts":{"words":"9","forms":"8","rare":["7","1","0","0","0","0","0","0","0","0"],`
+    + `"by_recording":{"recordings":"5","unshared_words":"9","rare":["8","0","0","0","0","0","0","0","0","0"]}},`
+    + `"goal":"50","prices":{"words_per_hour":"100","recording":"1","transcription":"2","currency":"kr"},"way":"by_recording"}`
+
+test "a link that lacks only some of the entries by recording isn't taken for an earlier one" {
+  rare = `,"rare":["8","0","0","0","0","0","0","0","0","0"]`
+  losses: List<Text> = [
+    "nothing",
+    `,"way":"by_recording"`,
+    `,"by_recording":{"recordings":"5","unshared_words":"9"` + rare + `}`,
+    `"recordings":"5",`,
+    `,"unshared_words":"9"`,
+    rare,
+  ]
+
+  lost = losses[each(0..6)]
+  query: Href = "?entries={sent_by_recording.replace(lost, "")}"
+  tab = open_tab("/{query}")
+  expect tab.is_visible("That link is damaged, so its figures aren't shown.") == (lost != "nothing")
+  expect tab.texts(css("#chance")) == if lost == "nothing" { ["100%"] } else { ["6.79%"] }
 }

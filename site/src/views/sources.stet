@@ -14,6 +14,7 @@ pub view Sources() {
     @is_counting = false
     worksheet.replace_counts(
       written(counts),
+      :by_word,
       worksheet.typed_goal,
       "Filled in the counts from your text.",
     )
@@ -36,7 +37,8 @@ pub view Sources() {
 
 // This goes below the fields, so that they don't move when typing makes it vanish.
 pub view ExampleNote() {
-  live shown = Example.all.first_where(example => worksheet.counts.counts() == example.counts())
+  live shown =
+    Example.all.first_where(example => worksheet.counts.counts(worksheet.way) == example.counts())
 
   if @shown is some(example) {
     <small id="example-note" class="muted">"Example: {example.note} Type your own over it."</small>
@@ -44,9 +46,19 @@ pub view ExampleNote() {
 }
 
 fn load(example: Example) {
-  worksheet.replace_counts(written(example.counts()), example.goal, "Loaded “{example.title}”.")
+  worksheet.replace_counts(
+    written(example.counts()),
+    :by_word,
+    example.goal,
+    "Loaded “{example.title}”.",
+  )
 }
 
 fn clear() {
-  worksheet.replace_counts(TypedCounts {}, worksheet.typed_goal, "Cleared the counts.")
+  worksheet.replace_counts(
+    TypedCounts {},
+    worksheet.way,
+    worksheet.typed_goal,
+    "Cleared the counts.",
+  )
 }
