@@ -41,7 +41,7 @@ view Page() {
           <NoEstimate/>
         }
       </div>
-      <Method/>
+      <Method way={worksheet.way}/>
     </main>
     <dialog.ConfirmDialog/>
     <toasts.ToastList/>

@@ -1,5 +1,8 @@
 import test_tabs { css, open_tab }
-import ./steps { download, enter_counts }
+import ./steps {
+  download, enter_counts, open_example_by_recording, shown_counts, warning_about_order,
+  warning_about_recordings,
+}
 
 with test_tabs
 
@@ -160,4 +163,73 @@ test "99,998 forms seen once aren't called few, on the page or in the download" 
   doubt = "There are so few forms seen twice that luck could move every figure here a long way. Treat them all as rough."
   expect tab.texts(css(".results .alert")) == [doubt]
   expect download(tab).has(["Doubt", doubt])
+}
+
+// The words and forms come from solving the model's formulas outside this program.
+test "the example by recording has its own coverage, curve, budget and warning" {
+  tab = open_example_by_recording()
+  expect shown_counts(tab)
+    == "486,000 75,371 54 67,442 53,870 9,747 3,730 1,829 1,170 808 593 445 336 300"
+  expect tab.has_text(css("#example-note"), "simulated") and tab.value("Coverage goal (%)") == "88"
+  expect tab.texts(css("#chance")) == ["13.9%"] and tab.texts(css("#coverage strong")) == ["86.12%"]
+  expect tab.texts(css("#readout")) == ["Today: 486,000 words, 75,371 forms and 86.12% coverage."]
+  expect tab.count(css(".results .alert")) == 0
+  expect tab.texts(css("#verdict .badge")) == ["Firm estimate"]
+  expect tab.texts(css(".figures dd")) == ["250,416", "25,715", "28 hours", "2,128,000 ISK"]
+  expect tab.has_text(css("#breakdown"), "In the best case, 22 hours")
+  expect tab.texts(css("#assumption")) == [warning_about_recordings]
+  expect not tab.screen().contains("no special order")
+  tab.type("Coverage goal (%)", "90")
+  expect tab.texts(css("#verdict .badge")) == ["Rough estimate"]
+  expect tab.texts(css(".figures dd"))[2..] == ["82 hours", "6,232,000 ISK"]
+  tab.type("Coverage goal (%)", "92")
+  expect tab.texts(css("#verdict .badge")) == ["Too distant to estimate reliably"]
+}
+
+test "the page follows the chosen way and names it, with nothing to type again" {
+  tab = open_example_by_recording()
+  by_recording = tab.texts(css("main"))
+  expect tab.texts(css("#way strong, .method h2"))
+    == ["By recording:", "How it's worked out, by recording"]
+  tab.click("By word")
+  expect tab.texts(css("#way strong, .method h2")) == ["By word:", "How it's worked out, by word"]
+  expect shown_counts(tab) == "486,000 75,371 44,689 13,229 5,669 2,924 1,811 1,190 835 624 472 392"
+  expect tab.texts(css("#coverage strong")) == ["90.8%"]
+    and tab.has_text(css("#example-note"), "simulated")
+  expect tab.texts(css("#verdict .badge")) == ["Already met"]
+  tab.type("Coverage goal (%)", "92")
+  expect tab.texts(css("#verdict .badge")) == ["Firm estimate"]
+  expect tab.texts(css(".figures dd"))[2] == "15 hours"
+  expect tab.texts(css("#assumption")) == [warning_about_order]
+  tab.type("Coverage goal (%)", "88")
+  tab.click("By recording")
+  expect tab.texts(css("main")) == by_recording
+}
+
+test "the unshared words have to hold their own forms, and leave room for the others" {
+  tab = open_example_by_recording()
+  for (typed, is_refused) in [
+    ("53,869", true), ("53,870", false), ("395,594", false), ("395,595", true),
+  ] {
+    tab.type("Unshared words", typed)
+    expect tab.is_visible("These counts can't all be true") == is_refused
+    expect tab.count(css("#chance")) == if is_refused { 0 } else { 1 }
+  }
+}
+
+test "with the example's counts, 10 recordings are refused, 11 are doubted and 12 are enough" {
+  tab = open_example_by_recording()
+  tab.type("Recordings", "10")
+  expect tab.has_text(css(".no-estimate"), "2,543 forms found in 11 or more recordings")
+  for (recordings, goal, verdict) in [
+    ("11", "88", "Rough estimate"),
+    ("11", "86", "Seems met, but the counts are in doubt"),
+    ("12", "88", "Firm estimate"),
+    ("12", "86", "Already met"),
+  ] {
+    tab.type("Recordings", recordings)
+    tab.type("Coverage goal (%)", goal)
+    expect tab.texts(css("#verdict .badge")) == [verdict]
+    expect tab.has_text(css(".results"), "fewer than 12 recordings") == (recordings == "11")
+  }
 }

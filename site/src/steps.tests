@@ -1,6 +1,6 @@
 // Steps that the page tests share.
 import csv
-import test_tabs { BrowserTab, css }
+import test_tabs { BrowserTab, css, open_tab }
 
 // Types a whole collection. The rare counts that aren't given are zero.
 pub fn enter_counts(tab: BrowserTab, words: Int, forms: Int, rare: [Int]) {
@@ -10,6 +10,15 @@ pub fn enter_counts(tab: BrowserTab, words: Int, forms: Int, rare: [Int]) {
 }
 
 pub const warning_about_order = "This assumes that words come in no special order. Real speakers return to their own topics, so expect less coverage and a higher cost."
+
+pub const warning_about_recordings = "This assumes that new recordings are like the ones you have. New regions, speakers or topics will cost more."
+
+pub fn open_example_by_recording() -> BrowserTab {
+  tab = open_tab("/")
+  tab.click("Examples")
+  tab.click("Interviews by recording")
+  tab
+}
 
 // Downloads the comparison, and gives its cells. An empty row has one empty cell.
 pub fn download(tab: BrowserTab) -> List<List<Text>> {

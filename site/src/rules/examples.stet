@@ -1,17 +1,19 @@
 // Collections to try the page with.
-import ./sample { Counts, Recordings }
+import ./sample { BothWays, Counts, Recordings }
 
 pub table Example | title: Str          | goal: Str | note: Str {
   interviews      | "Interview archive" | "95"      | "simulated counts for 54 hours of interviews."
+  speakers | "Interviews by recording" | "88" | "simulated counts for 54 interviews, whose speakers repeat their own words."
   pilot           | "Pilot study"       | "84"      | "simulated counts for a two-hour pilot."
   shakespeare     | "Shakespeare"       | "99"      | "all of Shakespeare, from Efron and Thisted (1976), though the counts weren't checked against the paper."
 }
 
-pub fn Example.counts(self) -> Counts {
+pub fn Example.counts(self) -> BothWays {
   match self {
-    :interviews => interviews
-    :pilot => pilot
-    :shakespeare => shakespeare
+    :interviews => BothWays { by_word: interviews }
+    :speakers => BothWays { by_word: speakers_by_word, by_recording: speakers_by_recording }
+    :pilot => BothWays { by_word: pilot }
+    :shakespeare => BothWays { by_word: shakespeare }
   }
 }
 
@@ -37,6 +39,12 @@ pub const shakespeare = Counts {
 }
 
 // These are simulated too, with speakers who repeat their own words.
+const speakers_by_word = Counts {
+  words: 486_000,
+  forms: 75_371,
+  rare: [44_689, 13_229, 5_669, 2_924, 1_811, 1_190, 835, 624, 472, 392],
+}
+
 pub const speakers_by_recording = Counts {
   words: 486_000,
   forms: 75_371,

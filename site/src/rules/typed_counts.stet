@@ -1,7 +1,7 @@
 // The counts as they stand in the form, and what to say when they can't be used.
 import json { Json }
 import ./numbers
-import ./sample { Contradiction, Count, Counts, RecordingCount, Recordings, Sample, Way, is_possible, min_recordings, rare_limit }
+import ./sample { BothWays, Contradiction, Count, Counts, RecordingCount, Recordings, Sample, Way, is_possible, min_recordings, rare_limit }
 
 // The two ways share the totals. `rare` has the counts by word.
 pub data TypedCounts {
@@ -30,6 +30,19 @@ pub type Reading =
 pub fn written(counts: Counts) -> TypedCounts {
   var typed = TypedCounts { words: counts.words.with_commas(), forms: counts.forms.with_commas() }
   for i, count in counts.rare { typed.rare[i] = count.with_commas() }
+  typed
+}
+
+pub fn written_both_ways(counts: BothWays) -> TypedCounts {
+  var typed = written(counts.by_word)
+  if counts.by_recording is some(known) and known.recordings is some(recordings) {
+    typed.by_recording = TypedRecordings {
+      recordings: recordings.count.with_commas(),
+      unshared_words: recordings.unshared_words.with_commas(),
+      rare: written(known).rare,
+    }
+  }
+
   typed
 }
 

@@ -30,7 +30,7 @@ test "the chosen goal has a row, and a row's button chooses its goal" {
 test "each row has the verdict and figures that the card gives its goal" {
   tab = open_tab("/")
   tab.click("Examples")
-  tab.click(each("Interview archive", "Pilot study", "Shakespeare"))
+  tab.click(each("Interview archive", "Interviews by recording", "Pilot study", "Shakespeare"))
   goals = cells(tab, 1)
   expect goals.size >= 4
   for i, goal in goals {

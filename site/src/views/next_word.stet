@@ -16,6 +16,13 @@ pub view NextWord(outlook: Forecast) {
         <strong>{numbers.percent(outlook.coverage_today())}</strong>
         " of fresh speech."
       </p>
+      <p id="way" class="muted">
+        <strong>"{outlook.sample.way().label}: "</strong>
+        match outlook.sample.way() {
+          :by_word => "the chance is the share of words whose form appears just once."
+          :by_recording => "the chance is the share of words whose form is in just one recording."
+        }
+      </p>
     </div>
     <HundredWords new_words={(@chance * 100.0).round().to_int_clamped(0, 100)}/>
   </section>

@@ -1,4 +1,5 @@
 import test_tabs { css, open_tab }
+import ../steps { open_example_by_recording }
 
 with test_tabs
 
@@ -104,4 +105,17 @@ test "a link that lacks only some of the entries by recording isn't taken for an
   tab = open_tab("/{query}")
   expect tab.is_visible("That link is damaged, so its figures aren't shown.") == (lost != "nothing")
   expect tab.texts(css("#chance")) == if lost == "nothing" { ["100%"] } else { ["6.79%"] }
+}
+
+test "a reload or a link gives the same page by recording, and keeps the counts by word" {
+  sender = open_example_by_recording()
+  shown = sender.texts(css("main"))
+  sender.click("Copy link")
+  link = sender.copied() else panic("nothing was copied")
+  sender.reload()
+  for tab in [sender, open_tab("/?{link.cut('?').1 else ""}", browser: "colleague")] {
+    expect tab.is_checked("By recording") and tab.texts(css("main")) == shown
+    tab.click("By word")
+    expect tab.value("Once") == "44,689" and tab.texts(css("#coverage strong")) == ["90.8%"]
+  }
 }

@@ -2,8 +2,8 @@
 import icons { Icon }
 import widgets/menus
 import ../rules/examples { Example }
-import ../rules/sample { Counts }
-import ../rules/typed_counts { TypedCounts, written }
+import ../rules/sample { BothWays, Counts }
+import ../rules/typed_counts { TypedCounts, written_both_ways }
 import ../worksheet
 import ./text_counter { TextCounter }
 
@@ -12,9 +12,8 @@ pub view Sources() {
 
   fn use_counted(counts: Counts) {
     @is_counting = false
-    worksheet.replace_counts(
-      written(counts),
-      :by_word,
+    fill_in(
+      BothWays { by_word: counts },
       worksheet.typed_goal,
       "Filled in the counts from your text.",
     )
@@ -37,21 +36,24 @@ pub view Sources() {
 
 // This goes below the fields, so that they don't move when typing makes it vanish.
 pub view ExampleNote() {
-  live shown =
-    Example.all.first_where(example => worksheet.counts.counts(worksheet.way) == example.counts())
+  live shown = Example.all.first_where(example => is_shown(example.counts()))
 
   if @shown is some(example) {
     <small id="example-note" class="muted">"Example: {example.note} Type your own over it."</small>
   }
 }
 
+fn is_shown(example: BothWays) -> Bool {
+  entered = worksheet.counts.counts(worksheet.way) else return false
+  entered == example.by_word or example.by_recording == entered
+}
+
 fn load(example: Example) {
-  worksheet.replace_counts(
-    written(example.counts()),
-    :by_word,
-    example.goal,
-    "Loaded “{example.title}”.",
-  )
+  fill_in(example.counts(), example.goal, "Loaded “{example.title}”.")
+}
+
+fn fill_in(counts: BothWays, goal: Text, notice: Text) {
+  worksheet.replace_counts(written_both_ways(counts), counts.best_way(), goal, notice)
 }
 
 fn clear() {

@@ -1,4 +1,5 @@
 import test_tabs { BrowserTab, css, open_tab }
+import ../steps { open_example_by_recording, shown_counts }
 
 with test_tabs
 
@@ -66,4 +67,42 @@ test "with no change in between, Undo brings back the counts and the goal at onc
   replace_counts_by(tab, each("Clear", "Examples", "Count a text"))
   tab.click("Undo")
   expect tab.value("Once") == "33000" and tab.value("Coverage goal (%)") == "94"
+}
+
+test "an old example chooses “By word” and blanks the other way, and Undo brings that back" {
+  tab = open_example_by_recording()
+  tab.reload()
+  before = tab.screen()
+  tab.click("Examples")
+  tab.click("Interview archive")
+  expect tab.is_checked("By word") and tab.texts(css(".figures dd"))[2] == "72 hours"
+  tab.click("Undo")
+  expect tab.screen() == before
+
+  tab.click("Examples")
+  tab.click(each("Interview archive", "Pilot study", "Shakespeare"))
+  tab.click("By recording")
+  expect tab.is_visible("12 counts to go")
+}
+
+test "Clear blanks both ways, and Undo fills both but keeps a way that was chosen afterward" {
+  tab = open_example_by_recording()
+  tab.reload()
+  tab.click("Clear")
+  expect tab.is_visible("14 counts to go")
+  tab.click("By word")
+  expect tab.is_visible("12 counts to go")
+  tab.click("Undo")
+  expect tab.value("Once") == "44,689"
+  tab.click("By recording")
+  expect shown_counts(tab).starts_with("486,000 75,371 54 67,442 53,870")
+}
+
+test "Undo asks before it erases a count by recording that was typed afterward" {
+  field = each("Recordings", "Unshared words", "10 recordings")
+  tab = open_example_by_recording()
+  tab.type(field, "77")
+  tab.click("Undo")
+  tab.click("Keep mine")
+  expect tab.value(field) == "77"
 }
