@@ -7,6 +7,7 @@ import ./extension { extension_to, larger_takes_no_less }
 import ./forecast { Forecast, Words }
 import ./numbers
 import ./plan { Goal, higher_goal_takes_no_less, nearby_goals, plan_for }
+import ./sample { Way }
 import ./typed_counts { how_often }
 import ./typed_rates { TypedRates, read_pace, read_price }
 
@@ -166,33 +167,50 @@ pub fn to_csv(forecast: Forecast, chosen: Goal?, prices: TypedRates) -> Text {
 // What the estimates rest on, as labels and values, since a download is read away from the page.
 fn basis(forecast: Forecast, prices: TypedRates) -> List<(Text, Text)> {
   spec today = forecast.sample.counts
-  spec first = if doubt_about(forecast) is none { 1 } else { 2 }
-  claim result.size == first + 15 and result[0].1 == warning(today.way())
-  claim if doubt_about(forecast) is some(doubt) { result[1].1 == advice(today.way(), doubt) }
+  spec first = if doubt_about(forecast) is none { 2 } else { 3 }
+  spec first_rare = first + if today.recordings is none { 2 } else { 4 }
+  claim result.size == first_rare + 13
+  claim result[0].1 == if today.recordings is none { "By word" } else { "By recording" }
+  claim result[1].1 == warning(today.way())
+  claim if doubt_about(forecast) is some(doubt) { result[2].1 == advice(today.way(), doubt) }
   claim result[first].1 == "{today.words}" and result[first + 1].1 == "{today.forms}"
-  claim every i in 0..10 { result[first + 2 + i].1 == "{today.rare[i]}" }
+  claim if today.recordings is some(given) {
+    result[first + 2].1 == "{given.count}" and result[first + 3].1 == "{given.unshared_words}"
+  }
+
+  claim every i in 0..10 { result[first_rare + i].1 == "{today.rare[i]}" }
   claim if prices.rates() is some(rates) {
-    result[first + 12].1 == "{rates.words_per_hour}"
-      and result[first + 13].1 == "{rates.recording}"
-      and result[first + 14].1 == "{rates.transcription}"
+    result[first_rare + 10].1 == "{rates.words_per_hour}"
+      and result[first_rare + 11].1 == "{rates.recording}"
+      and result[first_rare + 12].1 == "{rates.transcription}"
   }
 
   way = forecast.sample.way()
-  var rows: List<(Text, Text)> = [("Warning", warning(way))]
+  var rows: List<(Text, Text)> = [("Way of counting", way.label), ("Warning", warning(way))]
   if doubt_about(forecast) is some(doubt) { rows.push(("Doubt", advice(way, doubt))) }
 
   counts = forecast.sample.counts
   rows.push(("Words in all", "{counts.words}"))
   rows.push(("Distinct forms", "{counts.forms}"))
-  for i, count in counts.rare {
-    rows.push(("Forms seen {how_often(i + 1).lower_ascii()}", "{count}"))
+  if counts.recordings is some(recordings) {
+    rows.push(("Recordings", "{recordings.count}"))
+    rows.push(("Unshared words", "{recordings.unshared_words}"))
   }
+
+  for i, count in counts.rare { rows.push((rare_label(way, i + 1), "{count}")) }
 
   (recording, transcription) = (read_price(prices.recording), read_price(prices.transcription))
   rows.push(("Words spoken in an hour", cell(read_pace(prices.words_per_hour))))
   rows.push((with_currency("Cost to record an hour", prices), cell(recording)))
   rows.push((with_currency("Cost to transcribe an hour", prices), cell(transcription)))
   rows
+}
+
+fn rare_label(way: Way, times: Int) -> Text {
+  match way {
+    :by_word => "Forms seen {how_often(times).lower_ascii()}"
+    :by_recording => "Forms found in {times.with_noun("recording")}"
+  }
 }
 
 fn cell(figure: Int?) -> Text { figure.map(number => "{number}") else "" }

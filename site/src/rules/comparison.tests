@@ -29,7 +29,7 @@ test "without rates, the download has words and forms, and leaves the price blan
     "",
   ]
 
-  expect text.lines()[22..] == [
+  expect text.lines()[23..] == [
     "Words spoken in an hour,9000",
     "Cost to record an hour,",
     "Cost to transcribe an hour,60000",

@@ -1,5 +1,7 @@
 import test_tabs { BrowserTab, css, open_tab }
-import ../steps { download, warning_about_order }
+import ../steps {
+  download, open_example_by_recording, warning_about_order, warning_about_recordings,
+}
 
 with test_tabs
 
@@ -74,6 +76,7 @@ test "after the goals and an empty row, the download has the warning and the ent
   expect rows[4] == "95: Rough estimate: 644726: 36934: 72: 5472000"
   expect rows[7..] == [
     "",
+    "Way of counting: By word",
     "Warning: {warning_about_order}",
     "Words in all: 486000",
     "Distinct forms: 48763",
@@ -111,7 +114,7 @@ test "a download has the page's warnings, and all that a colleague needs to make
   tab.type(field, typed)
   rows = download(tab)
   gap = rows.find_where(row => row.join("").is_empty()) else panic("there's no empty row")
-  (warnings, entries) = (rows[gap + 1..rows.size - 15], rows[rows.size - 15..])
+  (warnings, entries) = (rows[gap + 2..rows.size - 15], rows[rows.size - 15..])
   expect warnings.map(row => row[1])
     == tab.texts(css("#assumption")) + tab.texts(css(".results .alert"))
 
@@ -124,4 +127,41 @@ test "a download has the page's warnings, and all that a colleague needs to make
   colleague = open_tab("/", browser: "colleague")
   for i, id in ids { colleague.type(css("#{id}"), entries[i][1]) }
   expect download(colleague) == rows
+}
+
+test "a download by recording says so, and has that way's warning, doubt and counts" {
+  tab = open_example_by_recording()
+  rows = download(tab).map(row => row.join(": "))
+  expect rows[2] == "88: Firm estimate: 250416: 25715: 28: 2128000"
+  expect rows[7..] == [
+    "",
+    "Way of counting: By recording",
+    "Warning: {warning_about_recordings}",
+    "Words in all: 486000",
+    "Distinct forms: 75371",
+    "Recordings: 54",
+    "Unshared words: 67442",
+    "Forms found in 1 recording: 53870",
+    "Forms found in 2 recordings: 9747",
+    "Forms found in 3 recordings: 3730",
+    "Forms found in 4 recordings: 1829",
+    "Forms found in 5 recordings: 1170",
+    "Forms found in 6 recordings: 808",
+    "Forms found in 7 recordings: 593",
+    "Forms found in 8 recordings: 445",
+    "Forms found in 9 recordings: 336",
+    "Forms found in 10 recordings: 300",
+    "Words spoken in an hour: 9000",
+    "Cost to record an hour (ISK): 16000",
+    "Cost to transcribe an hour (ISK): 60000",
+  ]
+
+  for (field, typed, doubt) in [
+    ("2 recordings", "49", "so few forms found in two recordings"),
+    ("Recordings", "11", "fewer than 12 recordings"),
+  ] {
+    tab.type(field, typed)
+    shown = tab.texts(css(".results .alert"))[0]
+    expect shown.contains(doubt) and download(tab).has(["Doubt", shown])
+  }
 }
