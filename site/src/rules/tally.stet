@@ -1,15 +1,19 @@
 // Counts the words in transcripts, for someone who has the text and not the figures.
 import unicode
 import ./repeats { FormId, History }
-import ./sample { Count, Counts, is_possible, rare_limit }
+import ./sample { BothWays, Count, Counts, RecordingCount, Recordings, is_possible, rare_limit }
 
 // How many times a form has been seen.
 pub type Frequency = Count where it >= 1
 
-// `frequencies` has an item for each form, at its id.
+// The three lists have an item for each form, at its id. A form's spread is the number of
+// recordings that it's in, and `last_heard` has the latest of them, counting from 1.
 pub type Tally {
   ids: Map<Text, FormId> = Map(),
   frequencies: List<Count> = [],
+  spreads: List<Count> = [],
+  last_heard: List<Count> = [],
+  pub readonly recordings: Count = 0,
   wordings: Set<List<FormId>> = Set(),
   history: History = History(),
 }
@@ -56,14 +60,25 @@ fn Tally.add(edit self, text: Str, edit known: KnownRuns) -> Outcome {
   if not wording.is_empty() and not @wordings.add(wording) { return :whole_copy(wording.size) }
 
   @frequencies.grow_by(@ids.size - @frequencies.size, 0)
+  @spreads.grow_by(@ids.size - @spreads.size, 0)
+  @last_heard.grow_by(@ids.size - @last_heard.size, 0)
   is_repeated = @history.add(wording)
+  recording = @recordings + 1
   for i, id in wording {
     invariant every earlier in 0..(old @ids).size { @frequencies[earlier] >= 1 }
     invariant every earlier in wording[..i] {
       earlier < @frequencies.size and @frequencies[earlier] >= 1
     }
 
-    if not is_repeated[i] { @frequencies[id] += 1 }
+    if is_repeated[i] { continue }
+    @frequencies[id] += 1
+    if @last_heard[id] < recording {
+      @last_heard[id] = recording
+      @spreads[id] += 1
+
+      // A text only becomes a recording once one of its words is counted.
+      @recordings = recording
+    }
   }
 
   :counted(is_repeated.count(is_lost => is_lost))
@@ -99,6 +114,12 @@ pub fn Tally.counts(self) -> Counts {
   claim @ids.is_empty() or is_possible(result)
 
   count_frequencies(@frequencies.map(times => Frequency(times)))
+}
+
+pub fn Tally.both_ways(self) -> BothWays {
+  by_word = @counts()
+  recordings = RecordingCount.of(@recordings) else return BothWays { by_word }
+  BothWays { by_word, by_recording: count_spreads(@frequencies, @spreads, recordings) }
 }
 
 fn forms_in_run(run: Str) -> List<Text> {
@@ -153,4 +174,17 @@ pub fn count_frequencies(frequencies: [Frequency]) -> Counts {
   }
 
   counts
+}
+
+// Form i is said `frequencies[i]` times in all, in `spreads[i]` of the recordings.
+fn count_spreads(frequencies: [Count], spreads: [Count], count: RecordingCount) -> Counts {
+  var counts = Counts { words: 0, forms: 0, rare: [0; rare_limit] }, unshared_words: Count = 0
+  for i, spread in spreads {
+    counts.words += frequencies[i]
+    counts.forms += 1
+    if spread <= rare_limit { counts.rare[spread - 1] += 1 }
+    if spread == 1 { unshared_words += frequencies[i] }
+  }
+
+  Counts { ..counts, recordings: Recordings { count, unshared_words } }
 }

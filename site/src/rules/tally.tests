@@ -1,3 +1,7 @@
+import ./collections { true_counts }
+import ./forecast { Forecast }
+import ./sample { Sample }
+
 fn forms_in(text: Str) -> List<Text> {
   var tally = Tally()
   _ = tally.add_text(text)
@@ -201,7 +205,7 @@ test "whatever is repeated, every form is counted, and the counts are accepted" 
   _ = tally.add_texts(texts.map(text => some(spelled(text))))
   forms = Set.of(texts.flat_map(text => text)).size
   expect tally.counts().forms == forms
-  if forms > 0 { expect sample.Sample(tally.counts()) succeeds }
+  if forms > 0 { expect Sample(tally.counts()) succeeds }
 }
 
 test "no passage spans two texts, whether it's the earlier one or the repeat" {
@@ -229,4 +233,36 @@ test "XML leaves no trace in the tally, whatever blank it begins with" (pieces: 
 test "a text is only taken for XML if it begins as XML does" {
   var tally = Tally()
   expect tally.add_text(each("já <?xml", "<xml>", "<? xml", "?xml")) == :counted(0)
+}
+
+// There are enough short texts here to make five recordings, and some common forms.
+type ShortText = List<Period> where it.size <= 4
+type ShortTexts = List<ShortText> where it.size <= 30
+
+test "a text is a recording if it keeps a word, and a repeat belongs only where it first came" (
+  short_texts: ShortTexts,
+  pieces: Pieces,
+) {
+  texts = short_texts.map(text => text.map(word => Int(word))) + texts_from(pieces)
+  var tally = Tally(), recordings = List<List<Int>>()
+  for i, text in texts {
+    _ = tally.add_text(spelled(text))
+    kept = words_to_count(text, texts[..i])
+    if not kept.is_empty() { recordings.push(kept) }
+  }
+
+  counts = tally.both_ways()
+  expect tally.recordings == recordings.size and counts.by_word == tally.counts()
+  expect counts.by_recording == true_counts(recordings)
+  if counts.by_recording is some(by_recording) {
+    expect Forecast(Sample(by_recording)).coverage_today()
+      <= Forecast(Sample(counts.by_word)).coverage_today()
+  }
+}
+
+test "a text that's all repeats is no recording, and makes no form shared" {
+  said = List.filled_by(60, i => i)
+  var tally = Tally()
+  for text in [spelled(said), spelled(said[5..]), "a", "b", "c", "d"] { _ = tally.add_text(text) }
+  expect tally.both_ways().by_recording?.recordings == Recordings { count: 5, unshared_words: 64 }
 }

@@ -2,7 +2,7 @@
 import icons { Icon }
 import widgets/menus
 import ../rules/examples { Example }
-import ../rules/sample { BothWays, Counts }
+import ../rules/sample { BothWays }
 import ../rules/typed_counts { TypedCounts, written_both_ways }
 import ../worksheet
 import ./text_counter { TextCounter }
@@ -10,10 +10,10 @@ import ./text_counter { TextCounter }
 pub view Sources() {
   var is_counting = false
 
-  fn use_counted(counts: Counts) {
+  fn use_counted(counts: BothWays) {
     @is_counting = false
     fill_in(
-      BothWays { by_word: counts },
+      counts,
       worksheet.typed_goal,
       "Filled in the counts from your text.",
     )

@@ -2,15 +2,15 @@
 import browser
 import uploads
 import widgets/dialog
-import ../rules/sample { Counts }
+import ../rules/sample { BothWays, min_recordings }
 import ../rules/tally { Outcome, Tally }
 
-pub view TextCounter(on.counted: Counts, on.close) {
+pub view TextCounter(on.counted: BothWays, on.close) {
   var pasted = ""
   var from_files = Tally()
   var file_notes = List<Text>()
   live total = total_with(@from_files, @pasted)
-  live counts = @total.counts
+  live counts = @total.counts.by_word
   live has_pasted_note = @total.pasted != :counted(0)
 
   // The tally is copied after each wait, so all the files are read before any is counted.
@@ -49,6 +49,7 @@ pub view TextCounter(on.counted: Counts, on.close) {
         <textarea autofocus value={edit @pasted}></textarea>
       </label>
       <small class="muted">
+        "Each file is one recording, and so is the pasted text. "
         "Case and punctuation are ignored. Remove speaker names and time stamps first, or they'll "
         "count as words. The text isn't saved or sent anywhere."
       </small>
@@ -64,6 +65,12 @@ pub view TextCounter(on.counted: Counts, on.close) {
           for i, note in @file_notes key i { <li>{note}</li> }
         </ul>
       }
+      <small id="next-way">
+        match @total.counts.best_way() {
+          :by_recording => "Using these counts fills in both ways, and chooses “By recording”."
+          :by_word => "With under {min_recordings} recordings, using these counts chooses “By word”, and blanks the counts by recording."
+        }
+      </small>
       <footer class="row">
         <strong id="tally" role="status">
           if add_files.running {
@@ -76,7 +83,7 @@ pub view TextCounter(on.counted: Counts, on.close) {
         <button
           class="primary"
           disabled={@counts.words == 0 or add_files.running}
-          on.click={on.counted(@counts)}
+          on.click={on.counted(@total.counts)}
         >
           "Use these counts"
         </button>
@@ -85,11 +92,11 @@ pub view TextCounter(on.counted: Counts, on.close) {
   </dialog.AlertDialog>
 }
 
-data Total { counts: Counts, pasted: Outcome }
+data Total { counts: BothWays, pasted: Outcome }
 
 fn total_with(take from_files: Tally, pasted: Str) -> Total {
   outcome = from_files.add_text(pasted)
-  Total { counts: from_files.counts(), pasted: outcome }
+  Total { counts: from_files.both_ways(), pasted: outcome }
 }
 
 fn note(outcome: Outcome) -> Text {

@@ -1,4 +1,5 @@
 import test_tabs { BrowserTab, css, open_tab }
+import ../steps { shown_counts }
 
 with test_tabs
 
@@ -170,4 +171,26 @@ test "Escape asks about pasted XML too, though none of it is counted" {
   tab.press("escape")
   tab.click("Keep it")
   expect tab.value("Paste transcripts") == elan
+}
+
+const five_files: List<(Text, Text)> = [
+  ("1.txt", "já hestur hestur hestur"),
+  ("2.txt", "já nei kind"),
+  ("3.txt", "já nei hús hús"),
+  ("4.txt", "já sko"),
+  ("5.txt", "já nei sko bátur"),
+]
+
+test "five recordings fill in both ways and choose “By recording”, even if one is pasted" {
+  is_pasted = each(false, true)
+  tab = counter_with(if is_pasted { five_files[..4] } else { five_files })
+  if is_pasted { tab.type("Paste transcripts", five_files[4].1) }
+  expect tab.has_text(css("#next-way"), "chooses “By recording”")
+  tab.click("Use these counts")
+  expect shown_counts(tab) == "17 7 5 7 4 1 1 0 1 0 0 0 0 0"
+  expect tab.texts(css("#coverage strong")) == ["58.82%"]
+  expect tab.has_text(css(".results .alert"), "fewer than 12 recordings")
+  tab.click("By word")
+  expect shown_counts(tab) == "17 7 2 2 2 0 1 0 0 0 0 0"
+  expect tab.texts(css("#coverage strong")) == ["88.23%"]
 }
