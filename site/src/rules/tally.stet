@@ -27,6 +27,14 @@ pub type Tally {
 
 pub type Outcome = counted(words_lost: Int) | whole_copy(words: Int) | xml | not_utf8
 
+// The words that were left out as a copy or as repeats.
+pub fn Outcome.words_left_out(self) -> Int {
+  match self {
+    :counted(words) | :whole_copy(words) => words
+    :xml | :not_utf8 => 0
+  }
+}
+
 // Most runs between spaces hold one form, and come many times. Those are only taken apart once.
 type KnownRuns = Map<Text, FormId>
 

@@ -3,15 +3,19 @@ import browser
 import uploads
 import widgets/dialog
 import ../rules/sample { BothWays, min_recordings }
-import ../rules/tally { Outcome, Tally }
+import ../rules/tally { Outcome }
+import ../rules/transcripts { Transcripts }
+
+// With less text than this, counting is over before anyone could read that it had begun.
+const slow_bytes = 500_000
 
 pub view TextCounter(on.counted: BothWays, on.close) {
   var pasted = ""
-  var from_files = Tally()
-  var file_notes = List<Text>()
-  live total = total_with(@from_files, @pasted)
+  var added = Transcripts()
+  live total = @added.total_with(@pasted)
   live counts = @total.counts.by_word
   live has_pasted_note = @total.pasted != :counted(0)
+  live is_counting = add_files.running or remove.running
 
   // The tally is copied after each wait, so all the files are read before any is counted.
   action add_files(files: List<File>) {
@@ -19,15 +23,26 @@ pub view TextCounter(on.counted: BothWays, on.close) {
 
     var texts = List<Text?>()
     for file in files { texts.push(await Files.read_text(file)) }
-    outcomes = @from_files.add_texts(texts)
-    for i, file in files { @file_notes.push("{Files.name(file)}: {note(outcomes[i])}") }
+    @added.add(files.map(file => Files.name(file)), texts)
+  }
+
+  action remove(id: Int) {
+    queue if running
+
+    await show_counting()
+    @added.remove(id)
+  }
+
+  // Counting holds up the page, so it first gets time to say "Counting…".
+  fn show_counting() {
+    if @added.bytes() >= slow_bytes { await sleep(100ms) }
   }
 
   // Escape is easily pressed by accident, and the text isn't saved anywhere.
   action escape() {
     skip if running
 
-    if @counts.words > 0 or @total.pasted is :xml or add_files.running {
+    if @counts.words > 0 or @total.pasted is :xml or @is_counting {
       if not await dialog.confirm(
         "Discard this text?",
         accept: "Discard",
@@ -42,7 +57,7 @@ pub view TextCounter(on.counted: BothWays, on.close) {
   }
 
   <dialog.AlertDialog aria-labelledby="counter-title" on.close={escape()}>
-    <uploads.DropZone class="stack counter" on.files={add_files(value)}>
+    <uploads.DropZone class="stack counter" tabindex="-1" on.files={add_files(value)}>
       <h2 id="counter-title">"Count a text"</h2>
       <label>
         "Paste transcripts"
@@ -59,44 +74,54 @@ pub view TextCounter(on.counted: BothWays, on.close) {
         </uploads.FileButton>
         <small class="muted">"or drop them here"</small>
       </div>
-      if @has_pasted_note or not @file_notes.is_empty() {
+      if @has_pasted_note or not @added.notes.is_empty() {
         <ul>
-          if @has_pasted_note { <li>"Pasted text: {note(@total.pasted)}"</li> }
-          for i, note in @file_notes key i { <li>{note}</li> }
+          if @has_pasted_note { <li><span>"Pasted text: {note(@total.pasted)}"</span></li> }
+          for file in @added.notes {
+            <li>
+              <span>"{file.name}: {note(file.outcome)}"</span>
+              <button
+                class="small ghost"
+                aria-label="Remove {file.name}"
+                on.click={remove(file.id)}
+              >
+                "Remove"
+              </button>
+            </li>
+          }
         </ul>
       }
-      <small id="next-way">
-        match @total.counts.best_way() {
-          :by_recording => "Using these counts fills in both ways, and chooses “By recording”."
-          :by_word => "With under {min_recordings} recordings, using these counts chooses “By word”, and blanks the counts by recording."
-        }
-      </small>
-      <footer class="row">
-        <strong id="tally" role="status">
-          if add_files.running {
-            "Counting…"
-          } else {
-            "{@counts.words.with_noun("word")}, {@counts.forms.with_noun("form")}"
+      <footer>
+        <p id="totals">
+          "{@total.recordings.with_noun("recording")}, "
+          "{@total.words_left_out.with_noun("word")} left out as copies or repeats"
+        </p>
+        <small id="next-way" class="muted">
+          match @total.counts.best_way() {
+            :by_recording => "Using these counts fills in both ways, and chooses “By recording”."
+            :by_word => "With under {min_recordings} recordings, using these counts chooses “By word”, and blanks the counts by recording."
           }
-        </strong>
-        <button class="end" on.click={on.close()}>"Cancel"</button>
-        <button
-          class="primary"
-          disabled={@counts.words == 0 or add_files.running}
-          on.click={on.counted(@total.counts)}
-        >
-          "Use these counts"
-        </button>
+        </small>
+        <div class="row">
+          <strong id="tally" role="status">
+            if @is_counting {
+              "Counting…"
+            } else {
+              "{@counts.words.with_noun("word")}, {@counts.forms.with_noun("form")}"
+            }
+          </strong>
+          <button class="end" on.click={on.close()}>"Cancel"</button>
+          <button
+            class="primary"
+            disabled={@counts.words == 0 or @is_counting}
+            on.click={on.counted(@total.counts)}
+          >
+            "Use these counts"
+          </button>
+        </div>
       </footer>
     </uploads.DropZone>
   </dialog.AlertDialog>
-}
-
-data Total { counts: BothWays, pasted: Outcome }
-
-fn total_with(take from_files: Tally, pasted: Str) -> Total {
-  outcome = from_files.add_text(pasted)
-  Total { counts: from_files.both_ways(), pasted: outcome }
 }
 
 fn note(outcome: Outcome) -> Text {

@@ -1,5 +1,5 @@
-import test_tabs { BrowserTab, css, open_tab }
-import ../steps { shown_counts }
+import test_tabs { BrowserTab, css, open_tab, wait }
+import ../steps { open_example_by_recording, shown_counts }
 
 with test_tabs
 
@@ -26,7 +26,7 @@ test "files add to the pasted text, but not a copy or one that isn't UTF-8" {
   tab.type("Paste transcripts", "nei")
   tab.type("Paste transcripts", "nei sko")
   expect tab.texts(css("#tally")) == ["5 words, 3 forms"]
-  expect tab.texts(css(".counter li")) == [
+  expect tab.texts(css(".counter li span")) == [
     "a.txt: counted",
     "copy.txt: left out, since the same text is already counted (3 words)",
     "latin1.txt: left out, since it isn't UTF-8 text",
@@ -83,7 +83,7 @@ test "a transcript is counted once, even if it's saved on Windows too, and paste
   tab.type("Paste transcripts", "já já\nnei\n")
   tab.drop_files(css(".counter"), ["a.txt", "windows.txt"])
   expect tab.texts(css("#tally")) == ["3 words, 2 forms"]
-  expect tab.texts(css(".counter li")) == [
+  expect tab.texts(css(".counter li span")) == [
     "Pasted text: left out, since the same text is already counted (3 words)",
     "a.txt: counted",
     "windows.txt: left out, since the same text is already counted (3 words)",
@@ -95,15 +95,18 @@ fn numbered(first: Int, last: Int) -> Text {
   List.filled_by(last - first + 1, i => "w{first + i}").join(" ")
 }
 
-// Opens the counter, and drops these files on it in turn. Each is a name and a text.
-fn counter_with(files: [(Text, Text)]) -> BrowserTab {
-  tab = open_tab("/")
-  tab.click("Count a text")
+// Drops these files on the counter in turn. Each is a name and a text.
+fn drop_each(tab: BrowserTab, files: [(Text, Text)]) {
   for (name, text) in files {
     tab.add_file(name, "text/plain", text.bytes)
     tab.drop_files(css(".counter"), [name])
   }
+}
 
+fn counter_with(files: [(Text, Text)]) -> BrowserTab {
+  tab = open_tab("/")
+  tab.click("Count a text")
+  drop_each(tab, files)
   tab
 }
 
@@ -111,7 +114,7 @@ test "a passage that two files share is counted once, however it's set down" {
   second = each(numbered(101, 300), numbered(101, 300).upper_ascii().replace(" ", ",\n"))
   tab = counter_with([("a.txt", numbered(1, 200)), ("b.txt", second)])
   expect tab.texts(css("#tally")) == ["300 words, 300 forms"]
-  expect tab.texts(css(".counter li"))
+  expect tab.texts(css(".counter li span"))
     == ["a.txt: counted", "b.txt: counted, but 100 words were left out as repeats"]
   tab.click("Use these counts")
   expect tab.value("Once") == "300"
@@ -124,7 +127,7 @@ test "a repeat of 50 words is left out, and one of 49 is counted" {
   )
 
   tab = counter_with([("a.txt", numbered(1, 200)), ("b.txt", numbered(first, 300))])
-  expect tab.texts(css(".counter li"))[1] == note
+  expect tab.texts(css(".counter li span"))[1] == note
   tab.click("Use these counts")
   for i, field in ["Words in all", "Once", "Twice"] { expect tab.value(field) == counts[i] }
 }
@@ -134,7 +137,7 @@ test "pasted text loses a passage that it repeats, but only once the earlier one
   tab = counter_with([])
   tab.type("Paste transcripts", "{numbered(1, 60)} sko {numbered(1, 60)}")
   expect tab.texts(css("#tally")) == ["61 words, 61 forms"]
-  expect tab.texts(css(".counter li"))
+  expect tab.texts(css(".counter li span"))
     == ["Pasted text: counted, but 60 words were left out as repeats"]
   tab.type("Paste transcripts", "já ".repeat(99))
   expect tab.texts(css("#tally")) == ["99 words, 1 form"] and tab.count(css(".counter ul")) == 0
@@ -148,7 +151,7 @@ test "pasted text comes after the files, even if it was pasted first" {
   tab.add_file("a.txt", "text/plain", numbered(1, 200).bytes)
   tab.drop_files(css(".counter"), ["a.txt"])
   expect tab.texts(css("#tally")) == ["300 words, 300 forms"]
-  expect tab.texts(css(".counter li"))
+  expect tab.texts(css(".counter li span"))
     == ["Pasted text: counted, but 100 words were left out as repeats", "a.txt: counted"]
 }
 
@@ -160,7 +163,7 @@ test "an ELAN file is left out, whether it's dropped or pasted, but a transcribe
   expect tab.texts(css("#tally")) == ["0 words, 0 forms"] and tab.is_disabled("Use these counts")
   tab.type("Paste transcripts", elan)
   expect tab.texts(css("#tally")) == ["0 words, 0 forms"]
-  expect tab.texts(css(".counter li")) == ["Pasted text: {note}", "a.eaf: {note}"]
+  expect tab.texts(css(".counter li span")) == ["Pasted text: {note}", "a.eaf: {note}"]
   tab.type("Paste transcripts", "<hlær> já já nei")
   expect tab.texts(css("#tally")) == ["4 words, 3 forms"]
 }
@@ -193,4 +196,55 @@ test "five recordings fill in both ways and choose “By recording”, even if o
   tab.click("By word")
   expect shown_counts(tab) == "17 7 2 2 2 0 1 0 0 0 0 0"
   expect tab.texts(css("#coverage strong")) == ["88.23%"]
+}
+
+test "with a fifth file removed, the counter says that it will choose “By word”, and does" {
+  tab = open_example_by_recording()
+  tab.click("Count a text")
+  drop_each(tab, five_files)
+  tab.click("Remove 5.txt")
+  expect tab.texts(css("#totals"))[0].starts_with("4 recordings,")
+  expect tab.has_text(css("#next-way"), "chooses “By word”, and blanks the counts by recording")
+  tab.click("Use these counts")
+  expect shown_counts(tab) == "13 6 2 2 1 1 0 0 0 0 0 0"
+  tab.click("By recording")
+  expect shown_counts(tab) == "13 6"
+}
+
+test "once a file is removed, what the others lost to it counts again" {
+  tab = counter_with([
+    ("a.txt", numbered(1, 200)), ("b.txt", numbered(101, 300)), ("c.txt", numbered(1, 200)),
+  ])
+  expect tab.texts(css("#totals, #tally"))
+    == ["2 recordings, 300 words left out as copies or repeats", "300 words, 300 forms"]
+  tab.click("Remove a.txt")
+  expect tab.texts(css(".counter li span"))
+    == ["b.txt: counted", "c.txt: counted, but 100 words were left out as repeats"]
+  expect tab.texts(css("#totals, #tally"))
+    == ["2 recordings, 100 words left out as copies or repeats", "300 words, 300 forms"]
+}
+
+test "while a long text is counted again, the old counts can't be used, and no press is lost" {
+  set_time_limit(120s)
+  tab = counter_with([("long.txt", "já" + " ".repeat(slow_bytes))] + five_files)
+  tab.click("Remove 1.txt")
+  expect tab.texts(css("#tally")) == ["Counting…"] and tab.is_disabled("Use these counts")
+  tab.click("Remove 1.txt")
+  tab.click("Remove 3.txt")
+  drop_each(tab, [("6.txt", "ær")])
+  wait(1s)
+  expect tab.texts(css(".counter li span")).map(line => line.replace(".txt: counted", ""))
+    == ["long", "2", "4", "5", "6"]
+  expect tab.texts(css("#tally")) == ["11 words, 6 forms"]
+}
+
+test "the totals stay in view among many files, even on a small phone" {
+  set_time_limit(120s)
+  tab = counter_with(List.filled_by(12, i => ("{i}.txt", "w{i}")))
+  tab.resize(360, 480)
+  for distance in [-2000.0, 2000.0] {
+    tab.scroll_by(css("dialog"), 0.0, distance)
+    (frame, totals) = (tab.bounding_box(css("dialog")), tab.bounding_box(css("#totals")))
+    expect frame.y <= totals.y and totals.y + totals.height <= min(frame.y + frame.height, 480.0)
+  }
 }

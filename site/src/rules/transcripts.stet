@@ -1,0 +1,58 @@
+// The files in the counter. Their texts are kept, since what one loses as a copy or a repeat may
+// count again once an earlier one is removed.
+import ./sample { BothWays }
+import ./tally { Outcome, Tally }
+
+// What became of a file. Names may repeat, so each file has an id too.
+pub data Note { key id: Int, name: Text, outcome: Outcome }
+
+// `texts` and `notes` have an item for each file, in the order added.
+pub type Transcripts {
+  texts: List<Text?> = [],
+  pub readonly notes: List<Note> = [],
+  tally: Tally = Tally(),
+  next_id: Int = 0,
+}
+
+// The files and the pasted text together.
+pub data Total { counts: BothWays, recordings: Int, words_left_out: Int, pasted: Outcome }
+
+pub fn Transcripts.new() -> Transcripts { Transcripts {} }
+
+// A text is none if its file isn't UTF-8.
+pub fn Transcripts.add(edit self, names: [Text], take texts: List<Text?>) {
+  require names.size == texts.size
+
+  for i, outcome in @tally.add_texts(texts) {
+    @notes.push(Note { id: @next_id, name: names[i], outcome })
+    @next_id += 1
+  }
+
+  @texts.append(texts)
+}
+
+// A second press of a file's button finds it gone, and does nothing.
+pub fn Transcripts.remove(edit self, id: Int) {
+  index = @notes.find_where(note => note.id == id) else return
+  _ = @notes.remove(index)
+  _ = @texts.remove(index)
+  @count_afresh()
+}
+
+fn Transcripts.count_afresh(edit self) {
+  @tally = Tally()
+  for i, outcome in @tally.add_texts(@texts) { @notes[i].outcome = outcome }
+}
+
+pub fn Transcripts.bytes(self) -> Int { @texts.sum(text => text?.size else 0) }
+
+pub fn Transcripts.total_with(self, pasted: Str) -> Total {
+  var all = copy @tally
+  outcome = all.add_text(pasted)
+  Total {
+    counts: all.both_ways(),
+    recordings: all.recordings,
+    words_left_out: outcome.words_left_out() + @notes.sum(note => note.outcome.words_left_out()),
+    pasted: outcome,
+  }
+}
