@@ -1,0 +1,72 @@
+// Parts a transcript's speaker names, time stamps and notes from what was said.
+import unicode
+
+// Each word of the text is in just one of these.
+pub data Parted { speech: Text = "", markup: Text = "" }
+
+const line_ends = ascii_set("\r\n")
+
+pub fn part(text: Str) -> Parted {
+  var parted = Parted {}
+  for line in text.split_in(line_ends) {
+    parted.add_pieces(without_notes(line, edit parted.markup))
+    parted.speech.push('\n')
+  }
+
+  parted
+}
+
+fn without_notes(line: Str, edit markup: Text) -> Text {
+  var kept = "", rest = line
+  while rest.cut('[') is (before, some(opened)) and opened.cut(']') is (note, some(after)) {
+    add_apart(edit kept, before)
+    add_apart(edit markup, note)
+    rest = after
+  }
+
+  kept.add(rest)
+  kept
+}
+
+// A stamp and a name both have a colon, so only the pieces round the colons are looked at.
+fn Parted.add_pieces(edit self, line: Str) {
+  var rest = line, is_first = true
+  while rest.bytes.find(':') is some(colon) {
+    (before, _) = unicode.split_suffix_where(rest[..colon], c => not c.is_space())
+    (piece, after) = unicode.split_prefix_where(rest[before.size..], c => not c.is_space())
+    @speech.add(before)
+    rest = after
+    is_first = is_first and unicode.trim_where(before, is_unseen).is_empty()
+    if is_time_stamp(piece) {
+      add_apart(edit @markup, piece)
+      continue
+    }
+
+    is_name = is_first and unicode.trim_where(piece, is_unseen).ends_with(":")
+    if is_name { add_apart(edit @markup, piece) } else { @speech.add(piece) }
+    is_first = false
+  }
+
+  @speech.add(rest)
+}
+
+fn is_time_stamp(piece: Str) -> Bool {
+  var has_time = false, last = ' ', before_last = ' '
+  for c in piece.chars {
+    if unicode.is_letter(c) { return false }
+    if is_unseen(c) { continue }
+    if last == ':' and unicode.is_digit(before_last) and unicode.is_digit(c) { has_time = true }
+    before_last = last
+    last = c
+  }
+
+  has_time
+}
+
+// A byte order mark or a mark of direction mustn't hide a name that's plain to the eye.
+fn is_unseen(c: Char) -> Bool { c.is_space() or unicode.is_default_ignorable(c) }
+
+fn add_apart(edit text: Text, more: Str) {
+  text.add(more)
+  text.push(' ')
+}

@@ -1,0 +1,73 @@
+fn pieces_of(text: Str) -> List<Text> { unicode.words(text).map(piece => "{piece}") }
+
+fn speech_in(text: Str) -> Text { pieces_of(part(text).speech).join(" ") }
+
+test speech_in {
+  "[00:01:02] ANNA: já já [hlær] nei"     => "já já nei"
+  "00:01:05,500 Jón: hann sagði: komdu"   => "hann sagði: komdu"
+  "Jón Þór: já [óskýrt"                   => "Jón Þór: já [óskýrt"
+  "já[hlær]nei"                           => "já nei"
+  "[a [b] c] d"                           => "c] d"
+  "[a\nb] [c\rd] [e]"                     => "[a b] [c d]"
+  "A: já\r\nB: nei\rC: sko"               => "já nei sko"
+  "A: B: já"                              => "B: já"
+  "A[x]: já"                              => "A : já"
+  "12:30: (1:2) A: klukkan 14:30"         => "klukkan"
+  "10:30am 01.02 1: :2"                   => "10:30am 01.02 1: :2"
+  "0:01 --> 0:02 A: já"                   => "--> A: já"
+  "A:já"                                  => "A:já"
+  "A:\u{a0}já\u{2003}0:01"                => "já"
+  "\u{feff}[0:01] \u{200e} A:\u{200e} já" => "\u{200e} já"
+}
+
+// The ticket's three steps, one after another. This gives the pieces that remain.
+fn plainly_skipped(line: Str) -> List<Text> {
+  chars = line.char_list()
+  var unbracketed = "", at = 0
+  while at < chars.size {
+    if chars[at] == '[' and chars[at..].find(']') is some(length) {
+      unbracketed.push(' ')
+      at += length
+    } else {
+      unbracketed.push_char(chars[at])
+    }
+
+    at += 1
+  }
+
+  remaining = pieces_of(unbracketed).filter(piece => {
+    digits = piece.replace("7", "0")
+    piece.has('a') or piece.contains("þ") or not digits.contains("0:0")
+  })
+
+  if remaining.first() is some(first) and first.ends_with(":") { remaining[1..] } else { remaining }
+}
+
+const scraps: List<Text> = [
+  "a",
+  "þ",
+  "0",
+  "7",
+  ":",
+  ": ",
+  "7:0",
+  "[",
+  "]",
+  "-",
+  " ",
+  " ",
+  "\t",
+  "\u{a0}",
+]
+
+test "just what the three steps say is skipped, and no letter or digit is lost" (
+  lines: List<List<u8>>,
+) {
+  written = lines.map(line => line.map(scrap => scraps[Int(scrap) % scraps.size]).join(""))
+  text = written.join(each("\n", "\r\n", "\r"))
+  parted = part(text)
+  expect pieces_of(parted.speech) == written.flat_map(line => plainly_skipped(line))
+  for sign in ["a", "þ", "0", "7"] {
+    expect parted.speech.count(sign) + parted.markup.count(sign) == text.count(sign)
+  }
+}
