@@ -1,5 +1,6 @@
 // Counts the words in transcripts, for someone who has the text and not the figures.
 import unicode
+import ./markup
 import ./repeats { FormId, History }
 import ./sample { BothWays, Count, Counts, RecordingCount, Recordings, is_possible, rare_limit }
 
@@ -9,6 +10,7 @@ pub type Frequency = Count where it >= 1
 // The three lists have an item for each form, at its id. A form's spread is the number of
 // recordings that it's in, and `last_heard` has the latest of them, counting from 1.
 pub type Tally {
+  pub readonly skips_markup: Bool,
   ids: Map<Text, FormId> = Map(),
   frequencies: List<Count> = [],
   spreads: List<Count> = [],
@@ -25,13 +27,25 @@ pub type Tally {
     every id in wording { id < @ids.size }
   }
 
-pub type Outcome = counted(words_lost: Int) | whole_copy(words: Int) | xml | not_utf8
+pub type Outcome =
+  | counted(words_lost: Int, skipped: Int)
+  | whole_copy(words: Int, skipped: Int)
+  | only_markup(skipped: Int)
+  | xml
+  | not_utf8
+
+pub fn Outcome.words_skipped(self) -> Int {
+  match self {
+    :counted(_, words) | :whole_copy(_, words) | :only_markup(words) => words
+    :xml | :not_utf8 => 0
+  }
+}
 
 // The words that were left out as a copy or as repeats.
 pub fn Outcome.words_left_out(self) -> Int {
   match self {
-    :counted(words) | :whole_copy(words) => words
-    :xml | :not_utf8 => 0
+    :counted(words, _) | :whole_copy(words, _) => words
+    :only_markup(_) | :xml | :not_utf8 => 0
   }
 }
 
@@ -40,7 +54,7 @@ type KnownRuns = Map<Text, FormId>
 
 const typical_word_bytes = 7
 
-pub fn Tally.new() -> Tally { Tally {} }
+pub fn Tally.new(skips_markup: Bool = false) -> Tally { Tally { skips_markup } }
 
 // A text is none if its file isn't UTF-8.
 pub fn Tally.add_texts(edit self, texts: [Text?]) -> List<Outcome> {
@@ -60,12 +74,21 @@ pub fn Tally.add_text(edit self, text: Str) -> Outcome {
   @add(text, edit known)
 }
 
-// A copy or a repeat would turn every form that was seen once into one that was seen twice.
 fn Tally.add(edit self, text: Str, edit known: KnownRuns) -> Outcome {
   if unicode.trim(text).starts_with("<?xml") { return :xml }
+  if not @skips_markup { return @add_speech(text, 0, edit known) }
 
+  parted = markup.part(text)
+  @add_speech(parted.speech, count_words(parted.markup), edit known)
+}
+
+// A copy or a repeat would turn every form that was seen once into one that was seen twice.
+fn Tally.add_speech(edit self, text: Str, skipped: Int, edit known: KnownRuns) -> Outcome {
   wording = wording_of(text, edit @ids, edit known)
-  if not wording.is_empty() and not @wordings.add(wording) { return :whole_copy(wording.size) }
+  if wording.is_empty() and skipped > 0 { return :only_markup(skipped) }
+  if not wording.is_empty() and not @wordings.add(wording) {
+    return :whole_copy(wording.size, skipped)
+  }
 
   @frequencies.grow_by(@ids.size - @frequencies.size, 0)
   @spreads.grow_by(@ids.size - @spreads.size, 0)
@@ -89,7 +112,7 @@ fn Tally.add(edit self, text: Str, edit known: KnownRuns) -> Outcome {
     }
   }
 
-  :counted(is_repeated.count(is_lost => is_lost))
+  :counted(is_repeated.count(is_lost => is_lost), skipped)
 }
 
 // A text's forms in order. Each new one is given the next id.
@@ -106,7 +129,7 @@ fn wording_of(text: Str, edit ids: Map<Text, FormId>, edit known: KnownRuns) -> 
       continue
     }
 
-    forms = forms_in_run(run)
+    forms = words_in_run(run).map(word => form_of(word))
     for form in forms {
       id = ids.get_or_insert(form, FormId(ids.size))
       wording.push(id)
@@ -130,8 +153,14 @@ pub fn Tally.both_ways(self) -> BothWays {
   BothWays { by_word, by_recording: count_spreads(@frequencies, @spreads, recordings) }
 }
 
-fn forms_in_run(run: Str) -> List<Text> {
-  var forms = List<Text>(), word = "", joiner = ""
+fn count_words(text: Str) -> Int {
+  var count = 0
+  for run in text.words() { count += words_in_run(run).size }
+  count
+}
+
+fn words_in_run(run: Str) -> List<Text> {
+  var words = List<Text>(), word = "", joiner = ""
   for c in run.chars {
     // These can't be seen, like the soft hyphens that web pages put inside long Icelandic words.
     if unicode.is_default_ignorable(c) { continue }
@@ -143,15 +172,15 @@ fn forms_in_run(run: Str) -> List<Text> {
       if joiner.is_empty() and as_joiner(c) is some(plain) {
         joiner.add(plain)
       } else {
-        forms.push(form_of(word))
+        words.push(word)
         word.clear()
         joiner.clear()
       }
     }
   }
 
-  if not word.is_empty() { forms.push(form_of(word)) }
-  forms
+  if not word.is_empty() { words.push(word) }
+  words
 }
 
 // One of these is part of a word only if it's alone inside it, as in "Suður-Afríka" or "o'er".

@@ -192,7 +192,7 @@ test "every word is counted, but for whole copies and repeats of 50 words or mor
     is_copy = not text.is_empty() and texts[..i].has(text)
     lost = text.size - kept.size
     expect tally.add_text(spelled(text))
-      == if is_copy { Outcome.whole_copy(lost) } else { :counted(lost) }
+      == if is_copy { Outcome.whole_copy(lost, 0) } else { :counted(lost, 0) }
   }
 
   for form, times in expected { expect tally.frequencies[tally.ids[form]] == times }
@@ -213,7 +213,7 @@ test "no passage spans two texts, whether it's the earlier one or the repeat" {
   (start, end, both) = (spelled(whole[..49]), spelled(whole[49..]), spelled(whole))
   var tally = Tally()
   for text in each([start, end, both], [both, start, end]) {
-    expect tally.add_text(text) == :counted(0)
+    expect tally.add_text(text) == :counted(0, 0)
   }
 }
 
@@ -232,7 +232,7 @@ test "XML leaves no trace in the tally, whatever blank it begins with" (pieces: 
 
 test "a text is only taken for XML if it begins as XML does" {
   var tally = Tally()
-  expect tally.add_text(each("já <?xml", "<xml>", "<? xml", "?xml")) == :counted(0)
+  expect tally.add_text(each("já <?xml", "<xml>", "<? xml", "?xml")) == :counted(0, 0)
 }
 
 // There are enough short texts here to make five recordings, and some common forms.
@@ -265,4 +265,29 @@ test "a text that's all repeats is no recording, and makes no form shared" {
   var tally = Tally()
   for text in [spelled(said), spelled(said[5..]), "a", "b", "c", "d"] { _ = tally.add_text(text) }
   expect tally.both_ways().by_recording?.recordings == Recordings { count: 5, unshared_words: 64 }
+}
+
+test "every word of a text is counted, skipped or left out, and none is two of those" (
+  said: List<(u8, u8)>,
+  marks: List<u8>,
+) {
+  signs: List<Text> = ["[", "]", ": ", "\n", " 0:01 "]
+  var text = ""
+  for i, pair in said {
+    text += set_down([pair], [])
+    if marks.get(i) is some(mark) { text += signs[Int(mark) % signs.size] }
+  }
+
+  var plain = Tally(), skipping = Tally(skips_markup: true)
+  (before, after) = (plain.add_text(text), skipping.add_text(text))
+  expect before.words_skipped() == 0
+  expect plain.counts().words + before.words_left_out()
+    == skipping.counts().words + after.words_left_out() + after.words_skipped()
+}
+
+test "markup is skipped after the check for XML, and before the one for a copy" {
+  var tally = Tally(skips_markup: true)
+  expect tally.add_text("<?xml: já") == :xml
+  expect tally.add_text("[hlær] <?xml já") == :counted(0, 1)
+  expect tally.add_text("0:01 A: xml já") == :whole_copy(2, 3)
 }

@@ -10,14 +10,22 @@ pub data Note { key id: Int, name: Text, outcome: Outcome }
 pub type Transcripts {
   texts: List<Text?> = [],
   pub readonly notes: List<Note> = [],
-  tally: Tally = Tally(),
+  tally: Tally,
   next_id: Int = 0,
 }
 
 // The files and the pasted text together.
-pub data Total { counts: BothWays, recordings: Int, words_left_out: Int, pasted: Outcome }
+pub data Total {
+  counts: BothWays,
+  recordings: Int,
+  words_skipped: Int,
+  words_left_out: Int,
+  pasted: Outcome,
+}
 
-pub fn Transcripts.new() -> Transcripts { Transcripts {} }
+pub fn Transcripts.new(skips_markup: Bool) -> Transcripts {
+  Transcripts { tally: Tally(skips_markup: skips_markup) }
+}
 
 // A text is none if its file isn't UTF-8.
 pub fn Transcripts.add(edit self, names: [Text], take texts: List<Text?>) {
@@ -36,11 +44,11 @@ pub fn Transcripts.remove(edit self, id: Int) {
   index = @notes.find_where(note => note.id == id) else return
   _ = @notes.remove(index)
   _ = @texts.remove(index)
-  @count_afresh()
+  @count_afresh(@tally.skips_markup)
 }
 
-fn Transcripts.count_afresh(edit self) {
-  @tally = Tally()
+pub fn Transcripts.count_afresh(edit self, skips_markup: Bool) {
+  @tally = Tally(skips_markup: skips_markup)
   for i, outcome in @tally.add_texts(@texts) { @notes[i].outcome = outcome }
 }
 
@@ -52,6 +60,7 @@ pub fn Transcripts.total_with(self, pasted: Str) -> Total {
   Total {
     counts: all.both_ways(),
     recordings: all.recordings,
+    words_skipped: outcome.words_skipped() + @notes.sum(note => note.outcome.words_skipped()),
     words_left_out: outcome.words_left_out() + @notes.sum(note => note.outcome.words_left_out()),
     pasted: outcome,
   }

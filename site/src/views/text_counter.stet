@@ -11,11 +11,12 @@ const slow_bytes = 500_000
 
 pub view TextCounter(on.counted: BothWays, on.close) {
   var pasted = ""
-  var added = Transcripts()
+  var skips_markup = true
+  var added = Transcripts(true)
   live total = @added.total_with(@pasted)
   live counts = @total.counts.by_word
-  live has_pasted_note = @total.pasted != :counted(0)
-  live is_counting = add_files.running or remove.running
+  live has_pasted_note = @total.pasted != :counted(0, 0)
+  live is_counting = add_files.running or remove.running or set_skipping.running
 
   // The tally is copied after each wait, so all the files are read before any is counted.
   action add_files(files: List<File>) {
@@ -33,16 +34,24 @@ pub view TextCounter(on.counted: BothWays, on.close) {
     @added.remove(id)
   }
 
+  action set_skipping(is_ticked: Bool) {
+    restart if running
+
+    @skips_markup = is_ticked
+    await show_counting()
+    @added.count_afresh(is_ticked)
+  }
+
   // Counting holds up the page, so it first gets time to say "Counting…".
   fn show_counting() {
-    if @added.bytes() >= slow_bytes { await sleep(100ms) }
+    if @added.bytes() + @pasted.size >= slow_bytes { await sleep(100ms) }
   }
 
   // Escape is easily pressed by accident, and the text isn't saved anywhere.
   action escape() {
     skip if running
 
-    if @counts.words > 0 or @total.pasted is :xml or @is_counting {
+    if @counts.words + @total.words_skipped > 0 or @total.pasted is :xml or @is_counting {
       if not await dialog.confirm(
         "Discard this text?",
         accept: "Discard",
@@ -64,9 +73,16 @@ pub view TextCounter(on.counted: BothWays, on.close) {
         <textarea autofocus value={edit @pasted}></textarea>
       </label>
       <small class="muted">
-        "Each file is one recording, and so is the pasted text. "
-        "Case and punctuation are ignored. Remove speaker names and time stamps first, or they'll "
-        "count as words. The text isn't saved or sent anywhere."
+        "Each file is one recording, and so is the pasted text. Case and punctuation are ignored. "
+        "The text isn't saved or sent anywhere."
+      </small>
+      <label>
+        <input type="checkbox" checked={@skips_markup} on.change={set_skipping(checked)}/>
+        "Skip speaker names, time stamps and notes"
+      </label>
+      <small class="muted">
+        "That's anything in [square brackets], a time such as 01:02, and a line's first word if it "
+        "ends in a colon. Other markup counts as words."
       </small>
       <div class="row">
         <uploads.FileButton accept=".txt,text/plain" on.files={add_files(value)}>
@@ -94,6 +110,7 @@ pub view TextCounter(on.counted: BothWays, on.close) {
       <footer>
         <p id="totals">
           "{@total.recordings.with_noun("recording")}, "
+          "{@total.words_skipped.with_noun("word")} skipped, "
           "{@total.words_left_out.with_noun("word")} left out as copies or repeats"
         </p>
         <small id="next-way" class="muted">
@@ -126,11 +143,19 @@ pub view TextCounter(on.counted: BothWays, on.close) {
 
 fn note(outcome: Outcome) -> Text {
   match outcome {
-    :counted(0) => "counted"
-    :counted(lost) => "counted, but {lost.with_commas()} words were left out as repeats"
-    :whole_copy(words) =>
-      "left out, since the same text is already counted ({words.with_noun("word")})"
+    :counted(0, 0) => "counted"
+    :counted(0, skipped) => "counted, but {were_skipped(skipped)}"
+    :counted(lost, skipped) =>
+      "counted, but {lost.with_commas()} words were left out as repeats{also_skipped(skipped)}"
+    :whole_copy(words, skipped) => "left out, since the same text is already counted ({words.with_noun("word")}){also_skipped(skipped)}"
+    :only_markup(skipped) => "nothing is left to count after {were_skipped(skipped)}"
     :xml => "left out, since it's XML. Export it as plain text."
     :not_utf8 => "left out, since it isn't UTF-8 text"
   }
+}
+
+fn were_skipped(words: Int) -> Text { "{words.with_noun("word was", "words were")} skipped" }
+
+fn also_skipped(words: Int) -> Text {
+  if words == 0 { "" } else { ", and {were_skipped(words)}" }
 }

@@ -215,13 +215,17 @@ test "once a file is removed, what the others lost to it counts again" {
   tab = counter_with([
     ("a.txt", numbered(1, 200)), ("b.txt", numbered(101, 300)), ("c.txt", numbered(1, 200)),
   ])
-  expect tab.texts(css("#totals, #tally"))
-    == ["2 recordings, 300 words left out as copies or repeats", "300 words, 300 forms"]
+  expect tab.texts(css("#totals, #tally")) == [
+    "2 recordings, 0 words skipped, 300 words left out as copies or repeats",
+    "300 words, 300 forms",
+  ]
   tab.click("Remove a.txt")
   expect tab.texts(css(".counter li span"))
     == ["b.txt: counted", "c.txt: counted, but 100 words were left out as repeats"]
-  expect tab.texts(css("#totals, #tally"))
-    == ["2 recordings, 100 words left out as copies or repeats", "300 words, 300 forms"]
+  expect tab.texts(css("#totals, #tally")) == [
+    "2 recordings, 0 words skipped, 100 words left out as copies or repeats",
+    "300 words, 300 forms",
+  ]
 }
 
 test "while a long text is counted again, the old counts can't be used, and no press is lost" {
@@ -230,8 +234,9 @@ test "while a long text is counted again, the old counts can't be used, and no p
   tab.click("Remove 1.txt")
   expect tab.texts(css("#tally")) == ["Counting…"] and tab.is_disabled("Use these counts")
   tab.click("Remove 1.txt")
+  tab.click(box)
   tab.click("Remove 3.txt")
-  drop_each(tab, [("6.txt", "ær")])
+  drop_each(tab, [("6.txt", "[ær]")])
   wait(1s)
   expect tab.texts(css(".counter li span")).map(line => line.replace(".txt: counted", ""))
     == ["long", "2", "4", "5", "6"]
@@ -247,4 +252,58 @@ test "the totals stay in view among many files, even on a small phone" {
     (frame, totals) = (tab.bounding_box(css("dialog")), tab.bounding_box(css("#totals")))
     expect frame.y <= totals.y and totals.y + totals.height <= min(frame.y + frame.height, 480.0)
   }
+}
+
+const box = "Skip speaker names, time stamps and notes"
+
+test "a copy, or a file that's only a note, changes no count and is no recording" {
+  tab = counter_with(five_files + [("copy.txt", five_files[0].1), ("note.txt", "[hlær]")])
+  expect tab.texts(css(".counter li span"))[6]
+    == "note.txt: nothing is left to count after 1 word was skipped"
+  expect tab.texts(css("#totals"))
+    == ["5 recordings, 1 word skipped, 4 words left out as copies or repeats"]
+  tab.click("Use these counts")
+  expect shown_counts(tab) == "17 7 5 7 4 1 1 0 1 0 0 0 0 0"
+}
+
+test "names, time stamps and notes are skipped at first, and count once the box is unticked" {
+  tab = counter_with([])
+  expect tab.is_checked(box)
+  tab.type(
+    "Paste transcripts",
+    "[00:01:02] ANNA: já já [hlær] nei\n00:01:05,500 Jón: hann sagði: komdu\nJón Þór: já [óskýrt",
+  )
+
+  expect tab.texts(css("#tally")) == ["10 words, 8 forms"]
+  expect tab.texts(css(".counter li span")) == ["Pasted text: counted, but 10 words were skipped"]
+  drop_each(tab, [("said.txt", "já já nei hann sagði komdu jón þór já óskýrt")])
+  expect tab.texts(css(".counter li span"))[0]
+    == "Pasted text: left out, since the same text is already counted (10 words), and 10 words were skipped"
+  tab.click("Remove said.txt")
+  tab.click(box)
+  expect tab.texts(css("#tally")) == ["20 words, 15 forms"] and tab.count(css(".counter li")) == 0
+}
+
+test "markup doesn't hide a repeat, and the box applies to files that are already there" {
+  marked = "A: {numbered(1, 30)} [hlær]\nB: {numbered(31, 70)}"
+  tab = counter_with([("a.txt", numbered(1, 60)), ("b.txt", marked)])
+  for _ in 0..2 {
+    expect tab.texts(css(".counter li span"))[1]
+      == "b.txt: counted, but 60 words were left out as repeats, and 3 words were skipped"
+    expect tab.texts(css("#totals, #tally")) == [
+      "2 recordings, 3 words skipped, 60 words left out as copies or repeats",
+      "70 words, 70 forms",
+    ]
+    tab.click(box)
+    expect tab.texts(css("#tally")) == ["133 words, 73 forms"]
+    tab.click(box)
+  }
+}
+
+test "Escape asks about a text that's all markup, though none of it is counted" {
+  tab = counter_with([])
+  tab.type("Paste transcripts", "[hlær]")
+  tab.press("escape")
+  tab.click("Keep it")
+  expect tab.value("Paste transcripts") == "[hlær]"
 }

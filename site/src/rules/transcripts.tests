@@ -1,0 +1,50 @@
+// A text is a few lines. Each is a stretch of one long speech, so that texts overlap and repeat.
+data Line { has_name: Bool, has_note: Bool, tens_from: Tens, tens_long: Tens }
+type Tens = Int where 0 <= it <= 7
+type Lines = List<Line> where it.size <= 3
+type Texts = List<Lines?> where it.size <= 4
+
+type Step = add(Texts) | remove(u8) | set_skipping(Bool)
+type Steps = List<Step> where it.size <= 10
+
+fn written(lines: [Line]) -> Text {
+  lines
+    .map(line => {
+      words = List.filled_by(10 * line.tens_long, i => "w{10 * line.tens_from + i}").join(" ")
+      "{if line.has_name { "A: " } else { "" }}{words}{if line.has_note { " [hlær]" } else { "" }}"
+    })
+    .join("\n")
+}
+
+test "after any changes, the counts and notes are those of the remaining texts counted afresh" (
+  steps: Steps,
+  pasted: Lines,
+) {
+  var kept = Transcripts(true), texts = List<Text?>(), skips_markup = true
+  for step in steps {
+    match step {
+      :add(drop) => {
+        more = drop.map(file => file.map(lines => written(lines)))
+        kept.add(more.map(_ => Text("same name.txt")), more)
+        texts += more
+      }
+      :remove(which) => if not texts.is_empty() {
+        index = Int(which) % texts.size
+        kept.remove(kept.notes[index].id)
+        _ = texts.remove(index)
+      }
+      :set_skipping(is_ticked) => {
+        kept.count_afresh(is_ticked)
+        skips_markup = is_ticked
+      }
+    }
+
+    var fresh = Tally(skips_markup: skips_markup)
+    outcomes = fresh.add_texts(texts + [some(written(pasted))])
+    total = kept.total_with(written(pasted))
+    expect total.counts == fresh.both_ways() and total.recordings == fresh.recordings
+    expect kept.notes.map(note => note.outcome) + [total.pasted] == outcomes
+    expect total.words_skipped == outcomes.sum(outcome => outcome.words_skipped())
+    expect total.words_left_out == outcomes.sum(outcome => outcome.words_left_out())
+  }
+}
