@@ -15,6 +15,16 @@ CASES = {
     "one passage twice": ("[(speech(2.5e6) + ' ').repeat(2)]", "2,500,000"),
     "one word over and over": ("['já '.repeat(5e6)]", "50"),
     "repeats of 49 words": ("[Array.from({length: 1e5}, (_, i) => 'já '.repeat(49) + i).join(' ')]", "5,000,000"),
+    "brackets that never close": ("['[já '.repeat(5e6)]", "50"),
+    "a colon after every word": ("['já: '.repeat(5e6)]", "50"),
+    "nothing but time stamps": ("[Array.from({length: 125e4}, stamp).join('\\n') + ' já']", "1"),
+    "500 transcripts": ("Array.from({length: 500}, () => transcript(500))", "3,500,000"),
+}
+
+# These are pressed in turn after the last case, and each counts all the files again.
+PRESSES = {
+    "unticking the box": (".counter [type=checkbox]", "5,000,000"),
+    "removing a file": ("[aria-label='Remove 0.txt']", "4,990,000"),
 }
 
 HELPERS = """
@@ -24,6 +34,12 @@ const random = () => (seed = seed * 48271 % 2147483647) / 2147483647
 // Words from 600,000 forms, by Zipf's law.
 const word = () => "orð" + Math.floor(600000 ** random()).toString(36)
 const speech = length => Array.from({length}, word).join(" ")
+
+// A stamp is four words, so a line has fourteen that are spoken and six of markup.
+const digits = (limit, width) => String(Math.floor(limit * random())).padStart(width, "0")
+const stamp = () => `${digits(2, 2)}:${digits(60, 2)}:${digits(60, 2)},${digits(1000, 3)}`
+const line = () => `${stamp()} Jón: ${speech(7)} [hlær] ${speech(7)}`
+const transcript = length => Array.from({length}, line).join("\\n")
 
 const button = label => [...document.querySelectorAll("button")].find(b => b.textContent == label)
 const pause = () => new Promise(resume => setTimeout(resume, 20))
@@ -39,6 +55,15 @@ async function openCounter(texts) {
 async function count() {
   const drop = new DragEvent("drop", {dataTransfer: dropped, bubbles: true, cancelable: true})
   document.querySelector(".counter").dispatchEvent(drop)
+  return await tallyWhenDone()
+}
+
+async function press(selector) {
+  document.querySelector(selector).click()
+  return await tallyWhenDone()
+}
+
+async function tallyWhenDone() {
   do await pause(); while (button("Use these counts").disabled)
   return document.querySelector("#tally").textContent
 }
@@ -104,6 +129,14 @@ class Browser:
         self.watchdog.cancel()
 
 
+def check(browser, name, code, words):
+    start = browser.busy_seconds()
+    tally = browser.run(code)
+    seconds = browser.busy_seconds() - start
+    print(f"{name}: {tally} in {seconds:.1f} s", flush=True)
+    assert tally.startswith(f"{words} word") and seconds <= LIMIT_SECONDS
+
+
 def main():
     handler = functools.partial(QuietHandler, directory=os.environ["SITE"])
     server = http.server.ThreadingHTTPServer(("127.0.0.1", 0), handler)
@@ -114,11 +147,10 @@ def main():
             for name, (texts, words) in CASES.items():
                 browser.open_tab(f"http://127.0.0.1:{server.server_port}/")
                 browser.run(f"{HELPERS}; openCounter({texts})")
-                start = browser.busy_seconds()
-                tally = browser.run("count()")
-                seconds = browser.busy_seconds() - start
-                print(f"{name}: {tally} in {seconds:.1f} s", flush=True)
-                assert tally.startswith(f"{words} words,") and seconds <= LIMIT_SECONDS
+                check(browser, name, "count()", words)
+                if name == "500 transcripts":
+                    for press, (selector, words_after) in PRESSES.items():
+                        check(browser, press, f"press({json.dumps(selector)})", words_after)
                 browser.call("Page.close")
         finally:
             browser.close()
