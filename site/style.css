@@ -105,14 +105,14 @@ main { display: grid; grid-template: auto 1fr / 21.5rem minmax(0, 1fr); gap: 1re
 /* Filling in the counts */
 
 .sources { --gap: 0.35rem }
-.counter textarea { field-sizing: fixed; height: 10rem }
+.counter textarea { field-sizing: fixed; height: 6rem }
 .counter ul { max-height: 10rem; margin: 0; padding: 0; overflow: auto; overflow-wrap: anywhere }
 .counter li { display: flex; gap: 0.5rem; align-items: baseline; justify-content: space-between; margin: 0 }
 .counter li button { flex: none }
 
 /* The totals stay in view, however the dialog or its list of files is scrolled. */
 .counter footer { position: sticky; bottom: 0; display: grid; grid-template-columns: minmax(0, 1fr); gap: 0.35rem; padding-block: 0.5rem 1rem; border-top: 1px solid var(--border); background: var(--popover) }
-dialog:has(> .counter) { padding-bottom: 0 }
+dialog:has(> .counter) { width: 38rem; padding-bottom: 0; scroll-padding-bottom: 12rem }
 
 @media (max-width: 32rem) {
   .goal-controls { grid-template-columns: minmax(0, 1fr); gap: 0 }

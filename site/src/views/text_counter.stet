@@ -76,6 +76,12 @@ pub view TextCounter(on.counted: BothWays, on.close) {
         "Each file is one recording, and so is the pasted text. Case and punctuation are ignored. "
         "The text isn't saved or sent anywhere."
       </small>
+      <div class="row">
+        <uploads.FileButton accept=".txt,text/plain" on.files={add_files(value)}>
+          "Add text files"
+        </uploads.FileButton>
+        <small class="muted">"or drop them here"</small>
+      </div>
       <label>
         <input type="checkbox" checked={@skips_markup} on.change={set_skipping(checked)}/>
         "Skip speaker names, time stamps and notes"
@@ -84,12 +90,6 @@ pub view TextCounter(on.counted: BothWays, on.close) {
         "That's anything in [square brackets], a time such as 01:02, and a line's first word if it "
         "ends in a colon. Other markup counts as words."
       </small>
-      <div class="row">
-        <uploads.FileButton accept=".txt,text/plain" on.files={add_files(value)}>
-          "Add text files"
-        </uploads.FileButton>
-        <small class="muted">"or drop them here"</small>
-      </div>
       if @has_pasted_note or not @added.notes.is_empty() {
         <ul>
           if @has_pasted_note { <li><span>"Pasted text: {note(@total.pasted)}"</span></li> }
