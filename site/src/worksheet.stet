@@ -51,7 +51,9 @@ pub fn set_rare(shown: Way, index: Int, typed: Text) {
   })
 }
 
-pub fn set_recordings(typed: Text) { @saved.change(it => it.counts.by_recording.recordings = typed) }
+pub fn set_recordings(typed: Text) {
+  @saved.change(it => it.counts.by_recording.recordings = typed)
+}
 
 pub fn set_unshared_words(typed: Text) {
   @saved.change(it => it.counts.by_recording.unshared_words = typed)
@@ -78,7 +80,12 @@ pub action replace_counts(next: TypedCounts, next_way: Way, next_goal: Text, not
   if @counts != next and not await confirm_undo() { return }
   goal_to_keep = if @typed_goal == next_goal { before.goal } else { @typed_goal }
   way_to_keep = if @way == next_way { before.way } else { @way }
-  @saved.set(Entries { counts: before.counts, goal: goal_to_keep, prices: @prices, way: way_to_keep })
+  @saved.set(Entries {
+    counts: before.counts,
+    goal: goal_to_keep,
+    prices: @prices,
+    way: way_to_keep,
+  })
 }
 
 fn confirm_undo() -> Bool {

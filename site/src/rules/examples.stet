@@ -1,11 +1,11 @@
 // Collections to try the page with.
 import ./sample { BothWays, Counts, Recordings }
 
-pub table Example | title: Str          | goal: Str | note: Str {
-  interviews      | "Interview archive" | "95"      | "simulated counts for 54 hours of interviews."
-  speakers | "Interviews by recording" | "88" | "simulated counts for 54 interviews, whose speakers repeat their own words."
-  pilot           | "Pilot study"       | "84"      | "simulated counts for a two-hour pilot."
-  shakespeare     | "Shakespeare"       | "99"      | "all of Shakespeare, from Efron and Thisted (1976), though the counts weren't checked against the paper."
+pub table Example | title: Str                | goal: Str | note: Str {
+  interviews      | "Interview archive"       | "95"      | "simulated counts for 54 hours of interviews."
+  speakers        | "Interviews by recording" | "88"      | "simulated counts for 54 interviews, whose speakers repeat their own words."
+  pilot           | "Pilot study"             | "84"      | "simulated counts for a two-hour pilot."
+  shakespeare     | "Shakespeare"             | "99"      | "all of Shakespeare, from Efron and Thisted (1976), though the counts weren't checked against the paper."
 }
 
 pub fn Example.counts(self) -> BothWays {

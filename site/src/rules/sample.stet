@@ -39,7 +39,9 @@ pub fn Counts.way(self) -> Way {
 // One collection's counts, from an example or a text. It may not be known by recording.
 pub data BothWays { by_word: Counts, by_recording: Counts? = none }
 
-pub fn BothWays.best_way(self) -> Way { if @by_recording is none { :by_word } else { :by_recording } }
+pub fn BothWays.best_way(self) -> Way {
+  if @by_recording is none { :by_word } else { :by_recording }
+}
 
 pub fn Counts.rare_forms(self) -> Int { @rare.sum(count => count) }
 

@@ -1,7 +1,10 @@
 // The counts as they stand in the form, and what to say when they can't be used.
 import json { Json }
 import ./numbers
-import ./sample { BothWays, Contradiction, Count, Counts, RecordingCount, Recordings, Sample, Way, is_possible, min_recordings, rare_limit }
+import ./sample {
+  BothWays, Contradiction, Count, Counts, RecordingCount, Recordings, Sample, Way, is_possible,
+  min_recordings, rare_limit,
+}
 
 // The two ways share the totals. `rare` has the counts by word.
 pub data TypedCounts {

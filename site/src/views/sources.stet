@@ -12,11 +12,7 @@ pub view Sources() {
 
   fn use_counted(counts: BothWays) {
     @is_counting = false
-    fill_in(
-      counts,
-      worksheet.typed_goal,
-      "Filled in the counts from your text.",
-    )
+    fill_in(counts, worksheet.typed_goal, "Filled in the counts from your text.")
   }
 
   if @is_counting {
