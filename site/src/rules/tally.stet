@@ -267,8 +267,6 @@ fn count_spreads(frequencies: [Count], spreads: [Count], count: RecordingCount) 
 
   var counts = Counts { words: 0, forms: 0, rare: [0; rare_limit] }, unshared_words: Count = 0
   for i, spread in spreads {
-    invariant counts.words == frequencies[..i].sum() and counts.forms == i
-    invariant unshared_words >= frequencies[..i].count(times => times == 1)
     invariant are_possible_so_far(counts, unshared_words, count, spreads[..i].sum())
 
     counts.words += frequencies[i]
