@@ -1,7 +1,7 @@
 import test_tabs { BrowserTab, css, open_tab }
 import ../rules/examples { interviews, pilot, shakespeare }
 import ../rules/sample { Counts, Sample }
-import ../steps { enter_counts }
+import ../steps { enter_counts, open_example_by_recording }
 
 with test_tabs
 
@@ -19,6 +19,16 @@ test "the two lines run from the origin, meet at today, and end at the horizon" 
 
   // Chao's curve ends at 108,494 forms.
   expect drawn_points(tab, "svg .band")[future.size] == "83.33,28.99"
+}
+
+// Today is 75,371 / (1.25 * 195,996) of the way up, and Chao's curve ends at 173,965 forms.
+test "the lines follow the chosen way" {
+  tab = open_example_by_recording()
+  future = drawn_points(tab, "svg .future")
+  expect future.first() == "20.83,69.24" and drawn_points(tab, "svg .past").last() == future.first()
+  expect drawn_points(tab, "svg .band")[future.size] == "83.33,28.99"
+  tab.click("By word")
+  expect drawn_points(tab, "svg .future") != future
 }
 
 // Counts that halve each time give a model whose figures can be worked out by hand.

@@ -307,3 +307,12 @@ test "Escape asks about a text that's all markup, though none of it is counted" 
   tab.click("Keep it")
   expect tab.value("Paste transcripts") == "[hlær]"
 }
+
+test "a removed file can be chosen again, and Escape still asks after a removal" {
+  tab = counter_with(five_files[..2])
+  tab.click("Remove 1.txt")
+  tab.press("escape")
+  tab.click("Keep it")
+  tab.type(css(".counter [type=file]"), "1.txt")
+  expect tab.texts(css(".counter li span")) == ["2.txt: counted", "1.txt: counted"]
+}
