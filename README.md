@@ -6,7 +6,7 @@ A web page that estimates how many new word forms more transcribed speech would 
 2. Read the chance that the next word is new, and point along the discovery curve, or move along it with the arrow keys, Page Up, Page Down, Home and End.
 3. Set a coverage goal and the prices of a recorded hour, to get the words, hours and cost. Download the comparison of goals, or copy a link for a colleague.
 
-Entries are saved in the browser. Clear, an example and a counted text each offer Undo for ten seconds, and after that or a reload the old counts are gone. Undo keeps a way of counting, a goal or a price that was set afterward, and asks before it erases later counts. Each way keeps its own counts, but for the two totals. Clear blanks both, and leaves the choice. A link that lacks an entry is refused, but links and entries from before there was a choice open by word. The first prices are placeholders, and the interview and pilot examples are simulated, and aren't measurements of Icelandic. The Shakespeare counts weren't checked against the paper, and the page says so.
+Entries are saved in the browser. Clear, an example and a counted text each offer Undo for ten seconds, and after that or a reload the old counts are gone. Undo keeps a way of counting, a goal or a price that was set afterward, and asks before it erases later counts. Each way keeps its own counts, but for the two totals. Clear blanks both, and leaves the choice. A link that lacks an entry is refused, but links and entries from before there was a choice open by word. The first prices are placeholders, and the two interview examples and the pilot are simulated, and aren't measurements of Icelandic. The Shakespeare counts weren't checked against the paper, and the page says so.
 
     stet run --watch    # serves the page
     stet prove          # proves the claims
@@ -19,6 +19,7 @@ Entries are saved in the browser. Clear, an example and a counted text each offe
 - **An estimate is firm up to twice today's size, and rough up to four times. There are no figures beyond.** Those are rules of thumb, and not confidence levels. If no goal is in reach, the card says to collect more and count again.
 - **By recording, even a firm estimate assumes that new recordings are like the ones you have.** New regions, speakers or topics will cost more. It takes 5 recordings, and fewer than 12 is a doubt, which is shown ahead of any other.
 - **By word, it assumes that words come in no special order.** Real speakers return to their own topics, so expect less coverage and a higher cost. The goal card gives the chosen way's warning with every answer but "Too distant". The page hasn't been tried on real Icelandic speech. On simulated text in random order, firm estimates by word asked for between 3% too few words and 23% too many. But the first third of an English manual gave a 3.6% chance of a new word and raised no doubt, and 12.4% of the words in its last third were new.
+- **A count of 0 gets no bar,** and any other gets at least a sliver.
 - **A download carries its warnings and its entries.** After the goals and an empty row come the way of counting, its warning, any doubt, its twelve or fourteen counts, the pace and the two prices. A pace or a price that can't be read is left blank.
 - **A first count that's less than 1.5 times the second is doubted,** since Zipf's law makes it at least 2 times. The cause may be a dropped digit or a narrow vocabulary.
 - **A slip that leaves plausible counts isn't noticed.** In the interviews, an extra zero in the words, or 23,987 for 32,987, turns 72 hours into "Already met". The hours under the totals let a researcher see the first. They need only the words and the pace, and change no verdict.
@@ -38,40 +39,44 @@ Entries are saved in the browser. Clear, an example and a counted text each offe
 
 The chance of a new form is Good and Turing's: the forms seen once, divided by the words. Coverage is the rest, rounded down to 0.01%. The forecast is Fisher's negative binomial model, fitted to the ten counts as in Efron and Thisted (1976). The best case uses Chao's curve. The curve before today is what a random part of the collection would hold, with a guess at how the common forms are spread.
 
-By recording, the chance is the unshared words, divided by all the words. The model and the best case are fitted in the same way, to the ten counts by recording. The chance falls from today's as that model says, and new forms are forecast from the forms found in one recording. The curve before today is what a random part of the recordings would hold.
+By recording, the chance is the unshared words, divided by all the words. The model and the best case are fitted in the same way, to the ten counts by recording. The chance falls from today's as that model says, and new forms are forecast from the forms found in one recording. The curve before today is what a random part of the recordings would hold, with a guess at how many of them the common forms are in.
 
 ## The rules that it keeps
 
 These are **proved** for all counts up to a trillion, in site/src/rules. The proofs are about the figures that the views are given, and stop before anything is drawn. They show that the figures agree with the forecast and with each other, and not that the forecast is right.
 
-- **Impossible counts are refused, and no others.** The rare counts can't imply more forms or words than the collection holds, and each remaining form needs 11 words. An empty collection, or words left over with no form to belong to, is refused too. The true counts of any other collection are accepted. The form follows the same rule, and takes each count from its own field.
+- **Impossible counts are refused, and no others.** By word, the rare counts can't imply more forms or words than the collection holds, and each remaining form needs 11 words. An empty collection, or words left over with no form to belong to, is refused too. The true counts of any other collection are accepted. The form follows the same rule, and takes each count from its own field, in the chosen way.
+- **By recording too, just the impossible counts are refused.** No form is in more recordings than there are, each has a word in each of its recordings, every word has a form, and every recording has a word. The true counts of any five or more recordings are accepted. Any accepted counts belong to some list of forms, each with its words and its number of recordings, that's enough to fill them all. Dealing those forms out into actual recordings is only tested.
+- **For counted texts, today's coverage by recording is never above that by word.** The two ways have the same totals, and there are counts by recording, which are possible, exactly when the counter has five recordings or more. Which texts are recordings, and which forms and unshared words each holds, is only tested.
 - **Neither coverage nor the number of forms ever falls as the collection grows,** from today to four times its size, and for forms also from nothing to today. There are never more forms than words, or more new forms than new words. That holds because the model's estimates are kept in order and within those bounds. That this does no more than round them is only tested.
 - **The curve's points run from nothing, pass exactly through today's totals, and never fall.** The goal's marker is never below a point to its left, or above one to its right. The best case's edge of the band starts at today's totals and never falls either.
 - **A goal is too distant exactly when no size up to four times today's meets it,** and its row in the comparison then has no figures.
 - **A goal is already met exactly when today's coverage reaches it.** If there's a doubt about the counts, it only "seems met". Any other goal within reach gets the smallest size that meets it by the forecast.
 - **A higher goal never takes fewer words or hours, costs less or brings fewer new forms,** and its estimate is never the more reliable one.
-- **An estimate is firm exactly when it's within twice today's size, and there's no doubt about the counts.** A doubt is raised by fewer than 50 forms seen once, or twice, by a first count that's less than 1.5 times the second, and by a count that's far from the fitted model. Finding that last kind is only tested.
+- **An estimate is firm exactly when it's within twice today's size, and there's no doubt about the counts.** A doubt is raised by fewer than 12 recordings, which comes first, by a first or second count under 50, by a first count that's less than 1.5 times the second, and by a count that's far from the fitted model. Finding that last kind is only tested.
 - **While the counts are in doubt, no row of the comparison says "Already met" or "Firm estimate".** That the goal card, the slider and the curve don't look sure either is only tested.
 - **Only the added words are paid for.** The hours are the fewest whole ones that hold them, and the cost is those hours at the two prices. The goal card, the table and the curve's readout get these from one function.
 - **The comparison has one row for the chosen goal and for each round one, in order.** Every row's verdict, words, forms, hours and cost are those of its goal's plan. The round goals are above today's coverage, but how they're picked is only tested.
 - **The multiple of today's size is rounded up to a hundredth,** so a size that's over twice today's is never 2.00 times. The hours under the totals are rounded to the nearest tenth.
 - **A word is marked as repeated only if it's in a passage of 50 words that matches one which ends before it.** That every such passage is found, and that just the marked words are left out, is only tested.
 - **Leaving out repeats never loses a form, and the counts are possible unless there are no words.** Splitting the text into those forms is only tested.
-- **The download's closing lines hold the warning, any doubt and the twelve counts,** and the pace and both prices whenever the rows are priced. Their labels, and writing them into the file, are only tested.
+- **The download's closing lines hold the way of counting, and that way's warning, doubt and counts,** and the pace and both prices whenever the rows are priced. Their labels, and writing them into the file, are only tested.
 - **Working out a plan, the curve or the comparison from a fitted model never overflows or fails a guard.** That leaves out running short of stack, in a recursion that's at most 42 calls deep.
 
 One rule is **checked at run time**: a view can't ask for a figure beyond four times today's size, or for the coverage or cost of a collection that's smaller than today's.
 
-The rest is **only tested**. Each generated collection is tried with unrelated counts and with counts that taper by Zipf's law, and both are tried again at about a trillion words.
+The rest is **only tested**. Each generated collection is tried with unrelated counts and with counts that taper by Zipf's law, by word and by recording, and all are tried again at about a trillion words.
 
-- Fitting the model, the chance of a new word, and the forecast's own figures. They're compared with a separate calculation, with Good and Toulmin's series, and with made-up languages whose true answers are known.
+- Fitting the model, the chance of a new word, and the forecast's own figures. They're compared with a separate calculation, with Good and Toulmin's series, and with made-up languages whose true answers are known, one of them with speakers who repeat themselves.
 - That the best case never takes more words than the forecast, or shows more forms.
 - The allowance for an uneven count, at both its edges, and every dropped digit in the rare counts of two examples.
 - Reading typed numbers, goals and prices, splitting text into forms, and noticing XML or a copy of a text. A blank count is never taken for a zero.
 - The counts of texts that quote each other, and the words that each loses, against a plain search for repeats.
-- That five million words count within ten seconds in Chromium, as one file or 500, with no repeats or with nothing else.
-- All that the page shows. Page tests read back the figures, the labels, every point of the lines and the band for six collections, the markers against the axes, each row of the table against the goal card, and the download, which they make again from its own entries. They also try saving, Undo from two tabs, Escape in the counter, the keyboard along the whole curve, and damaged links.
+- Skipping markup, against the three steps taken one by one, and that every word is counted, skipped or left out.
+- That after adding files, removing them and changing the box in any order, the counts and notes are those of the remaining texts counted afresh.
+- That five million words count within ten seconds in Chromium, as one file or 500, with no repeats or with nothing else, and with markup. So does counting them again, after a file is removed or the box is changed.
+- All that the page shows. Page tests read back the figures, the labels, every point of the lines and the band for six collections, the markers against the axes, each row of the table against the goal card, and the download, which by word they make again from its own entries. They also try saving, Undo from two tabs, Escape in the counter, the keyboard along the whole curve, and damaged links.
 
 ## Stet's parts
 
-The page uses the starter's look, extra/data_table, uploads, icons, and the dialog, menus and toasts widgets. There's no part for charts, so the curve is drawn by hand. It leaves out extra/zoomable, since a smooth curve has no detail to zoom in on, and widgets/tooltips, since the curve's readout follows a position and not an element.
+The page uses the starter's look, extra/data_table, uploads, icons, and the dialog, menus and toasts widgets. The counter lists its files itself, since the list in uploads is for files that are being sent. There's no part for charts, so the curve is drawn by hand. It leaves out extra/zoomable, since a smooth curve has no detail to zoom in on, and widgets/tooltips, since the curve's readout follows a position and not an element.
