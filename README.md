@@ -5,8 +5,9 @@ A web page that estimates how many new word forms more transcribed speech would 
 1. Enter the collection's words and its distinct forms, and choose a way of counting. **By word,** add how many forms appear once, twice and so on up to ten times. **By recording,** add the recordings, how many forms are found in exactly one to ten of them, and the unshared words, which are all the words whose form is in only one recording. Speakers repeat their own words, so prefer that way if you have five recordings or more. **Count a text** works both out from transcripts. Thousands may be written as 12,500 or 12.500. Check the hours under the two totals against the hours that you have.
 2. Read the chance that the next word is new, and point along the discovery curve, or move along it with the arrow keys, Page Up, Page Down, Home and End.
 3. Set a coverage goal and the prices of a recorded hour, to get the words, hours and cost. Download the comparison of goals, or copy a link for a colleague.
+4. If the money is settled first, enter it under **What would it buy?** to get the hours, words, new forms and coverage that it pays for.
 
-Entries are saved in the browser. Clear, an example and a counted text each offer Undo for ten seconds, and after that or a reload the old counts are gone. Undo keeps a way of counting, a goal or a price that was set afterward, and asks before it erases later counts. Each way keeps its own counts, but for the two totals. Clear blanks both, and leaves the choice. A link that lacks an entry is refused, but links and entries from before there was a choice open by word. The first prices are placeholders, and the two interview examples and the pilot are simulated, and aren't measurements of Icelandic. The Shakespeare counts weren't checked against the paper, and the page says so.
+Entries are saved in the browser. Clear, an example and a counted text each offer Undo for ten seconds, and after that or a reload the old counts are gone. Undo keeps a way of counting, a goal or a price that was set afterward, and asks before it erases later counts. Each way keeps its own counts, but for the two totals. Clear blanks both, and leaves the choice. The money to spend is saved and linked too, and Clear, the examples, the counter and Undo leave it alone. A link that lacks an entry is refused, unless it then looks like an older one. Links and entries from before there was money to spend open with it blank, and those from before there was a choice open by word. The first prices are placeholders, and the two interview examples and the pilot are simulated, and aren't measurements of Icelandic. The Shakespeare counts weren't checked against the paper, and the page says so.
 
     stet run --watch    # serves the page
     stet prove          # proves the claims
@@ -18,7 +19,9 @@ Entries are saved in the browser. Clear, an example and a counted text each offe
 
 - **An estimate is firm up to twice today's size, and rough up to four times. There are no figures beyond.** Those are rules of thumb, and not confidence levels. If no goal is in reach, the card says to collect more and count again.
 - **By recording, even a firm estimate assumes that new recordings are like the ones you have.** New regions, speakers or topics will cost more. It takes 5 recordings, and fewer than 12 is a doubt, which is shown ahead of any other.
-- **By word, it assumes that words come in no special order.** Real speakers return to their own topics, so expect less coverage and a higher cost. The goal card gives the chosen way's warning with every answer but "Too distant". The page hasn't been tried on real Icelandic speech. On simulated text in random order, firm estimates by word asked for between 3% too few words and 23% too many. But the first third of an English manual gave a 3.6% chance of a new word and raised no doubt, and 12.4% of the words in its last third were new.
+- **By word, it assumes that words come in no special order.** Real speakers return to their own topics, so expect less coverage and a higher cost. The cards for the goal and the money give the chosen way's warning with every answer but "Too distant". The page hasn't been tried on real Icelandic speech. On simulated text in random order, firm estimates by word asked for between 3% too few words and 23% too many. But the first third of an English manual gave a 3.6% chance of a new word and raised no doubt, and 12.4% of the words in its last third were new.
+- **Money buys whole hours, each at both prices.** The amount is whole, from 0 to a trillion, and is written as the prices are. It affects only its own card, which is hidden with the goal's while there's no estimate. If it doesn't pay for an hour, the card says what one costs. If the pace or a price can't be read, or both prices are 0, it asks for them to be corrected. The reliability is that of the size which all the hours would bring, so a firm goal's cost can be rough if its last hour passes twice today's size.
+- **Money that would take the collection past four times its size is "Too distant".** The card still gives the hours, the money left over and the words, which aren't estimates. It gives no forms or coverage for that size, and says what they'd be at four times. So the cost of a goal whose last hour passes that limit still shows the goal's coverage.
 - **A count of 0 gets no bar,** and any other gets at least a sliver.
 - **A download carries its warnings and its entries.** After the goals and an empty row come the way of counting, its warning, any doubt, its twelve or fourteen counts, the pace and the two prices. A pace or a price that can't be read is left blank.
 - **A first count that's less than 1.5 times the second is doubted,** since Zipf's law makes it at least 2 times. The cause may be a dropped digit or a narrow vocabulary.
