@@ -3,10 +3,10 @@ import ../rules/doubts { doubt_about, warning }
 import ../rules/extension { extension_to }
 import ../rules/forecast { Forecast, Words, full_coverage, horizon_multiple }
 import ../rules/numbers { percent }
-import ../rules/plan { Goal, Reliability, firm_limit, plan_for, size_multiple }
+import ../rules/plan { Goal, Reliability, firm_limit, plan_for }
 import ../worksheet { money }
 import ./field { Field }
-import ./verdict { Verdict }
+import ./verdict { SizeVerdict, Verdict }
 
 pub view GoalCard(outlook: Forecast) {
   <section class="card stack goal" aria-labelledby="goal-title">
@@ -80,17 +80,9 @@ view GoalSlider(outlook: Forecast) {
 
 view Estimate(outlook: Forecast, goal: Goal, words: Words, reliability: Reliability) {
   live added = extension_to(outlook, words, worksheet.rates)
-  live multiple = size_multiple(outlook, words)
-  live is_doubted = doubt_about(outlook) is not none
 
   <p id="verdict" role="status">
-    <Verdict found={:collect(words, reliability)}/>
-    " The collection would be {@multiple / 100}.{(@multiple % 100).zero_pad(2)} times its size, "
-    match reliability {
-      :firm => "which today's counts can speak for."
-      :rough if @is_doubted => "but the counts are in doubt, as the warning above says."
-      :rough => "so count again partway."
-    }
+    <SizeVerdict outlook={outlook} size={words} reliability={reliability}/>
   </p>
   <dl class="figures">
     <div><dt>"More words"</dt><dd>{@added.words.with_commas()}</dd></div>

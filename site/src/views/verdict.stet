@@ -1,7 +1,23 @@
-import ../rules/plan { Plan, verdict }
+import ../rules/doubts { doubt_about }
+import ../rules/forecast { Forecast, Words }
+import ../rules/plan { Plan, Reliability, size_multiple, verdict }
 
 pub view Verdict(found: Plan) {
   <span class="badge {tone(found)}">{verdict(found)}</span>
+}
+
+// How far to trust an estimate for a collection of this size, and why.
+pub view SizeVerdict(outlook: Forecast, size: Words, reliability: Reliability) {
+  live multiple = size_multiple(outlook, size)
+  live is_doubted = doubt_about(outlook) is not none
+
+  <Verdict found={:collect(size, reliability)}/>
+  " The collection would be {@multiple / 100}.{(@multiple % 100).zero_pad(2)} times its size, "
+  match reliability {
+    :firm => "which today's counts can speak for."
+    :rough if @is_doubted => "but the counts are in doubt, as the warning above says."
+    :rough => "so count again partway."
+  }
 }
 
 table tone(found: Plan) -> Literal {
