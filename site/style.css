@@ -90,8 +90,8 @@ main { display: grid; grid-template: auto 1fr / 21.5rem minmax(0, 1fr); gap: 1re
 
 /* The height is held, so that the table below stays still while the goal slides. */
 .answer { display: grid; gap: 0.7rem; align-content: start; justify-items: start; min-height: 10.75rem }
-.answer .badge { margin-inline-end: 0.3rem; font-size: 0.85rem }
-#assumption { padding-inline-start: 0.75rem; border-inline-start: 2px solid var(--rough) }
+:is(.answer, .grant) .badge { margin-inline-end: 0.3rem; font-size: 0.85rem }
+#assumption, #grant-assumption { padding-inline-start: 0.75rem; border-inline-start: 2px solid var(--rough) }
 .figures { display: flex; flex-wrap: wrap; gap: 0.5rem 1rem; width: 100%; margin: 0 }
 .figures div { flex: 1 0 auto; min-width: 7.5rem; padding-inline-start: 0.75rem; border-inline-start: 2px solid var(--border) }
 .figures dt { color: var(--muted-foreground) }
@@ -101,6 +101,11 @@ main { display: grid; grid-template: auto 1fr / 21.5rem minmax(0, 1fr); gap: 1re
 .comparison .badge { height: auto; white-space: normal }
 .comparison tbody button { min-width: 4.25rem }
 .comparison [aria-pressed="true"] { border-color: var(--new); color: var(--new); background: var(--card) }
+
+/* The money to spend */
+
+.grant { --gap: 0.75rem }
+.grant .field input { max-width: 12rem; font-weight: bold }
 
 /* Filling in the counts */
 

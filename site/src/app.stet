@@ -8,6 +8,7 @@ import ./views/chart { Chart }
 import ./views/counts_form { CountsForm }
 import ./views/goal_card { GoalCard }
 import ./views/goal_table { GoalTable }
+import ./views/grant_card { GrantCard }
 import ./views/method { Method }
 import ./views/next_word { NextWord }
 import ./views/rates_form { RatesForm }
@@ -36,6 +37,7 @@ view Page() {
           <NextWord outlook={outlook}/>
           <Chart outlook={outlook}/>
           <GoalCard outlook={outlook}/>
+          <GrantCard outlook={outlook}/>
           <GoalTable outlook={outlook}/>
         } else {
           <NoEstimate/>

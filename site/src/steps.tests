@@ -43,3 +43,6 @@ pub fn shown_counts(tab: BrowserTab) -> Text {
   for i in 0..10 { ids.push("rare-{i}") }
   ids.map(id => tab.value(css("#{id}"))).join(" ").trim()
 }
+
+// The hours, the money left over, the words, the new forms and the coverage that the money buys.
+pub fn grant_figures(tab: BrowserTab) -> List<Text> { tab.texts(css(".grant dd")) }

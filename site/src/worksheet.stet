@@ -5,6 +5,7 @@ import widgets/dialog
 import widgets/toasts
 import ./rules/examples { Example }
 import ./rules/forecast { Forecast }
+import ./rules/grant { Amount }
 import ./rules/numbers
 import ./rules/plan { Goal }
 import ./rules/sample { Way }
@@ -17,6 +18,7 @@ pub data Entries {
   goal: Text = Example.interviews.goal,
   prices: TypedRates = TypedRates {},
   way: Way = :by_word,
+  amount: Text = "",
 }
 
 pub Entries is Json
@@ -28,13 +30,17 @@ pub live counts = @entries.counts
 pub live way = @entries.way
 pub live typed_goal = @entries.goal
 pub live prices = @entries.prices
+pub live typed_amount = @entries.amount
 
 pub live reading = @counts.reading(@way)
 pub live outlook: Forecast? = if @reading is :accepted(sample) { Forecast(sample) } else { none }
 pub live goal = read_goal(@typed_goal)
 pub live rates = @prices.rates()
+pub live amount = read_amount(@typed_amount)
 
 fn read_goal(typed: Str) -> Goal? { Goal.of(try numbers.read_percent(typed)) }
+
+fn read_amount(typed: Str) -> Amount? { Amount.of(try numbers.read_whole(typed)) }
 
 pub fn money(amount: Int) -> Text { @prices.money(amount) }
 
@@ -65,6 +71,8 @@ pub fn choose_goal(coverage: Int) { set_goal(numbers.percent_digits(coverage)) }
 
 pub fn set_prices(typed: TypedRates) { @saved.change(it => it.prices = typed) }
 
+pub fn set_amount(typed: Text) { @saved.change(it => it.amount = typed) }
+
 pub fn set_entries(next: Entries) { @saved.set(next) }
 
 // Replaces all the counts at once, and offers to bring the old ones back.
@@ -80,12 +88,7 @@ pub action replace_counts(next: TypedCounts, next_way: Way, next_goal: Text, not
   if @counts != next and not await confirm_undo() { return }
   goal_to_keep = if @typed_goal == next_goal { before.goal } else { @typed_goal }
   way_to_keep = if @way == next_way { before.way } else { @way }
-  @saved.set(Entries {
-    counts: before.counts,
-    goal: goal_to_keep,
-    prices: @prices,
-    way: way_to_keep,
-  })
+  @saved.set(Entries { ..@entries, counts: before.counts, goal: goal_to_keep, way: way_to_keep })
 }
 
 fn confirm_undo() -> Bool {

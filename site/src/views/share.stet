@@ -5,7 +5,8 @@ import json { Json }
 import router
 import widgets/dialog
 import widgets/toasts
-import ../rules/sample { rare_limit }
+import ../rules/sample { Way, rare_limit }
+import ../rules/typed_counts { TypedCounts }
 import ../rules/typed_rates { TypedRates }
 import ../worksheet { Entries }
 
@@ -18,10 +19,16 @@ action copy_link() {
 
   query: Href = "?entries={json.encode(worksheet.entries)}"
   if await Clipboard.write("{window.origin}/{query}") {
-    toasts.show("Copied a link to these counts, goal and prices.", kind: :success)
+    toasts.show("Copied a link to these {entry_names()}.", kind: :success)
   } else {
     toasts.show("This browser wouldn't copy the link.", kind: :error)
   }
+}
+
+// The amount is named whenever there's one, so that nobody shares it or loses it unawares.
+fn entry_names() -> Text {
+  if worksheet.typed_amount.is_blank() { return "counts, goal and prices" }
+  "counts, goal, prices and money to spend"
 }
 
 task open_link {
@@ -37,6 +44,9 @@ task open_link {
   router.replace("/")
 }
 
+// This is all that a link held before there was money to spend.
+data EntriesWithoutAmount is Json { counts: TypedCounts, goal: Text, prices: TypedRates, way: Way }
+
 // This is all that a link held before there was a way to choose.
 data EarlierCounts is Json { words: Text, forms: Text, rare: [Text; rare_limit] }
 data EarlierEntries is Json { counts: EarlierCounts, goal: Text, prices: TypedRates }
@@ -50,12 +60,19 @@ fn is_whole(text: Str, linked: Entries) -> Bool {
   }
 
   earlier = EarlierEntries { counts, goal: linked.goal, prices: linked.prices }
-  text == json.encode(linked) or text == json.encode(earlier)
+  without_amount = EntriesWithoutAmount {
+    counts: linked.counts,
+    goal: linked.goal,
+    prices: linked.prices,
+    way: linked.way,
+  }
+
+  text == json.encode(linked) or text == json.encode(without_amount) or text == json.encode(earlier)
 }
 
 fn offer(linked: Entries) {
   if worksheet.entries != Entries {} and worksheet.entries != linked {
-    detail = "They'll replace the counts, goal and prices that are saved in this browser."
+    detail = "They'll replace the {entry_names()} that are saved in this browser."
     if not await dialog.confirm(
       "Open the linked figures?",
       detail: detail,
