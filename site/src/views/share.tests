@@ -1,5 +1,5 @@
 import test_tabs { css, open_tab }
-import ../steps { open_example_by_recording }
+import ../steps { grant_figures, open_example_by_recording }
 
 with test_tabs
 
@@ -80,7 +80,7 @@ test "entries that an earlier version saved or linked still open" {
   saved.reload()
   for tab in [linked, saved] {
     expect tab.texts(css(".figures dd"))[2..] == ["23 hours", "1,748,000 ISK"]
-    expect tab.is_checked("By word")
+    expect tab.is_checked("By word") and tab.value("Money to spend") == ""
   }
 }
 
@@ -118,4 +118,60 @@ test "a reload or a link gives the same page by recording, and keeps the counts 
     tab.click("By word")
     expect tab.value("Once") == "44,689" and tab.texts(css("#coverage strong")) == ["90.8%"]
   }
+}
+
+test "a reload or a link gives the same card for the money" {
+  sender = open_tab("/")
+  sender.type("Money to spend", "3.000.000")
+  shown = sender.texts(css(".grant"))
+  sender.click("Copy link")
+  expect sender.is_visible("Copied a link to these counts, goal, prices and money to spend.")
+  link = sender.copied() else panic("nothing was copied")
+  sender.reload()
+  for tab in [sender, open_tab("/?{link.cut('?').1 else ""}", browser: "colleague")] {
+    expect tab.value("Money to spend") == "3.000.000" and tab.texts(css(".grant")) == shown
+    expect grant_figures(tab)[0] == "39 hours"
+  }
+}
+
+// The page copied this before there was money to spend.
+const entries_without_amount = `{"counts":{"words":"486,000","forms":"75,371","rare":["44,689","13,229","5,669","2,924","1,811","1,190","835","624","472","392"],"by_recording":{"recordings":"54","unshared_words":"67,442","rare":["53,870","9,747","3,730","1,829","1,170","808","593","445","336","300"]}},"goal":"90","prices":{"words_per_hour":"9,000","recording":"16,000","transcription":"60,000","currency":"ISK"},"way":"by_recording"}`
+
+test "entries from before there was money to spend open with their own figures, and with it blank" {
+  link: Href = "/?entries={entries_without_amount}"
+  (linked, saved) = (open_tab("{link}", browser: "colleague"), open_tab("/"))
+  saved.store(:local, "how-much-more-text", entries_without_amount)
+  saved.reload()
+  for tab in [linked, saved] {
+    expect tab.texts(css(".goal dd"))[2..] == ["82 hours", "6,232,000 ISK"]
+    expect tab.is_checked("By recording") and tab.value("Money to spend") == ""
+  }
+}
+
+test "an earlier link asks before it blanks someone's amount" {
+  link: Href = "/?entries={each(earlier_entries, entries_without_amount)}"
+  tab = open_tab("/")
+  tab.type("Money to spend", "3,000,000")
+  for (answer, amount) in [("Keep mine", "3,000,000"), ("Open them", "")] {
+    tab.visit("{link}")
+    expect tab.has_text(css("dialog"), "replace the counts, goal, prices and money to spend")
+    tab.click(answer)
+    expect tab.value("Money to spend") == amount
+  }
+}
+
+test "a link with an amount is refused if that's damaged, or if another entry is missing" {
+  whole = entries_without_amount.replace(`"by_recording"}`, `"by_recording","amount":"76,000"}`)
+  entries = each(
+    whole,
+    whole.replace("amount", "amo unt"),
+    whole.replace(`,"way":"by_recording"`, ""),
+    whole.replace(`"goal":"90",`, ""),
+    earlier_entries.replace(`}}`, `},"amount":"76,000"}`),
+  )
+
+  link: Href = "/?entries={entries}"
+  tab = open_tab("{link}")
+  expect tab.is_visible("That link is damaged, so its figures aren't shown.") == (entries != whole)
+  expect tab.value("Money to spend") == if entries == whole { "76,000" } else { "" }
 }

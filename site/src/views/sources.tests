@@ -1,5 +1,5 @@
 import test_tabs { BrowserTab, css, open_tab }
-import ../steps { open_example_by_recording, shown_counts }
+import ../steps { enter_counts, open_example_by_recording, shown_counts }
 
 with test_tabs
 
@@ -105,4 +105,36 @@ test "Undo asks before it erases a count by recording that was typed afterward" 
   tab.click("Undo")
   tab.click("Keep mine")
   expect tab.value(field) == "77"
+}
+
+test "Clear, an example, the counter and Undo leave the money to spend alone" {
+  tab = open_tab("/")
+  tab.type("Money to spend", "3,000,000")
+  shown = tab.texts(css(".grant"))
+  button = each("Clear", "Examples", "Count a text")
+  replace_counts_by(tab, button)
+
+  // The amount has no field while the counts are blank.
+  if button != "Clear" { expect tab.value("Money to spend") == "3,000,000" }
+  tab.click("Undo")
+  expect tab.value("Money to spend") == "3,000,000" and tab.texts(css(".grant")) == shown
+}
+
+test "the money to spend is still there when new counts are entered after Clear" {
+  tab = open_tab("/")
+  tab.type("Money to spend", "3,000,000")
+  tab.click("Clear")
+  enter_counts(tab, 1000, 300, [200, 50, 20])
+  expect tab.value("Money to spend") == "3,000,000"
+}
+
+test "Undo keeps an amount that was entered afterward, in either tab" {
+  tabs = [open_tab("/"), open_tab("/")]
+  tabs[0].type("Money to spend", "3,000,000")
+  replace_counts_by(tabs[0], "Examples")
+  tabs[each(0, 1)].type("Money to spend", "76,000")
+  tabs[0].click("Undo")
+  for tab in tabs {
+    expect tab.value("Once") == "32,987" and tab.value("Money to spend") == "76,000"
+  }
 }
