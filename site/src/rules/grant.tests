@@ -1,6 +1,6 @@
 import ./budget { Pace }
 import ./examples { interviews, pilot, shakespeare, speakers_by_recording }
-import ./plan { nearby_goals, plan_for }
+import ./plan { nearby_goals }
 import ./sample { Sample }
 import ./samples { Recipe }
 
