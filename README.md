@@ -57,14 +57,17 @@ These are **proved** for all counts up to a trillion, in site/src/rules. The pro
 - **A goal is already met exactly when today's coverage reaches it.** If there's a doubt about the counts, it only "seems met". Any other goal within reach gets the smallest size that meets it by the forecast.
 - **A higher goal never takes fewer words or hours, costs less or brings fewer new forms,** and its estimate is never the more reliable one.
 - **An estimate is firm exactly when it's within twice today's size, and there's no doubt about the counts.** A doubt is raised by fewer than 12 recordings, which comes first, by a first or second count under 50, by a first count that's less than 1.5 times the second, and by a count that's far from the fitted model. Finding that last kind is only tested.
-- **While the counts are in doubt, no row of the comparison says "Already met" or "Firm estimate".** That the goal card, the slider and the curve don't look sure either is only tested.
+- **While the counts are in doubt, no row of the comparison says "Already met" or "Firm estimate".** That the two cards, the slider and the curve don't look sure either is only tested.
 - **Only the added words are paid for.** The hours are the fewest whole ones that hold them, and the cost is those hours at the two prices. The goal card, the table and the curve's readout get these from one function.
+- **Money buys as many whole hours as it pays for, and they never cost more than it.** The rest is left over, and the words are those hours at the pace. Nothing is bought exactly when the pace or a price is missing, both prices are 0, or the money is less than an hour's cost. The new forms and the coverage are the forecast's for the size that results, and are firm by the same rule as a goal's. The answer is too distant exactly when that size is over four times today's, and they're then the forecast's for four times.
+- **More money never buys fewer hours, words or forms, or less coverage.**
+- **A goal's cost, or any more, buys at least that goal's hours and coverage.** That leaves out a cost of 0, which buys no hour and shows no coverage, and a cost over a trillion, which the field refuses.
 - **The comparison has one row for the chosen goal and for each round one, in order.** Every row's verdict, words, forms, hours and cost are those of its goal's plan. The round goals are above today's coverage, but how they're picked is only tested.
 - **The multiple of today's size is rounded up to a hundredth,** so a size that's over twice today's is never 2.00 times. The hours under the totals are rounded to the nearest tenth.
 - **A word is marked as repeated only if it's in a passage of 50 words that matches one which ends before it.** That every such passage is found, and that just the marked words are left out, is only tested.
 - **Leaving out repeats never loses a form, and the counts are possible unless there are no words.** Splitting the text into those forms is only tested.
 - **The download's closing lines hold the way of counting, and that way's warning, doubt and counts,** and the pace and both prices whenever the rows are priced. Their labels, and writing them into the file, are only tested.
-- **Working out a plan, the curve or the comparison from a fitted model never overflows or fails a guard.** That leaves out running short of stack, in a recursion that's at most 42 calls deep.
+- **Working out a plan, what money buys, the curve or the comparison from a fitted model never overflows or fails a guard.** That leaves out running short of stack, in a recursion that's at most 42 calls deep.
 
 One rule is **checked at run time**: a view can't ask for a figure beyond four times today's size, or for the coverage or cost of a collection that's smaller than today's.
 
@@ -73,12 +76,12 @@ The rest is **only tested**. Each generated collection is tried with unrelated c
 - Fitting the model, the chance of a new word, and the forecast's own figures. They're compared with a separate calculation, with Good and Toulmin's series, and with made-up languages whose true answers are known, one of them with speakers who repeat themselves.
 - That the best case never takes more words than the forecast, or shows more forms.
 - The allowance for an uneven count, at both its edges, and every dropped digit in the rare counts of two examples.
-- Reading typed numbers, goals and prices, splitting text into forms, and noticing XML or a copy of a text. A blank count is never taken for a zero.
+- Reading typed numbers, goals, prices and the money to spend, splitting text into forms, and noticing XML or a copy of a text. A blank count is never taken for a zero.
 - The counts of texts that quote each other, and the words that each loses, against a plain search for repeats.
 - Skipping markup, against the three steps taken one by one, and that every word is counted, skipped or left out.
 - That after adding files, removing them and changing the box in any order, the counts and notes are those of the remaining texts counted afresh.
 - That five million words count within ten seconds in Chromium, as one file or 500, with no repeats or with nothing else, and with markup. So does counting them again, after a file is removed or the box is changed.
-- All that the page shows. Page tests read back the figures, the labels, every point of the lines and the band for six collections, the markers against the axes, each row of the table against the goal card, and the download, which by word they make again from its own entries. They also try saving, Undo from two tabs, Escape in the counter, the keyboard along the whole curve, and damaged links.
+- All that the page shows. Page tests read back the figures, the labels, every point of the lines and the band for six collections, the markers against the axes, each row of the table against the goal card, and the download, which by word they make again from its own entries. They check that no amount changes another card or the download. They also try saving, Undo from two tabs, Escape in the counter, the keyboard along the whole curve, and damaged links.
 
 ## Stet's parts
 
