@@ -46,30 +46,56 @@ By recording, the chance is the unshared words, divided by all the words. The mo
 
 ## The rules that it keeps
 
-These are **proved** for all counts up to a trillion, in site/src/rules. The proofs are about the figures that the views are given, and stop before anything is drawn. They show that the figures agree with the forecast and with each other, and not that the forecast is right.
+The rules below are **proved** for all counts up to a trillion, in site/src/rules. They all have two gaps:
 
-- **Impossible counts are refused, and no others.** By word, the rare counts can't imply more forms or words than the collection holds, and each remaining form needs 11 words. An empty collection, or words left over with no form to belong to, is refused too. The true counts of any other collection are accepted. The form follows the same rule, and takes each count from its own field, in the chosen way.
-- **By recording too, just the impossible counts are refused.** No form is in more recordings than there are, each has a word in each of its recordings, every word has a form, and every recording has a word. The true counts of any five or more recordings are accepted. Any accepted counts belong to some list of forms, each with its words and its number of recordings, that's enough to fill them all. Dealing those forms out into actual recordings is only tested.
-- **For counted texts, today's coverage by recording is never above that by word.** The two ways have the same totals, and there are counts by recording, which are possible, exactly when the counter has five recordings or more. Which texts are recordings, and which forms and unshared words each holds, is only tested.
-- **Neither coverage nor the number of forms ever falls as the collection grows,** from today to four times its size, and for forms also from nothing to today. There are never more forms than words, or more new forms than new words. That holds because the model's estimates are kept in order and within those bounds. That this does no more than round them is only tested.
-- **The curve's points run from nothing, pass exactly through today's totals, and never fall.** The goal's marker is never below a point to its left, or above one to its right. The best case's edge of the band starts at today's totals and never falls either.
-- **A goal is too distant exactly when no size up to four times today's meets it,** and its row in the comparison then has no figures.
-- **A goal is already met exactly when today's coverage reaches it.** If there's a doubt about the counts, it only "seems met". Any other goal within reach gets the smallest size that meets it by the forecast.
-- **A higher goal never takes fewer words or hours, costs less or brings fewer new forms,** and its estimate is never the more reliable one.
-- **An estimate is firm exactly when it's within twice today's size, and there's no doubt about the counts.** A doubt is raised by fewer than 12 recordings, which comes first, by a first or second count under 50, by a first count that's less than 1.5 times the second, and by a count that's far from the fitted model. Finding that last kind is only tested.
-- **While the counts are in doubt, no row of the comparison says "Already met" or "Firm estimate".** That the two cards, the slider and the curve don't look sure either is only tested.
-- **Only the added words are paid for.** The hours are the fewest whole ones that hold them, and the cost is those hours at the two prices. The goal card, the table and the curve's readout get these from one function.
-- **Money buys as many whole hours as it pays for, and they never cost more than it.** The rest is left over, and the words are those hours at the pace. Nothing is bought exactly when the pace or a price is missing, both prices are 0, or the money is less than an hour's cost. The new forms and the coverage are the forecast's for the size that results, and are firm by the same rule as a goal's. The answer is too distant exactly when that size is over four times today's, and they're then the forecast's for four times.
+- **The proofs cover the calculations, and not the page around them.** It's only tested that what you type is read correctly and reaches the right calculation, and that the cards, the table, the curve and the download show its answer.
+- **They don't show that the forecast is right.** They show that the figures agree with it and with each other.
+
+### The counts
+
+- **By word, impossible counts are refused, and no others.** There has to be at least one word. The rare counts can't imply more forms or words than the collection holds, each remaining form needs 11 words, and every word needs a form.
+- **By recording, the same is true from five recordings up.** No form can be in more recordings than there are. Each form needs a word in each of its recordings, every word needs a form, and every recording needs a word. For any accepted counts, there's a list of forms that has those counts, and enough words for every recording. That they can then be shared out among the recordings is only tested.
+- **An estimate uses just the chosen way's counts,** and there's none while one of them can't be read.
+
+### The curve
+
+- **Coverage and forms never fall as the collection grows,** up to four times today's size. There are never more forms than words, or more new forms than new words. The page ensures this by adjusting any estimate that would break it. That the adjustment is no more than rounding is only tested.
+- **The curve starts from nothing, passes exactly through today's totals, and never falls,** even at the goal's marker. The best case starts from today's totals, and never falls either.
+
+### Goals
+
+- **A goal is already met exactly when today's coverage reaches it.** If the counts are in doubt, it only "seems met".
+- **A goal is too distant exactly when no size up to four times today's meets it,** and it then has no figures. Any other goal gets the smallest size that meets it.
+- **Only the added words are paid for.** The hours are the fewest whole ones that hold them, and the cost is those hours at the two prices.
+- **A higher goal never takes fewer words or hours, costs less or brings fewer new forms.** It's never firm when a lower one is rough.
+- **An estimate is firm exactly when it's within twice today's size, and the counts aren't in doubt.** They're in doubt if there are fewer than 12 recordings, if the first or second rare count is under 50, if the first is less than 1.5 times the second, or if a count is far from what the model expects. Noticing that last kind is only tested.
+- **The comparison has one row for your goal and one for each round goal, in order.** Each row follows the rules above, so none is "Already met" or a "Firm estimate" while the counts are in doubt. The round goals are above today's coverage, but how they're picked is only tested.
+- **"Times its size" is rounded up to a hundredth,** so a size that's over twice today's is never 2.00 times. The hours under the totals are rounded to the nearest tenth.
+
+### Money to spend
+
+- **Money buys as many whole hours as it pays for, and they never cost more than it.** The rest is left over, and the words are those hours at the pace. It buys nothing only if it's less than an hour's cost, the pace or a price can't be read, or both prices are 0.
+- **The new forms and the coverage are the forecast's for the size that those hours bring,** and are firm by the same rule as a goal. The answer is too distant exactly when that size is over four times today's, and those two figures are then for four times.
 - **More money never buys fewer hours, words or forms, or less coverage.**
-- **A goal's cost, or any more, buys at least that goal's hours and coverage.** That leaves out a cost of 0, which buys no hour and shows no coverage, and a cost over a trillion, which the field refuses.
-- **The comparison has one row for the chosen goal and for each round one, in order.** Every row's verdict, words, forms, hours and cost are those of its goal's plan. The round goals are above today's coverage, but how they're picked is only tested.
-- **The multiple of today's size is rounded up to a hundredth,** so a size that's over twice today's is never 2.00 times. The hours under the totals are rounded to the nearest tenth.
-- **A word is marked as repeated only if it's in a passage of 50 words that matches one which ends before it.** That every such passage is found, and that just the marked words are left out, is only tested.
-- **Leaving out repeats never loses a form, and the counts are possible unless there are no words.** Splitting the text into those forms is only tested.
-- **The download's closing lines hold the way of counting, and that way's warning, doubt and counts,** and the pace and both prices whenever the rows are priced. Their labels, and writing them into the file, are only tested.
-- **Working out a plan, what money buys, the curve or the comparison from a fitted model never overflows or fails a guard.** That leaves out running short of stack, in a recursion that's at most 42 calls deep.
+- **A goal's cost, or any more, buys at least that goal's hours and coverage.** There are two exceptions: 0 buys nothing, and the field refuses more than a trillion.
 
-One rule is **checked at run time**: a view can't ask for a figure beyond four times today's size, or for the coverage or cost of a collection that's smaller than today's.
+### Counting a text
+
+These rules start from a text's words. Finding those words, skipping markup, and that the counts are the text's true ones are only tested.
+
+- **The counter's counts are never impossible, unless it has no words.** It gives counts by recording exactly when it has five recordings or more.
+- **Both ways get the same totals, and today's coverage by recording is never above that by word.**
+- **A word is taken for a repeat only if it's in a passage of 50 words that matches an earlier one,** which ends before it begins. That every repeat is found, and that no other word is lost, is only tested.
+- **Leaving out repeats never loses a form.**
+
+### The download, and large numbers
+
+- **The download's closing lines have the way of counting, its warning, any doubt and its counts,** and also the pace and both prices if the goals are priced. Their wording, and writing them into the file, are only tested.
+- **No accepted counts, prices or amount are too large to work out a goal, the curve, the comparison or what money buys.** Those never overflow or stop with an error, unless the browser runs out of stack, of which they need very little. Fitting the model, which comes first, is only tested.
+
+### What isn't proved
+
+One rule is **checked at run time**: the page can't ask for a forecast beyond four times today's size, or for the coverage or cost of a collection that's smaller than today's.
 
 The rest is **only tested**. Each generated collection is tried with unrelated counts and with counts that taper by Zipf's law, by word and by recording, and all are tried again at about a trillion words.
 
