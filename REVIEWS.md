@@ -28,3 +28,29 @@ These follow README.md's rules, so they aren't counted as bugs. The first four u
 5. **Undoing the earlier of two examples keeps the later one's goal and way.** Load "Interviews by recording", and enter 55 recordings and a goal of 90, which takes 82 hours. Load that example again and then "Pilot study", press the older Undo, and choose "Undo anyway". The counts come back, but by word and with the pilot's goal of 84, so the card says "Already met". Undoing the newer one first brings everything back. Should an example's goal count as one that "was set afterward"?
 6. **Money that's "Too distant" gets a forecast with no warning.** In the archive, 12,312,000 ISK shows 73,475 new forms and 95.9%, with the warning about order. 12,388,000 gives the same two figures, for four times the size, without it.
 7. **A plausible slip still turns 72 hours into "Already met",** as with 23,987 for 32,987 in the archive. An earlier ticket accepted that.
+
+## 2027-01-08, at 508812d
+
+**No bug was found.** This review looked where the one above didn't, and adds six limits for the owner.
+
+### What was tried
+
+All of it was on the built page, in Chromium.
+
+- Some 1,370 random steps with the mouse and keyboard, shared between two tabs. After each, both tabs showed the same figures, curve and table as a fresh page with the saved entries.
+- 3,000 tiny collections at the edge of what's possible, in both ways. The page refused just those that a separate check did, and no curve fell.
+- Entries and links made by three earlier builds, which all opened with their own figures. A tab left open on an old build didn't overwrite the newer entries.
+- Back, a frozen tab, Ctrl+Z, a dead key, printing from dark mode, seven Undos on offer at once, and Undo with the counter open.
+- Files in UTF-16, in Windows-1252, in capitals, and missing from the disk. Fifteen drops in quick succession, dragged text, and a paste of 486,000 words, which took 4 seconds. Fifteen million words in 1,500 files took 21 seconds.
+- 18 made-up languages at four sizes each, by word, against their exact coverage.
+
+### For the owner to decide
+
+None of these breaks a rule in README.md, so they aren't counted as bugs. Items 2 to 4 use 20 simulated interviews of 9,000 words, whose true coverage is 79%. As plain text, the page says 78.62%, and that a goal of 83 takes a rough 26 hours.
+
+1. **An example's counts stay behind the other way of counting, and then pass for your own.** With the interview archive showing, as on a first visit, choose "By recording". Type in the counts of "Interviews by recording" by hand, as if they were yours. A goal of 90 takes 82 hours. Now choose "By word". It says 93.21% and "Already met", from your totals and the archive's simulated rare counts. The note that they're an example is gone, and no doubt is raised. It happens the other way round too. Should the page blank or mark the hidden counts when the totals change?
+2. **A second version of a transcript counts as a new recording.** Add a draft of one interview, in which a tenth of the words differ. Only 318 of its words are left out, and the goal takes a firm 11 hours. With two drafts it's a firm 3 hours, and a goal of 82 goes from 17 hours to "Already met". It took three such drafts to raise a doubt. Should the counter warn when two files are nearly the same?
+3. **Dropped RTF, JSON and Praat files are counted, code and all.** The button asks for text files, but a drop takes any. RTF writes "ð" as `\'f0`, which cuts words apart, so the page says 95.59% and "Already met". JSON with `\u00f0` gives 95.56%, and TextGrid files 89.31%. Each file's note says "counted", and no doubt is raised. Should these be left out, as XML is?
+4. **A file that holds the whole collection changes the answer if it comes first.** After the 20 interviews, it's left out as repeats. Before them, they're all left out, so there's one recording, and by word the page says 87.4% and "Already met". The counter does show "1 recording", and says that it will choose "By word".
+5. **Firm estimates can ask for more than README.md's 23% too many words.** Five of 64 did, by 27% to 35%, in languages whose forms were running out. The worst had 30,000 forms by Zipf's law, 180,000 words and a goal of 98.01. It was told 169,783 more words, where 125,451 would do. None asked for even 1% too few.
+6. **A dropped folder is "left out, since it isn't UTF-8 text",** though all its files are UTF-8. A file that's missing from the disk gets the same note. That could send someone off to convert good files.
