@@ -1,6 +1,7 @@
 // Counts the words in transcripts, for someone who has the text and not the figures.
 import unicode
 import ./forecast { Forecast }
+import ./known_runs { KnownRuns }
 import ./markup
 import ./repeats { FormId, History }
 import ./sample { BothWays, Count, Counts, RecordingCount, Recordings, is_possible, rare_limit }
@@ -55,9 +56,6 @@ pub fn Outcome.words_left_out(self) -> Int {
     :only_markup(_) | :xml | :not_utf8 => 0
   }
 }
-
-// Most runs between spaces hold one form, and come many times. Those are only taken apart once.
-type KnownRuns = Map<Text, FormId>
 
 const typical_word_bytes = 7
 
@@ -148,7 +146,7 @@ fn wording_of(text: Str, edit ids: Map<Text, FormId>, edit known: KnownRuns) -> 
     for form in forms {
       id = ids.get_or_insert(form, FormId(ids.size))
       wording.push(id)
-      if forms.size == 1 { known[run] = id }
+      if forms.size == 1 { known.add(run, id) }
     }
   }
 
