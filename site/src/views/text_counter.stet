@@ -23,7 +23,7 @@ pub view TextCounter(on.counted: BothWays, on.close) {
     queue if running
 
     var texts = List<Text?>()
-    for file in files { texts.push(await Files.read_text(file)) }
+    for file in files { texts.push(await text_in(file)) }
     @added.add(files.map(file => Files.name(file)), texts)
   }
 
@@ -139,6 +139,12 @@ pub view TextCounter(on.counted: BothWays, on.close) {
       </footer>
     </uploads.DropZone>
   </dialog.AlertDialog>
+}
+
+// For a large file, this is quicker than `Files.read_text`.
+fn text_in(file: File) -> Text? {
+  bytes = try await Files.read_bytes(file)
+  try bytes.utf8()
 }
 
 fn note(outcome: Outcome) -> Text {

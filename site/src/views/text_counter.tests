@@ -33,6 +33,28 @@ test "files add to the pasted text, but not a copy or one that isn't UTF-8" {
   ]
 }
 
+test "a file is left out for one broken character" {
+  // One is cut short, one is longer than it need be, and one is half of a surrogate pair.
+  broken = each<List<u8>>([0xc3], [0xc0, 0xaf], [0xed, 0xa0, 0x80])
+  tab = open_tab("/")
+  tab.add_file("a.txt", "text/plain", concat(["já ", broken]))
+  tab.click("Count a text")
+  tab.drop_files(css(".counter"), ["a.txt"])
+  expect tab.texts(css(".counter li span")) == ["a.txt: left out, since it isn't UTF-8 text"]
+}
+
+test "a file's byte order mark changes nothing" {
+  tab = open_tab("/")
+  tab.add_file("a.txt", "text/plain", "\u{feff}0:01 Anna: já nei".bytes)
+  tab.add_file("b.txt", "text/plain", "já nei".bytes)
+  tab.click("Count a text")
+  tab.drop_files(css(".counter"), ["a.txt", "b.txt"])
+  expect tab.texts(css(".counter li span")) == [
+    "a.txt: counted, but 3 words were skipped",
+    "b.txt: left out, since the same text is already counted (2 words)",
+  ]
+}
+
 test "canceling changes nothing, and the next count starts afresh" {
   tab = open_tab("/")
   tab.click("Count a text")
