@@ -54,3 +54,7 @@ None of these breaks a rule in README.md, so they aren't counted as bugs. Items 
 4. **A file that holds the whole collection changes the answer if it comes first.** After the 20 interviews, it's left out as repeats. Before them, they're all left out, so there's one recording, and by word the page says 87.4% and "Already met". The counter does show "1 recording", and says that it will choose "By word".
 5. **Firm estimates can ask for more than README.md's 23% too many words.** Five of 64 did, by 27% to 35%, in languages whose forms were running out. The worst had 30,000 forms by Zipf's law, 180,000 words and a goal of 98.01. It was told 169,783 more words, where 125,451 would do. None asked for even 1% too few.
 6. **A dropped folder is "left out, since it isn't UTF-8 text",** though all its files are UTF-8. A file that's missing from the disk gets the same note. That could send someone off to convert good files.
+
+### Found afterward by the gate, and mended
+
+**Five million words could take more than README.md's ten seconds.** The gate measured 10.4 seconds for one file. On the same kind of machine, 500 files took from 7.5 to 13.6 seconds, as its speed varied. The two commits after this review's make those cases about 30% quicker, and change no count. In five runs of test/five_million_words.py, the slowest case then took 7.4 seconds.
