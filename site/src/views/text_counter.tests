@@ -338,3 +338,36 @@ test "a removed file can be chosen again, and Escape still asks after a removal"
   tab.type(css(".counter [type=file]"), "1.txt")
   expect tab.texts(css(".counter li span")) == ["2.txt: counted", "1.txt: counted"]
 }
+
+test "a subtitle's number is skipped, but a year that's said on a line of its own isn't" {
+  (start, line_end) = each(("", "\n"), ("", "\r\n"), ("\u{feff}", "\r\n"))
+  lines: List<Text> = [
+    "1", "00:00:01,000 --> 00:00:03,000", "Já, árið", "1944", "",
+    "2", "00:00:04,000 --> 00:00:06,000", "nei",
+  ]
+
+  tab = counter_with([("a.srt", start + lines.join(line_end))])
+  expect tab.texts(css("#totals, #tally"))
+    == ["1 recording, 18 words skipped, 0 words left out as copies or repeats", "4 words, 4 forms"]
+  tab.click(box)
+  expect tab.texts(css("#tally"))[0].starts_with("22 words")
+}
+
+// The words of `numbered`, eight to a cue.
+fn subtitles(first: Int, last: Int) -> Text {
+  var text = ""
+  for cue in 0..(last - first + 1) / 8 {
+    (time, from) = ("00:00:{cue.zero_pad(2)}", first + 8 * cue)
+    text += "{cue + 1}\n{time},000 --> {time},900\n{numbered(from, from + 7)}\n\n"
+  }
+
+  text
+}
+
+test "subtitles that are numbered afresh don't hide a repeat" {
+  tab = counter_with([("a.srt", subtitles(1, 200)), ("b.srt", subtitles(81, 200))])
+  expect tab.texts(css("#totals, #tally")) == [
+    "1 recording, 360 words skipped, 120 words left out as copies or repeats",
+    "200 words, 200 forms",
+  ]
+}
