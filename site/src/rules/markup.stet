@@ -1,4 +1,4 @@
-// Parts a transcript's speaker names, time stamps and notes from what was said.
+// Parts a transcript's speaker names, time stamps, subtitle numbers and notes from what was said.
 import unicode
 
 // Each word of the text is in just one of these.
@@ -8,12 +8,47 @@ const line_ends = ascii_set("\r\n")
 
 pub fn part(text: Str) -> Parted {
   var parted = Parted {}
-  for line in text.split_in(line_ends) {
+  lines = text.replace("\r\n", "\n").split_in(line_ends)
+  for i, line in lines {
+    if is_number(line) and lines.get(i + 1) is some(below) and begins_with_cue_times(below) {
+      add_apart(edit parted.markup, line)
+      continue
+    }
+
     parted.add_pieces(without_notes(line, edit parted.markup))
     parted.speech.push('\n')
   }
 
   parted
+}
+
+fn is_number(line: Str) -> Bool {
+  var has_digit = false, has_ended = false
+  for c in line.chars {
+    if unicode.is_digit(c) and not has_ended {
+      has_digit = true
+    } else if not is_unseen(c) {
+      return false
+    } else if c.is_space() {
+      has_ended = has_digit
+    }
+  }
+
+  has_digit
+}
+
+// A subtitle's times are written as "00:00:01,000 --> 00:00:03,000", and its settings may follow.
+fn begins_with_cue_times(line: Str) -> Bool {
+  (before, some(after)) = line.cut_text("-->") else return false
+  (start, between) = first_piece(before)
+  is_time_stamp(start)
+    and unicode.trim_where(between, is_unseen).is_empty()
+    and is_time_stamp(first_piece(after).0)
+}
+
+// Also gives what follows the piece.
+fn first_piece(text: Str) -> (Str, Str) {
+  unicode.split_prefix_where(unicode.trim_where(text, is_unseen), c => not c.is_space())
 }
 
 fn without_notes(line: Str, edit markup: Text) -> Text {

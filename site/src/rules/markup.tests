@@ -20,6 +20,32 @@ test speech_in {
   "\u{feff}[0:01] \u{200e} A:\u{200e} já" => "\u{200e} já"
 }
 
+test "a line is a subtitle's number only if it's just digits, and directly above two times" {
+  for (text, speech) in [
+    ("12\n0:01 --> 0:02\n1944", "--> 1944"),
+    ("12\r0:01 --> 0:02 align:start", "--> align:start"),
+    ("\u{200e} 1\u{200e}2\t\r\n \u{200e} 0:01 \u{200e} --> 0:02", "\u{200e} \u{200e} -->"),
+    ("1\n2\n0:01-->0:02", "1"),
+    ("12\n\n0:01 --> 0:02", "12 -->"),
+    ("12\r\n\r\n0:01 --> 0:02", "12 -->"),
+    ("12\n\r0:01 --> 0:02", "12 -->"),
+    ("1 2\n0:01 --> 0:02", "1 2 -->"),
+    ("12.\n0:01 --> 0:02", "12. -->"),
+    ("a12\n0:01 --> 0:02", "a12 -->"),
+    ("12 [a]\n0:01 --> 0:02", "12 -->"),
+    ("12\n0:01 0:02", "12"),
+    ("12\n0:01 -> 0:02", "12 ->"),
+    ("12\n0:01 -->", "12 -->"),
+    ("12\n0:01 --> já 0:02", "12 --> já"),
+    ("12\n01 --> 0:02", "12 01 -->"),
+    ("12\n0:01 1 --> 0:02", "12 1 -->"),
+    ("12\njá 0:01 --> 0:02", "12 já -->"),
+    ("0:01 --> 0:02\n12", "--> 12"),
+  ] {
+    expect speech_in(text) == speech
+  }
+}
+
 // The ticket's three steps, one after another. This gives the pieces that remain.
 fn plainly_skipped(line: Str) -> List<Text> {
   chars = line.char_list()

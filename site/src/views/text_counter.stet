@@ -87,8 +87,8 @@ pub view TextCounter(on.counted: BothWays, on.close) {
         "Skip speaker names, time stamps and notes"
       </label>
       <small class="muted">
-        "That's anything in [square brackets], a time such as 01:02, and a line's first word if it "
-        "ends in a colon. Other markup counts as words."
+        "That's anything in [square brackets], a time such as 01:02, a subtitle's number, and a "
+        "line's first word if it ends in a colon. Other markup counts as words."
       </small>
       if @has_pasted_note or not @added.notes.is_empty() {
         <ul>
