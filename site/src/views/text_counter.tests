@@ -371,3 +371,82 @@ test "subtitles that are numbered afresh don't hide a repeat" {
     "200 words, 200 forms",
   ]
 }
+
+// Each line has one word of its own, after a label. The labels take turns.
+fn labeled(labels: [Str], lines: Int) -> Text {
+  List.filled_by(lines, i => "{labels[i % labels.size]} orð{i + 1}").join("\n")
+}
+
+fn label_warning(named: Str) -> Text {
+  "Half or more of its lines begin with {named}. If those words weren't spoken, remove them or "
+    + "put them in square brackets."
+}
+
+test "labels that aren't skipped are counted, but the note names them, and the totals the text" {
+  (labels, tally, note) = each<(List<Str>, Text, Text)>(
+    (["Speaker 1:"], "60 words, 22 forms", "counted. {label_warning("“speaker”")}"),
+    (
+      ["tal\tAnna\t00:01\t00:02\t"],
+      "60 words, 22 forms",
+      "counted, but 80 words were skipped. {label_warning("“tal”")}",
+    ),
+    (
+      ["Jón Þór:", "Anna María:"],
+      "60 words, 24 forms",
+      "counted. {label_warning("“jón” or “anna”")}",
+    ),
+  )
+
+  tab = counter_with([("a.txt", labeled(labels, 20))])
+  expect tab.texts(css(".counter li span, #tally")) == ["a.txt: {note}", tally]
+  expect tab.texts(css("#totals .warned")) == ["1 text has a warning: a.txt"]
+  tab.click("Use these counts")
+  expect tab.value("Words in all") == "60"
+}
+
+test "a name that's skipped is only warned of while the box is unticked, even in pasted text" {
+  tab = counter_with([])
+  tab.paste("Paste transcripts", labeled(["ANNA:"], 20))
+  for _ in 0..2 {
+    expect tab.texts(css("#tally")) == ["20 words, 20 forms"] and tab.count(css(".warned")) == 0
+    tab.click(box)
+    expect tab.texts(css(".counter li span, #totals .warned"))
+      == ["Pasted text: counted. {label_warning("“anna”")}", "1 text has a warning: Pasted text"]
+    tab.click(box)
+  }
+}
+
+test "a warning takes 20 lines, and two forms that begin at least half of them" {
+  others = List.filled_by(11, i => "w{i}\n")
+  tab = counter_with([
+    ("19.txt", labeled(["Speaker 1:"], 19)),
+    ("five.txt", "tal\n".repeat(5) + "þýðing\n".repeat(5) + others[..10].join("")),
+    ("four.txt", "tal\n".repeat(5) + "þýðing\n".repeat(4) + others.join("")),
+  ])
+
+  expect tab.texts(css(".counter li span")) == [
+    "19.txt: counted",
+    "five.txt: counted. {label_warning("“tal” or “þýðing”")}",
+    "four.txt: counted",
+  ]
+}
+
+test "the totals count the texts with a warning and name the first, as files are removed" {
+  tab = counter_with([
+    ("plain.txt", "já"),
+    ("a.txt", labeled(["Speaker 1:"], 20)),
+    ("b.txt", labeled(["Speaker 2:"], 20)),
+    ("copy.txt", labeled(["Speaker 1:"], 20)),
+  ])
+
+  for (totals, removed) in [
+    ("2 texts have a warning. The first is a.txt", "a.txt"),
+    ("2 texts have a warning. The first is b.txt", "b.txt"),
+    ("1 text has a warning: copy.txt", "copy.txt"),
+  ] {
+    expect tab.texts(css("#totals .warned")) == [totals]
+    tab.click("Remove {removed}")
+  }
+
+  expect not tab.has_text(css(".counter"), "warning")
+}
