@@ -114,6 +114,7 @@ main { display: grid; grid-template: auto 1fr / 21.5rem minmax(0, 1fr); gap: 1re
 .counter ul { max-height: 10rem; margin: 0; padding: 0; overflow: auto; overflow-wrap: anywhere }
 .counter li { display: flex; gap: 0.5rem; align-items: baseline; justify-content: space-between; margin: 0 }
 .counter li button { flex: none }
+.counter .warned { display: block; color: var(--rough); overflow-wrap: anywhere }
 
 /* The totals stay in view, however the dialog or its list of files is scrolled. */
 .counter footer { position: sticky; bottom: 0; display: grid; grid-template-columns: minmax(0, 1fr); gap: 0.35rem; padding-block: 0.5rem 1rem; border-top: 1px solid var(--border); background: var(--popover) }

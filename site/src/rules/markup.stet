@@ -4,7 +4,7 @@ import unicode
 // Each word of the text is in just one of these.
 pub data Parted { speech: Text = "", markup: Text = "" }
 
-const line_ends = ascii_set("\r\n")
+pub const line_ends = ascii_set("\r\n")
 
 pub fn part(text: Str) -> Parted {
   var parted = Parted {}

@@ -2,7 +2,8 @@
 import unicode
 import ./forecast { Forecast }
 import ./known_runs { KnownRuns }
-import ./markup
+import ./labels { LabelFinder }
+import ./markup { line_ends }
 import ./repeats { FormId, History }
 import ./sample { BothWays, Count, Counts, RecordingCount, Recordings, is_possible, rare_limit }
 
@@ -20,6 +21,7 @@ pub type Tally {
   pub readonly recordings: Count = 0,
   wordings: Set<List<FormId>> = Set(),
   history: History = History(),
+  label_finder: LabelFinder = LabelFinder(),
 }
   // Leaving out repeats loses no form: each one that's been met is counted at least once.
   claim @frequencies.size == @ids.size
@@ -35,8 +37,11 @@ pub type Tally {
   }
   claim @spreads.sum() >= @recordings
 
+// A sign that some of what was counted wasn't said. It's only a guess, so it changes no count.
+pub type Warning = labels(forms: List<Text>)
+
 pub type Outcome =
-  | counted(words_lost: Int, skipped: Int)
+  | counted(words_lost: Int, skipped: Int, warnings: List<Warning>)
   | whole_copy(words: Int, skipped: Int)
   | only_markup(skipped: Int)
   | xml
@@ -44,7 +49,7 @@ pub type Outcome =
 
 pub fn Outcome.words_skipped(self) -> Int {
   match self {
-    :counted(_, words) | :whole_copy(_, words) | :only_markup(words) => words
+    :counted(_, words, _) | :whole_copy(_, words) | :only_markup(words) => words
     :xml | :not_utf8 => 0
   }
 }
@@ -52,9 +57,13 @@ pub fn Outcome.words_skipped(self) -> Int {
 // The words that were left out as a copy or as repeats.
 pub fn Outcome.words_left_out(self) -> Int {
   match self {
-    :counted(words, _) | :whole_copy(words, _) => words
+    :counted(words, _, _) | :whole_copy(words, _) => words
     :only_markup(_) | :xml | :not_utf8 => 0
   }
+}
+
+pub fn Outcome.warnings(self) -> List<Warning> {
+  if self is :counted(_, _, warnings) { warnings } else { [] }
 }
 
 const typical_word_bytes = 7
@@ -89,7 +98,8 @@ fn Tally.add(edit self, text: Str, edit known: KnownRuns) -> Outcome {
 
 // A copy or a repeat would turn every form that was seen once into one that was seen twice.
 fn Tally.add_speech(edit self, text: Str, skipped: Int, edit known: KnownRuns) -> Outcome {
-  wording = wording_of(text, edit @ids, edit known)
+  var line_starts = List<FormId>()
+  wording = wording_of(text, edit @ids, edit known, edit line_starts)
   if wording.is_empty() and skipped > 0 { return :only_markup(skipped) }
   if not wording.is_empty() and not @wordings.add(wording) {
     return :whole_copy(wording.size, skipped)
@@ -125,29 +135,43 @@ fn Tally.add_speech(edit self, text: Str, skipped: Int, edit known: KnownRuns) -
     }
   }
 
-  :counted(is_repeated.count(is_lost => is_lost), skipped)
+  var warnings = List<Warning>()
+  labels = @label_finder.find(line_starts).map(id => copy @ids.key_at(id))
+  if not labels.is_empty() { warnings.push(:labels(labels)) }
+  :counted(is_repeated.count(is_lost => is_lost), skipped, warnings)
 }
 
-// A text's forms in order. Each new one is given the next id.
-fn wording_of(text: Str, edit ids: Map<Text, FormId>, edit known: KnownRuns) -> List<FormId> {
+// A text's forms in order. Each new one is given the next id, and each line's first is added to
+// `line_starts`.
+fn wording_of(
+  text: Str,
+  edit ids: Map<Text, FormId>,
+  edit known: KnownRuns,
+  edit line_starts: List<FormId>,
+) -> List<FormId> {
   claim ids.size >= (old ids).size
   claim every id in (old ids).size..ids.size {
     any word in result { word == id }
   }
 
   var wording = List<FormId>()
-  for run in text.words() {
-    if known.get(run) is some(id) {
-      wording.push(id)
-      continue
+  for line in text.split_in(line_ends) {
+    start = wording.size
+    for run in line.words() {
+      if known.get(run) is some(id) {
+        wording.push(id)
+        continue
+      }
+
+      forms = words_in_run(run).map(word => form_of(word))
+      for form in forms {
+        id = ids.get_or_insert(form, FormId(ids.size))
+        wording.push(id)
+        if forms.size == 1 { known.add(run, id) }
+      }
     }
 
-    forms = words_in_run(run).map(word => form_of(word))
-    for form in forms {
-      id = ids.get_or_insert(form, FormId(ids.size))
-      wording.push(id)
-      if forms.size == 1 { known.add(run, id) }
-    }
+    if wording.size > start { line_starts.push(wording[start]) }
   }
 
   wording

@@ -192,7 +192,7 @@ test "every word is counted, but for whole copies and repeats of 50 words or mor
     is_copy = not text.is_empty() and texts[..i].has(text)
     lost = text.size - kept.size
     expect tally.add_text(spelled(text))
-      == if is_copy { Outcome.whole_copy(lost, 0) } else { :counted(lost, 0) }
+      == if is_copy { Outcome.whole_copy(lost, 0) } else { :counted(lost, 0, []) }
   }
 
   for form, times in expected { expect tally.frequencies[tally.ids[form]] == times }
@@ -213,7 +213,7 @@ test "no passage spans two texts, whether it's the earlier one or the repeat" {
   (start, end, both) = (spelled(whole[..49]), spelled(whole[49..]), spelled(whole))
   var tally = Tally()
   for text in each([start, end, both], [both, start, end]) {
-    expect tally.add_text(text) == :counted(0, 0)
+    expect tally.add_text(text) == :counted(0, 0, [])
   }
 }
 
@@ -232,7 +232,7 @@ test "XML leaves no trace in the tally, whatever blank it begins with" (pieces: 
 
 test "a text is only taken for XML if it begins as XML does" {
   var tally = Tally()
-  expect tally.add_text(each("já <?xml", "<xml>", "<? xml", "?xml")) == :counted(0, 0)
+  expect tally.add_text(each("já <?xml", "<xml>", "<? xml", "?xml")) == :counted(0, 0, [])
 }
 
 // There are enough short texts here to make five recordings, and some common forms.
@@ -288,7 +288,7 @@ test "every word of a text is counted, skipped or left out, and none is two of t
 test "markup is skipped after the check for XML, and before the one for a copy" {
   var tally = Tally(skips_markup: true)
   expect tally.add_text("<?xml: já") == :xml
-  expect tally.add_text("[hlær] <?xml já") == :counted(0, 1)
+  expect tally.add_text("[hlær] <?xml já") == :counted(0, 1, [])
   expect tally.add_text("0:01 A: xml já") == :whole_copy(2, 3)
 }
 
@@ -328,4 +328,63 @@ test "subtitles have the counts of the speech in them, however they're cut and n
   }
 
   expect subtitled.both_ways() == plain.both_ways()
+}
+
+test "a line is judged by its first form once markup is skipped, and only if it has one" {
+  line_end = each("\n", "\r\n", "\r")
+  lines = List.filled_by(20, i => "[a] 0:01 B: – „{if i % 2 == 0 { "Tal" } else { "TAL" }}/w{i}")
+  wordless = ["", "…", "[hlær]", "1", "0:01 --> 0:02", ""].join(line_end)
+  var tally = Tally(skips_markup: true)
+  expect tally.add_text(lines[..19].join(line_end + wordless)).warnings() == []
+  expect tally.add_text(lines.join(line_end + wordless)).warnings() == [:labels(["tal"])]
+}
+
+test "a warning of labels changes no count" (pieces: Pieces) {
+  var in_lines = Tally(), in_one_line = Tally()
+  for text in texts_from(pieces) {
+    written = text.map(word => "tal w{word}").join("\n")
+    warned = in_lines.add_text(written)
+    expect in_one_line.add_text(written.replace("\n", " ")).words_left_out()
+      == warned.words_left_out()
+    if warned is :counted(_, _, warnings) {
+      expect warnings.has(:labels(["tal"])) == (text.size >= 20)
+    }
+  }
+
+  expect in_lines.both_ways() == in_one_line.both_ways()
+}
+
+// What may be set down before a line, where "#" is the speaker's name.
+table Label | pattern: Str {
+  colon     | "#:"
+  two_names | "# Þór:"
+  no_space  | "#:já"
+  dash      | "- #:"
+  round     | "(#)"
+  square    | "[#]"
+  timed     | "00:01 --> 00:02 #:"
+  columns   | "#\tdefault\t1.250\t2.500\t"
+}
+
+type Turns = List<Bool> where it.size <= 40
+
+test "however two speakers are labeled, the labels are skipped or a warning names them" (
+  turns: Turns,
+  is_ticked: Bool,
+  has_returns: Bool,
+) {
+  speakers =
+    (List.filled_by(20, i => i < 2) + turns).map(is_anna => if is_anna { "Anna" } else { "Jón" })
+
+  for label in Label.all {
+    lines = List.filled_by(speakers.size, i => "{label.pattern.replace("#", speakers[i])} w{i}")
+    var tally = Tally(skips_markup: is_ticked)
+    warnings = tally.add_text(lines.join(if has_returns { "\r\r" } else { "\n" })).warnings()
+    if tally.counts().words == speakers.size {
+      expect warnings == []
+    } else {
+      first_words = if label is :timed and not is_ticked { "00" } else { "anna jón" }
+      expect warnings is [:labels(named)] and named.sorted().join(" ") == first_words
+    }
+  }
 }

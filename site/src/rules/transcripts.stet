@@ -14,12 +14,16 @@ pub type Transcripts {
   next_id: Int = 0,
 }
 
-// The files and the pasted text together.
+pub const pasted_name = "Pasted text"
+
+// The files and the pasted text together. `warned` names those with a warning, in the order
+// counted.
 pub data Total {
   counts: BothWays,
   recordings: Int,
   words_skipped: Int,
   words_left_out: Int,
+  warned: List<Text>,
   pasted: Outcome,
 }
 
@@ -57,11 +61,14 @@ pub fn Transcripts.bytes(self) -> Int { @texts.sum(text => text?.size else 0) }
 pub fn Transcripts.total_with(self, pasted: Str) -> Total {
   var all = copy @tally
   outcome = all.add_text(pasted)
+  var warned = @notes.filter(note => not note.outcome.warnings().is_empty()).map(note => note.name)
+  if not outcome.warnings().is_empty() { warned.push(pasted_name) }
   Total {
     counts: all.both_ways(),
     recordings: all.recordings,
     words_skipped: outcome.words_skipped() + @notes.sum(note => note.outcome.words_skipped()),
     words_left_out: outcome.words_left_out() + @notes.sum(note => note.outcome.words_left_out()),
+    warned,
     pasted: outcome,
   }
 }

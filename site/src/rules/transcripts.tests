@@ -1,5 +1,6 @@
 // A text is a few lines. Each is a stretch of one long speech, so that texts overlap and repeat.
-data Line { has_name: Bool, has_note: Bool, tens_from: Tens, tens_long: Tens }
+// One that's labeled is cut up, with a label before each word.
+data Line { has_name: Bool, has_note: Bool, is_labeled: Bool, tens_from: Tens, tens_long: Tens }
 type Tens = Int where 0 <= it <= 7
 type Lines = List<Line> where it.size <= 3
 type Texts = List<Lines?> where it.size <= 4
@@ -10,7 +11,9 @@ type Steps = List<Step> where it.size <= 10
 fn written(lines: [Line]) -> Text {
   lines
     .map(line => {
-      words = List.filled_by(10 * line.tens_long, i => "w{10 * line.tens_from + i}").join(" ")
+      words = List
+        .filled_by(10 * line.tens_long, i => "w{10 * line.tens_from + i}")
+        .join(if line.is_labeled { "\nB: (tal) " } else { " " })
       "{if line.has_name { "A: " } else { "" }}{words}{if line.has_note { " [hlær]" } else { "" }}"
     })
     .join("\n")
@@ -46,5 +49,6 @@ test "after any changes, the counts and notes are those of the remaining texts c
     expect kept.notes.map(note => note.outcome) + [total.pasted] == outcomes
     expect total.words_skipped == outcomes.sum(outcome => outcome.words_skipped())
     expect total.words_left_out == outcomes.sum(outcome => outcome.words_left_out())
+    expect total.warned.size == outcomes.count(outcome => not outcome.warnings().is_empty())
   }
 }

@@ -3,8 +3,8 @@ import browser
 import uploads
 import widgets/dialog
 import ../rules/sample { BothWays, min_recordings }
-import ../rules/tally { Outcome }
-import ../rules/transcripts { Transcripts }
+import ../rules/tally { Outcome, Warning }
+import ../rules/transcripts { Transcripts, pasted_name }
 
 // With less text than this, counting is over before anyone could read that it had begun.
 const slow_bytes = 500_000
@@ -15,7 +15,7 @@ pub view TextCounter(on.counted: BothWays, on.close) {
   var added = Transcripts(true)
   live total = @added.total_with(@pasted)
   live counts = @total.counts.by_word
-  live has_pasted_note = @total.pasted != :counted(0, 0)
+  live has_pasted_note = @total.pasted != :counted(0, 0, [])
   live is_counting = add_files.running or remove.running or set_skipping.running
 
   // The tally is copied after each wait, so all the files are read before any is counted.
@@ -92,10 +92,12 @@ pub view TextCounter(on.counted: BothWays, on.close) {
       </small>
       if @has_pasted_note or not @added.notes.is_empty() {
         <ul>
-          if @has_pasted_note { <li><span>"Pasted text: {note(@total.pasted)}"</span></li> }
+          if @has_pasted_note {
+            <li><TextNote name={pasted_name} outcome={@total.pasted}/></li>
+          }
           for file in @added.notes {
             <li>
-              <span>"{file.name}: {note(file.outcome)}"</span>
+              <TextNote name={file.name} outcome={file.outcome}/>
               <button
                 class="small ghost"
                 aria-label="Remove {file.name}"
@@ -112,6 +114,15 @@ pub view TextCounter(on.counted: BothWays, on.close) {
           "{@total.recordings.with_noun("recording")}, "
           "{@total.words_skipped.with_noun("word")} skipped, "
           "{@total.words_left_out.with_noun("word")} left out as copies or repeats"
+          if @total.warned.first() is some(first) {
+            ". "
+            <strong class="warned">
+              match @total.warned.size {
+                1 => "1 text has a warning: {first}"
+                else => "{@total.warned.size.with_commas()} texts have a warning. The first is {first}"
+              }
+            </strong>
+          }
         </p>
         <small id="next-way" class="muted">
           match @total.counts.best_way() {
@@ -141,6 +152,16 @@ pub view TextCounter(on.counted: BothWays, on.close) {
   </dialog.AlertDialog>
 }
 
+view TextNote(name: Str, outcome: Outcome) {
+  <span>
+    "{name}: {note(outcome)}"
+    for i, warning in outcome.warnings() key i {
+      if i == 0 { ". " } else { " " }
+      <strong class="warned">{advice(warning)}</strong>
+    }
+  </span>
+}
+
 // For a large file, this is quicker than `Files.read_text`.
 fn text_in(file: File) -> Text? {
   bytes = try await Files.read_bytes(file)
@@ -149,14 +170,22 @@ fn text_in(file: File) -> Text? {
 
 fn note(outcome: Outcome) -> Text {
   match outcome {
-    :counted(0, 0) => "counted"
-    :counted(0, skipped) => "counted, but {were_skipped(skipped)}"
-    :counted(lost, skipped) =>
+    :counted(0, 0, _) => "counted"
+    :counted(0, skipped, _) => "counted, but {were_skipped(skipped)}"
+    :counted(lost, skipped, _) =>
       "counted, but {lost.with_commas()} words were left out as repeats{also_skipped(skipped)}"
     :whole_copy(words, skipped) => "left out, since the same text is already counted ({words.with_noun("word")}){also_skipped(skipped)}"
     :only_markup(skipped) => "nothing is left to count after {were_skipped(skipped)}"
     :xml => "left out, since it's XML. Export it as plain text."
     :not_utf8 => "left out, since it isn't UTF-8 text"
+  }
+}
+
+fn advice(warning: Warning) -> Text {
+  match warning {
+    :labels(forms) =>
+      "Half or more of its lines begin with {forms.map(form => "“{form}”").join(" or ")}. "
+        + "If those words weren't spoken, remove them or put them in square brackets."
   }
 }
 

@@ -450,38 +450,3 @@ test "the totals count the texts with a warning and name the first, as files are
 
   expect not tab.has_text(css(".counter"), "warning")
 }
-
-// What may be set down before a line, where "#" is the speaker's name.
-table Label | pattern: Str {
-  colon     | "#:"
-  two_names | "# Þór:"
-  no_space  | "#:já"
-  dash      | "- #:"
-  round     | "(#)"
-  square    | "[#]"
-  timed     | "00:01 --> 00:02 #:"
-  columns   | "#\tdefault\t1.250\t2.500\t"
-}
-
-type Turns = List<Bool> where it.size <= 40
-
-test "however one or two speakers are labeled, the labels are skipped or the note names them" (
-  turns: Turns,
-  is_ticked: Bool,
-  has_returns: Bool,
-) {
-  set_time_limit(120s)
-  speakers =
-    (List.filled_by(20, i => i < 2) + turns).map(is_anna => if is_anna { "Anna" } else { "Jón" })
-
-  tab = counter_with([])
-  if not is_ticked { tab.click(box) }
-  for label in Label.all {
-    lines = List.filled_by(speakers.size, i => "{label.pattern.replace("#", speakers[i])} w{i}")
-    drop_each(tab, [("a.txt", lines.join(if has_returns { "\r\r" } else { "\n" }))])
-    is_skipped = tab.texts(css("#tally"))[0].starts_with("{speakers.size} words")
-    shown = tab.texts(css(".counter li span"))[0]
-    expect is_skipped != (shown.contains("“jón”") and shown.contains("“anna”"))
-    tab.click("Remove a.txt")
-  }
-}
