@@ -1,5 +1,7 @@
 import test_tabs { BrowserTab, css, open_tab }
-import ../steps { enter_counts, open_example_by_recording, shown_counts }
+import ../steps {
+  download, enter_counts, enter_recordings, open_example_by_recording, shown_counts,
+}
 
 with test_tabs
 
@@ -137,4 +139,50 @@ test "Undo keeps an amount that was entered afterward, in either tab" {
   for tab in tabs {
     expect tab.value("Once") == "32,987" and tab.value("Money to spend") == "76,000"
   }
+}
+
+fn doubt_naming(example: Str) -> Text {
+  "These ten counts are those of the example “{example}”, but the totals aren't, so every forecast "
+    + "is rough. Type your own counts over them."
+}
+
+test "the example's counts don't pass for mine behind the other way, however they're passed on" {
+  set_time_limit(120s)
+  tab = open_tab("/")
+  enter_recordings(tab, 54, 67_442)
+  enter_counts(tab, 486_000, 75_371, [53_870, 9_747, 3_730, 1_829, 1_170, 808, 593, 445, 336, 300])
+  tab.type("Coverage goal (%)", "90")
+  expect tab.texts(css(".figures dd"))[2] == "82 hours" and tab.count(css(".results .alert")) == 0
+
+  tab.click("By word")
+  tab.type("Money to spend", "76,000")
+  tab.click("Copy link")
+  link = tab.copied() else panic("nothing was copied")
+  colleague = open_tab("/?{link.cut('?').1 else ""}", browser: "colleague")
+  doubt = doubt_naming("Interview archive")
+  expect tab.texts(css(".results .alert")) == [doubt]
+  tab.reload()
+  for shown in [tab, colleague] {
+    expect shown.texts(css(".results .alert, #coverage strong")) == [doubt, "93.21%"]
+    expect shown.texts(css(".goal .badge, .grant .badge"))
+      == ["Seems met, but the counts are in doubt", "Rough estimate"]
+    rows = download(shown)
+    expect shown.value("Once") == "32,987" and rows.has(["Doubt", doubt])
+    for sure in ["Already met", "Firm estimate"] {
+      expect not shown.screen().contains(sure) and not rows.any(row => row.has(sure))
+    }
+  }
+}
+
+test "an example whose totals are changed is doubted, ahead of too few recordings" {
+  tab = open_example_by_recording()
+  tab.type("Distinct forms", "78,000")
+  doubt = doubt_naming("Interviews by recording")
+  expect tab.texts(css(".results .alert, .goal .badge")) == [doubt, "Rough estimate"]
+  expect tab.texts(css(".figures dd"))[2] == "28 hours"
+  tab.type("Recordings", "11")
+  expect tab.texts(css(".results .alert")) == [doubt]
+  tab.type("Recordings", "54")
+  tab.type("Distinct forms", "75,371")
+  expect tab.texts(css(".results .alert, .goal .badge")) == ["Firm estimate"]
 }
