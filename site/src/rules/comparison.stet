@@ -3,6 +3,7 @@ import csv
 import fields
 import ./budget { Rates }
 import ./doubts { advice, doubt_about, warning }
+import ./examples { are_left_from_an_example }
 import ./extension { extension_to, larger_takes_no_less }
 import ./forecast { Forecast, Words }
 import ./numbers
@@ -71,7 +72,8 @@ pub fn compare(forecast: Forecast, chosen: Goal?, rates: Rates?) -> List<Option>
   claim never panics except ["deep recursion"]
 
   // A row can be read apart from the page and its warning, so doubted counts never sound sure.
-  claim if doubt_about(forecast) is not none {
+  // Nor do an example's with other totals.
+  claim if doubt_about(forecast) is not none or are_left_from_an_example(forecast.sample.counts) {
     every row in result {
       row.verdict == "Seems met, but the counts are in doubt"
         or row.verdict == "Rough estimate"

@@ -17,6 +17,18 @@ pub fn Example.counts(self) -> BothWays {
   }
 }
 
+// Whether these are an example's ten counts, in either way, with a total that isn't the example's.
+pub spec fn are_left_from(counts: Counts, example: Example) -> Bool {
+  given = example.counts()
+  (counts.rare == given.by_word.rare
+      or given.by_recording is some(known) and counts.rare == known.rare)
+    and (counts.words != given.by_word.words or counts.forms != given.by_word.forms)
+}
+
+pub spec fn are_left_from_an_example(counts: Counts) -> Bool {
+  any example: Example { are_left_from(counts, example) }
+}
+
 // This and the pilot were drawn at random from one Zipf-Mandelbrot vocabulary of 600,000 forms.
 // They aren't measurements of Icelandic.
 pub const interviews = Counts {

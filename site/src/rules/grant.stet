@@ -1,6 +1,7 @@
 // Works forward from a sum of money to the hours, forms and coverage that it would buy.
 import ./budget { Rates }
 import ./doubts { doubt_about }
+import ./examples { are_left_from_an_example }
 import ./extension { extension_to }
 import ./forecast { Coverage, Forecast, Words, coverage_never_falls, forms_never_fall }
 import ./plan { Goal, Reliability, firm_limit, plan_for, plan_is_smallest }
@@ -31,6 +32,11 @@ pub fn quote_for(forecast: Forecast, amount: Amount, rates: Rates?) -> Quote {
   // The hours never cost more than the money.
   claim if result is :buys(purchase) and rates is some(given) {
     purchase.hours * given.recording + purchase.hours * given.transcription <= amount
+  }
+
+  // Nobody is told to trust what money buys on the strength of someone else's counts.
+  claim if are_left_from_an_example(forecast.sample.counts) and result is :buys(purchase) {
+    purchase.prospect is not :within_reach(_, :firm)
   }
 
   claim never panics except ["deep recursion"]

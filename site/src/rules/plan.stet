@@ -1,5 +1,6 @@
 // Works backward from a coverage goal to the size of collection that meets it.
 import ./doubts { doubt_about }
+import ./examples { are_left_from_an_example }
 import ./forecast { Coverage, Forecast, Words, coverage_never_falls, full_coverage }
 
 // No amount of text can be shown to cover everything, so 100% isn't a goal.
@@ -54,6 +55,11 @@ pub fn plan_for(forecast: Forecast, goal: Goal) -> Plan {
     today.words < words <= 4 * today.words
       and forecast.coverage_at(words - 1) < goal <= forecast.coverage_at(words)
       and (reliability is :firm) == (words <= 2 * today.words and doubt_about(forecast) is none)
+  }
+
+  // Nobody is told to stop, or to trust a budget, on the strength of someone else's counts.
+  claim if are_left_from_an_example(today) {
+    result is not (:already_met(:firm) | :collect(_, :firm))
   }
 
   claim never panics except ["deep recursion"]
