@@ -18,14 +18,15 @@ Entries are saved in the browser. Clear, an example and a counted text each offe
 ## Rules and limits
 
 - **An estimate is firm up to twice today's size, and rough up to four times. There are no figures beyond.** Those are rules of thumb, and not confidence levels. If no goal is in reach, the card says to collect more and count again.
-- **By recording, even a firm estimate assumes that new recordings are like the ones you have.** New regions, speakers or topics will cost more. It takes 5 recordings, and fewer than 12 is a doubt, which is shown ahead of any other.
+- **By recording, even a firm estimate assumes that new recordings are like the ones you have.** New regions, speakers or topics will cost more. It takes 5 recordings, and fewer than 12 is a doubt, which is shown ahead of any other but an example's.
 - **By word, it assumes that words come in no special order.** Real speakers return to their own topics, so expect less coverage and a higher cost. The cards for the goal and the money give the chosen way's warning with every answer but "Too distant". The page hasn't been tried on real Icelandic speech. On simulated text in random order, firm estimates by word asked for between 3% too few words and 23% too many. But the first third of an English manual gave a 3.6% chance of a new word and raised no doubt, and 12.4% of the words in its last third were new.
 - **Money buys whole hours, each at both prices.** The amount is whole, from 0 to a trillion, and is written as the prices are. It affects only its own card, which is hidden with the goal's while there's no estimate. If it doesn't pay for an hour, the card says what one costs. If the pace or a price can't be read, or both prices are 0, it asks for them to be corrected. The reliability is that of the size which all the hours would bring, so a firm goal's cost can be rough if its last hour passes twice today's size.
 - **Money that would take the collection past four times its size is "Too distant".** The card still gives the hours, the money left over and the words, which aren't estimates. It gives no forms or coverage for that size, and says what they'd be at four times. So the cost of a goal whose last hour passes that limit still shows the goal's coverage.
 - **A count of 0 gets no bar,** and any other gets at least a sliver.
 - **A download carries its warnings and its entries.** After the goals and an empty row come the way of counting, its warning, any doubt, its twelve or fourteen counts, the pace and the two prices. A pace or a price that can't be read is left blank.
 - **A first count that's less than 1.5 times the second is doubted,** since Zipf's law makes it at least 2 times. The cause may be a dropped digit or a narrow vocabulary.
-- **A slip that leaves plausible counts isn't noticed.** In the interviews, an extra zero in the words, or 23,987 for 32,987, turns 72 hours into "Already met". The hours under the totals let a researcher see the first. They need only the words and the pace, and change no verdict.
+- **An example's ten counts with other totals are doubted,** ahead of every other doubt, since they stay behind the way of counting that you didn't fill in. That's when the chosen way's ten counts are exactly an example's, from either of its ways, and the words or the forms aren't. The doubt names the example, and nothing is erased. Changing even one of the ten ends it, and counts that are left from a collection of your own aren't noticed.
+- **A slip that leaves plausible counts isn't noticed.** In counts like the interviews', an extra zero in the words, or 23,987 for 32,987, turns 72 hours into "Already met". The hours under the totals let a researcher see the first. They need only the words and the pace, and change no verdict.
 - **Each file, and the pasted text, is one recording if any of its words are counted.** The counter can't tell that a file holds two interviews, or half of one. A repeated passage belongs only to the recording where it first came. "Use these counts" fills in both ways and chooses "By recording". With under five recordings it chooses "By word", and blanks the counts by recording. Removing a file, or changing the box for markup, counts all the texts afresh.
 - **Speaker names, time stamps and notes are skipped by three rules,** unless the box is unticked. That comes after the check for XML, and before copies and repeats are looked for. In each line, it skips:
   1. Everything from a "[" to the next "]", as if it were a space.
@@ -72,7 +73,8 @@ The rules below are **proved** for all counts up to a trillion, in site/src/rule
 - **A goal is too distant exactly when no size up to four times today's meets it,** and it then has no figures. Any other goal gets the smallest size that meets it.
 - **Only the added words are paid for.** The hours are the fewest whole ones that hold them, and the cost is those hours at the two prices.
 - **A higher goal never takes fewer words or hours, costs less or brings fewer new forms.** It's never firm when a lower one is rough.
-- **An estimate is firm exactly when it's within twice today's size, and the counts aren't in doubt.** They're in doubt if there are fewer than 12 recordings, if the first or second rare count is under 50, if the first is less than 1.5 times the second, or if a count is far from what the model expects. Noticing that last kind is only tested.
+- **An estimate is firm exactly when it's within twice today's size, and the counts aren't in doubt.** They're in doubt if they're an example's ten with other totals, if there are fewer than 12 recordings, if the first or second rare count is under 50, if the first is less than 1.5 times the second, or if a count is far from what the model expects. Noticing that last kind is only tested.
+- **An example's ten counts with other totals never give "Already met" or a firm estimate,** for a goal, for money or in a row of the comparison. The doubt is about an example that has those counts.
 - **The comparison has one row for your goal and one for each round goal, in order.** Each row follows the rules above, so none is "Already met" or a "Firm estimate" while the counts are in doubt. The round goals are above today's coverage, but how they're picked is only tested.
 - **"Times its size" is rounded up to a hundredth,** so a size that's over twice today's is never 2.00 times. The hours under the totals are rounded to the nearest tenth.
 

@@ -1,8 +1,10 @@
 // Signs that counts are possible, but shouldn't be leaned on.
+import ./examples { Example, are_left_from, are_left_from_an_example, example_left_in }
 import ./forecast { Forecast }
 import ./sample { Way }
 
 pub type Doubt =
+  | left_from(Example)
   | few_recordings
   | none_seen_once
   | few_once
@@ -11,7 +13,8 @@ pub type Doubt =
   | low_first
   | uneven
 
-pub table advice(way: Way, doubt: Doubt) -> Str {
+pub table advice(way: Way, doubt: Doubt) -> Text {
+  _             | :left_from(it)  => "These ten counts are those of the example “{it.title}”, but the totals aren't, so every forecast is rough. Type your own counts over them."
   _             | :few_recordings => "With fewer than 12 recordings, one unusual speaker could move every figure here a long way. Treat them all as rough."
   :by_word      | :none_seen_once => "No form appears just once, so nothing new is expected. That's rare in real speech: check that your list wasn't cut off at a lowest frequency."
   :by_word      | :few_once       => "There are so few forms seen once that luck could move every figure here a long way. Treat them all as rough."
@@ -42,15 +45,21 @@ pub fn doubt_about(forecast: Forecast) -> Doubt? {
   spec once = forecast.sample.counts.rare[0]
   spec twice = forecast.sample.counts.rare[1]
   spec has_few = forecast.sample.counts.recordings is some(given) and given.count < 12
-  claim (result == :few_recordings) == has_few
-  claim has_few or (result == :none_seen_once) == (once == 0)
-  claim has_few or (result == :few_once) == (0 < once < 50 and twice >= 50)
-  claim has_few or (result == :few_twice) == (once >= 50 and twice < 50)
-  claim has_few or (result == :few_of_both) == (0 < once < 50 and twice < 50)
-  claim has_few or (result == :low_first) == (once >= 50 and twice >= 50 and 2 * once < 3 * twice)
+  spec is_left = are_left_from_an_example(forecast.sample.counts)
+  spec is_outranked = is_left or has_few
+  claim (result is some(:left_from(_))) == is_left
+  claim if result is some(:left_from(example)) { are_left_from(forecast.sample.counts, example) }
+  claim (result == :few_recordings) == (has_few and not is_left)
+  claim is_outranked or (result == :none_seen_once) == (once == 0)
+  claim is_outranked or (result == :few_once) == (0 < once < 50 and twice >= 50)
+  claim is_outranked or (result == :few_twice) == (once >= 50 and twice < 50)
+  claim is_outranked or (result == :few_of_both) == (0 < once < 50 and twice < 50)
+  claim is_outranked
+    or (result == :low_first) == (once >= 50 and twice >= 50 and 2 * once < 3 * twice)
   claim (result is none)
-    == (not has_few and twice >= 50 and 2 * once >= 3 * twice and not is_uneven(forecast))
+    == (not is_outranked and twice >= 50 and 2 * once >= 3 * twice and not is_uneven(forecast))
 
+  if example_left_in(forecast.sample.counts) is some(example) { return :left_from(example) }
   if forecast.sample.counts.recordings is some(recordings)
       and recordings.count < enough_recordings {
     return :few_recordings

@@ -142,6 +142,33 @@ test "fewer than 12 recordings is the first doubt, and with 12 the ten counts ar
   }
 }
 
-test "every doubt by recording speaks of recordings" {
-  for doubt in Doubt.all { expect advice(:by_recording, doubt).contains("recording") }
+test "every doubt about how the counts by recording look speaks of recordings" {
+  doubts: List<Doubt> = [
+    :few_recordings, :none_seen_once, :few_once, :few_twice, :few_of_both, :low_first, :uneven,
+  ]
+  for doubt in doubts { expect advice(:by_recording, doubt).contains("recording") }
+}
+
+test "each example's ten counts are doubted if either total changes, and not once a count does" {
+  example = each(Example.all)
+  both = example.counts()
+  var counts = copy each(both.by_word, both.by_recording else both.by_word)
+  expect doubt_about(Forecast(Sample(counts))) is none
+
+  (more_words, more_forms) = each((1, 0), (0, 1), (-1, -1))
+  counts.words += more_words
+  counts.forms += more_forms
+  expect doubt_about(Forecast(Sample(counts))) == :left_from(example)
+  counts.rare[each(0..10)] -= 1
+  expect doubt_about(Forecast(Sample(counts))) is none
+}
+
+test "an example's ten counts are doubted in the other way of counting too" {
+  counts = Counts {
+    ..pilot,
+    words: 20_000,
+    recordings: Recordings { count: 11, unshared_words: 4_000 },
+  }
+
+  expect doubt_about(Forecast(Sample(counts))) == :left_from(:pilot)
 }

@@ -17,6 +17,25 @@ pub fn Example.counts(self) -> BothWays {
   }
 }
 
+// Each way keeps its own ten counts, so an example's can stay on under someone else's totals.
+pub fn example_left_in(counts: Counts) -> Example? {
+  claim if result is some(example) {
+    are_left_from(counts, example)
+  } else {
+    not are_left_from_an_example(counts)
+  }
+
+  Example.all.first_where(example => {
+    both = example.counts()
+    is_left_in(counts, both.by_word)
+      or (both.by_recording is some(known) and is_left_in(counts, known))
+  })
+}
+
+fn is_left_in(counts: Counts, example: Counts) -> Bool {
+  counts.rare == example.rare and (counts.words, counts.forms) != (example.words, example.forms)
+}
+
 // Whether these are an example's ten counts, in either way, with a total that isn't the example's.
 pub spec fn are_left_from(counts: Counts, example: Example) -> Bool {
   given = example.counts()

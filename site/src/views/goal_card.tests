@@ -96,7 +96,8 @@ test "a firm estimate says what it assumes" {
 
 test "every answer has the warning, except the one that gives no estimate" {
   (field, typed, verdict) = each(
-    ("Words in all", "4,860,000", "Already met"),
+    ("Coverage goal (%)", "93", "Already met"),
+    ("Words in all", "4,860,000", "Seems met, but the counts are in doubt"),
     ("Once", "3,298", "Seems met, but the counts are in doubt"),
     ("Coverage goal (%)", "94", "Firm estimate"),
     ("Coverage goal (%)", "94.72", "Rough estimate"),
