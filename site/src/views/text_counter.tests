@@ -450,3 +450,32 @@ test "the totals count the texts with a warning and name the first, as files are
 
   expect not tab.has_text(css(".counter"), "warning")
 }
+
+test "RTF, Praat and JSON are left out, dropped or pasted, and the note names the format" {
+  (text, format) = each(
+    (`{\rtf1\ansi ma\'f0ur}`, "RTF"),
+    (`File type = "ooTextFile"`, "a Praat file"),
+    (`{ "text": "já" }`, "JSON"),
+    (`[ {"text": "já"} ]`, "JSON"),
+  )
+
+  note = "left out, since it's {format}. Export it as plain text."
+  tab = counter_with([("a", "\u{feff}{text}")])
+  tab.paste("Paste transcripts", "\n {text}")
+  for _ in 0..2 {
+    expect tab.texts(css(".counter li span, #tally"))
+      == ["Pasted text: {note}", "a: {note}", "0 words, 0 forms"]
+    tab.click(box)
+  }
+
+  tab.press("escape")
+  expect tab.is_visible("Keep it")
+}
+
+test "a transcript may still begin with a note in brackets" {
+  tab = counter_with([("a.txt", "\{hlær} já")])
+  expect tab.texts(css("#tally")) == ["2 words, 2 forms"]
+  tab.click("Remove a.txt")
+  drop_each(tab, [("b.txt", "[hlær] já")])
+  expect tab.texts(css("#tally")) == ["1 word, 1 form"]
+}
