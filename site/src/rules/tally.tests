@@ -217,17 +217,42 @@ test "no passage spans two texts, whether it's the earlier one or the repeat" {
   }
 }
 
-test "XML leaves no trace in the tally, whatever blank it begins with" (pieces: Pieces) {
-  blank = each("", "\u{feff}", " \t\r\n", "\u{feff}\n\u{a0}")
-  var tally = Tally(), without_xml = Tally()
+// How other programs save speech, which goes at the "#". There may be white space at a "~".
+table Export      | pattern: Str {
+  elan            | `<?xml version='1.0'?><speech>#</speech>`
+  word_processor  | `{\rtf1\ansi #\par}`
+  json_object     | `{~"text": "#"}`
+  json_list       | `[~{~"start": 0, "text": "#"}]`
+  text_grid       | `File type = "ooTextFile"~text = "#"`
+  short_text_grid | `File type = "ooTextFile short"~"#"`
+}
+
+table Blank | text: Str {
+  nothing   | ""
+  mark      | "\u{feff}"
+  indent    | " \t\r\n"
+  mixed     | "\u{feff}\n\u{a0}"
+}
+
+test "code leaves no trace in the tally, whatever its format and its blanks" (
+  pieces: Pieces,
+  start: Blank,
+  gap: Blank,
+  skips_markup: Bool,
+) {
+  var tally = Tally(skips_markup: skips_markup), without_code = Tally()
   for text in texts_from(pieces) {
-    xml = "{blank}<?xml version='1.0'?><speech>{spelled(text)}</speech>"
-    _ = tally.add_text(xml)
-    _ = tally.add_texts([some(xml), some(spelled(text))])
-    _ = without_xml.add_text(spelled(text))
+    for export in Export.all {
+      code = start.text + export.pattern.replace("~", gap.text).replace("#", spelled(text))
+      expect tally.add_text(code).words_skipped() == 0
+      _ = tally.add_texts([some(code)])
+    }
+
+    _ = tally.add_texts([some(spelled(text))])
+    _ = without_code.add_text(spelled(text))
   }
 
-  expect tally.counts() == without_xml.counts()
+  expect tally.both_ways() == without_code.both_ways()
 }
 
 test "a text is only taken for XML if it begins as XML does" {
