@@ -28,7 +28,7 @@ Entries are saved in the browser. Clear, an example and a counted text each offe
 - **An example's ten counts with other totals are doubted,** ahead of every other doubt, since they stay behind the way of counting that you didn't fill in. That's when the chosen way's ten counts are exactly an example's, from either of its ways, and the words or the forms aren't. The doubt names the example, and nothing is erased. Changing even one of the ten ends it, and counts that are left from a collection of your own aren't noticed.
 - **A slip that leaves plausible counts isn't noticed.** In counts like the interviews', an extra zero in the words, or 23,987 for 32,987, turns 72 hours into "Already met". The hours under the totals let a researcher see the first. They need only the words and the pace, and change no verdict.
 - **Each file, and the pasted text, is one recording if any of its words are counted.** The counter can't tell that a file holds two interviews, or half of one. A repeated passage belongs only to the recording where it first came. "Use these counts" fills in both ways and chooses "By recording". With under five recordings it chooses "By word", and blanks the counts by recording. Removing a file, or changing the box for markup, counts all the texts afresh.
-- **Speaker names, time stamps and notes are skipped by three rules,** unless the box is unticked. That comes after the check for XML, and before copies and repeats are looked for. In each line, it skips:
+- **Speaker names, time stamps and notes are skipped by three rules,** unless the box is unticked. That comes after the check for code, and before copies and repeats are looked for. In each line, it skips:
   1. Everything from a "[" to the next "]", as if it were a space.
   2. Each piece between white space that has no letter, and has a colon between two digits.
   3. The first remaining piece, if it ends in a colon.
@@ -40,7 +40,7 @@ Entries are saved in the browser. Clear, an example and a counted text each offe
 - **A text whose lines begin alike is warned of,** since "Speaker 1:" or ELAN's columns would count as speech. That goes by its lines that still have words once any markup is skipped. If there are 20 or more, and two forms (or one) begin at least half, its note names the two that begin most. It leaves out the second if that begins just one line, and the first begins half by itself. Labels go unnoticed in a shorter text, in the middle of a line, or if no two begin half the lines, as with five speakers who take equal turns. Speech whose lines do begin alike is warned of too.
 - **A warning changes no count, and never blocks "Use these counts".** It's only shown in the counter, so the estimate doesn't repeat it. The totals say how many texts have one, and name the first, taking the pasted text last. A text that's left out, as a copy is, has none.
 - **A passage of 50 or more words that repeats an earlier one, form for form, is left out whole.** The earlier one is in an earlier text, or ends before the repeat begins, and may itself have been left out as a repeat. No passage spans two texts. Files come in the order added, and then the pasted text. A repeat of under 50 words isn't noticed, but a copy of a whole text is left out at any length. If a text loses words in either way, its note says how many.
-- **A text that begins with `<?xml` is left out,** as an ELAN file does, even after a byte order mark or white space. Its note says to export it as plain text. Other tags aren't noticed. A file that isn't UTF-8 is left out for that reason, whatever it holds.
+- **XML, RTF, JSON and Praat files are left out.** Those are texts that begin with `<?xml`, as an ELAN file does, or with `{\rtf`, `{"`, `[{` or `File type = "ooTextFile`, even after a byte order mark or white space. White space may follow the first bracket of `{"` and `[{`. The note names the format, and says to export it as plain text. Other code isn't noticed, such as HTML or JSON that begins with `["`, and a transcript that does begin in one of those ways is left out too. A file that isn't UTF-8 is left out for that reason, whatever it holds.
 - **Points and commas part words,** so "t.d." and "1.500" are two each.
 
 ## The method
@@ -108,7 +108,7 @@ The rest is **only tested**. Each generated collection is tried with unrelated c
 - Fitting the model, the chance of a new word, and the forecast's own figures. They're compared with a separate calculation, with Good and Toulmin's series, and with made-up languages whose true answers are known, one of them with speakers who repeat themselves.
 - That the best case never takes more words than the forecast, or shows more forms.
 - The allowance for an uneven count, at both its edges, and every dropped digit in the rare counts of two examples.
-- Reading typed numbers, goals, prices and the money to spend, splitting text into forms, and noticing XML or a copy of a text. A blank count is never taken for a zero.
+- Reading typed numbers, goals, prices and the money to spend, splitting text into forms, and noticing code or a copy of a text. A blank count is never taken for a zero.
 - The counts of texts that quote each other, and the words that each loses, against a plain search for repeats.
 - Skipping markup, against the three steps taken one by one, that subtitles have the counts of the speech in them, and that every word is counted, skipped or left out.
 - The warning of labels, against a search of every pair of forms, and that it changes no count.

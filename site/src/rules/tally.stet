@@ -1,6 +1,7 @@
 // Counts the words in transcripts, for someone who has the text and not the figures.
 import unicode
 import ./forecast { Forecast }
+import ./formats { Format, format_of }
 import ./known_runs { KnownRuns }
 import ./labels { LabelFinder }
 import ./markup { line_ends }
@@ -44,13 +45,13 @@ pub type Outcome =
   | counted(words_lost: Int, skipped: Int, warnings: List<Warning>)
   | whole_copy(words: Int, skipped: Int)
   | only_markup(skipped: Int)
-  | xml
+  | code(Format)
   | not_utf8
 
 pub fn Outcome.words_skipped(self) -> Int {
   match self {
     :counted(_, words, _) | :whole_copy(_, words) | :only_markup(words) => words
-    :xml | :not_utf8 => 0
+    :code(_) | :not_utf8 => 0
   }
 }
 
@@ -58,7 +59,7 @@ pub fn Outcome.words_skipped(self) -> Int {
 pub fn Outcome.words_left_out(self) -> Int {
   match self {
     :counted(words, _, _) | :whole_copy(words, _) => words
-    :only_markup(_) | :xml | :not_utf8 => 0
+    :only_markup(_) | :code(_) | :not_utf8 => 0
   }
 }
 
@@ -89,7 +90,7 @@ pub fn Tally.add_text(edit self, text: Str) -> Outcome {
 }
 
 fn Tally.add(edit self, text: Str, edit known: KnownRuns) -> Outcome {
-  if unicode.trim(text).starts_with("<?xml") { return :xml }
+  if format_of(text) is some(format) { return :code(format) }
   if not @skips_markup { return @add_speech(text, 0, edit known) }
 
   parted = markup.part(text)

@@ -312,7 +312,7 @@ test "every word of a text is counted, skipped or left out, and none is two of t
 
 test "markup is skipped after the check for XML, and before the one for a copy" {
   var tally = Tally(skips_markup: true)
-  expect tally.add_text("<?xml: já") == :xml
+  expect tally.add_text("<?xml: já") == :code(:xml)
   expect tally.add_text("[hlær] <?xml já") == :counted(0, 1, [])
   expect tally.add_text("0:01 A: xml já") == :whole_copy(2, 3)
 }

@@ -51,7 +51,7 @@ pub view TextCounter(on.counted: BothWays, on.close) {
   action escape() {
     skip if running
 
-    if @counts.words + @total.words_skipped > 0 or @total.pasted is :xml or @is_counting {
+    if @counts.words + @total.words_skipped > 0 or @total.pasted is :code(_) or @is_counting {
       if not await dialog.confirm(
         "Discard this text?",
         accept: "Discard",
@@ -176,7 +176,7 @@ fn note(outcome: Outcome) -> Text {
       "counted, but {lost.with_commas()} words were left out as repeats{also_skipped(skipped)}"
     :whole_copy(words, skipped) => "left out, since the same text is already counted ({words.with_noun("word")}){also_skipped(skipped)}"
     :only_markup(skipped) => "nothing is left to count after {were_skipped(skipped)}"
-    :xml => "left out, since it's XML. Export it as plain text."
+    :code(format) => "left out, since it's {format.description}. Export it as plain text."
     :not_utf8 => "left out, since it isn't UTF-8 text"
   }
 }
