@@ -1,4 +1,5 @@
 import test_tabs { BrowserTab, css, open_tab, wait }
+import ../rules/interviews { draft_of, interview, transcript }
 import ../steps { open_example_by_recording, shown_counts }
 
 with test_tabs
@@ -478,4 +479,52 @@ test "a transcript may still begin with a note in brackets" {
   tab.click("Remove a.txt")
   drop_each(tab, [("b.txt", "[hlær] já")])
   expect tab.texts(css("#tally")) == ["1 word, 1 form"]
+}
+
+fn version_warning(earlier: Str) -> Text {
+  "It looks like another version of {earlier}. Keep just one of the two."
+}
+
+test "among twenty interviews, the later of two versions names the earlier, until one is removed" {
+  set_time_limit(120s)
+  twenty = List.filled_by(20, i => ("{i}.txt", transcript(interview(i, 9_000))))
+  draft: List<(Text, Text)> = [("draft.txt", transcript(draft_of(interview(7, 9_000))))]
+  (files, earlier, later, removed) = each(
+    (twenty + draft, "7.txt", "draft.txt", "7.txt"),
+    (draft + twenty, "draft.txt", "7.txt", "7.txt"),
+  )
+
+  tab = counter_with(files)
+
+  // Few stretches of 50 words are alike, so nearly all of the 189,000 words count.
+  expect tab.texts(css("#tally")) == ["188,881 words, 48,126 forms"]
+  expect tab.texts(css(".warned")) == [version_warning(earlier), "1 text has a warning: {later}"]
+  expect tab.texts(css(".counter li span", text: "version"))[0].starts_with("{later}: counted")
+  expect not tab.is_disabled("Use these counts")
+  tab.click("Remove {removed}")
+  expect tab.count(css(".warned")) == 0 and tab.has_text(css("#totals"), "20 recordings")
+}
+
+test "a pasted draft names its file, even once an earlier one is gone, but a copy has no warning" {
+  set_time_limit(120s)
+  said = interview(0, 2_000)
+  tab = counter_with([
+    ("a.eaf", elan),
+    ("b.txt", "já"),
+    ("final.txt", transcript(said)),
+    ("copy.txt", transcript(said)),
+  ])
+
+  expect tab.count(css(".warned")) == 0
+  tab.paste("Paste transcripts", transcript(draft_of(said)))
+  for (earlier, removed) in [
+    ("final.txt", "b.txt"), ("final.txt", "final.txt"), ("copy.txt", "copy.txt"),
+  ] {
+    expect tab.texts(css(".warned"))
+      == [version_warning(earlier), "1 text has a warning: Pasted text"]
+    tab.click("Remove {removed}")
+  }
+
+  expect tab.count(css(".warned")) == 0
+  expect tab.has_text(css(".counter"), "Each interview belongs in exactly one file")
 }
