@@ -1,5 +1,6 @@
 import ./collections { true_counts }
 import ./forecast { Forecast }
+import ./interviews { draft_of, interview, transcript }
 import ./sample { Sample }
 
 fn forms_in(text: Str) -> List<Text> {
@@ -411,5 +412,30 @@ test "however two speakers are labeled, the labels are skipped or a warning name
       first_words = if label is :timed and not is_ticked { "00" } else { "anna jón" }
       expect warnings is [:labels(named)] and named.sorted().join(" ") == first_words
     }
+  }
+}
+
+type InterviewLength = Int where 2_000 <= it <= 3_000
+type Lengths = List<InterviewLength> where 1 <= it.size <= 3
+type Vocabulary = Int where 5_000 <= it <= 600_000
+type PercentReplaced = Int where 1 <= it <= 10
+
+test "of any interviews and a draft of one, just the later of that pair has a warning" (
+  lengths: Lengths,
+  forms: Vocabulary,
+  percent: PercentReplaced,
+  seed: u32,
+  drafted: u8,
+  place: u8,
+) {
+  set_time_limit(120s)
+  var texts = List.filled_by(lengths.size, i => interview(Int(seed) + i, lengths[i], forms: forms))
+  (source, draft) = (Int(drafted) % texts.size, Int(place) % (texts.size + 1))
+  texts.insert(draft, draft_of(texts[source], percent: percent, seed: seed))
+  later = max(draft, source + 1)
+
+  var tally = Tally()
+  for i, text in texts {
+    expect tally.add_text(transcript(text)).warnings().size == if i == later { 1 } else { 0 }
   }
 }
