@@ -38,6 +38,7 @@ Entries are saved in the browser. Clear, an example and a counted text each offe
   A line ends at a line feed, a carriage return, or the two together. Any Unicode white space parts pieces, and characters that can't be seen are ignored, as they are in words. The skipped words in the totals include those of a text that's then left out as a copy.
 - **It guesses no further.** These still count as words: a name of two words ("Jón Þór:"), a name with no space after its colon ("ANNA:já") or with something before it ("- ANNA:", or the arrow between two time stamps), a stamp with a letter or no colon ("10:30am", "01.02"), a note in other brackets, and one that isn't closed on its line. These are skipped though they were spoken: a time or a score ("14:30", "2:1"), and a line's first word if a colon follows it.
 - **A text whose lines begin alike is warned of,** since "Speaker 1:" or ELAN's columns would count as speech. That goes by its lines that still have words once any markup is skipped. If there are 20 or more, and two forms (or one) begin at least half, its note names the two that begin most. It leaves out the second if that begins just one line, and the first begins half by itself. Labels go unnoticed in a shorter text, in the middle of a line, or if no two begin half the lines, as with five speakers who take equal turns. Speech whose lines do begin alike is warned of too.
+- **A text that looks like a version of an earlier one is warned of,** since a draft would count as a new recording, and make its speaker's own forms look shared. Its note names the earlier text. That's when the two share at least 40% of each one's passages of five words, judged by a sample of about one passage in 16, which has to hold 30 from each. A passage belongs to the first text that had it. A draft with a tenth of its words changed shares about 59%. It may miss a draft of under 1,500 words, and misses half of those of 500. Nor does it notice one with more than about a sixth of its words changed, or one that holds only a small part of the interview. Two files that overlap by that much are warned of too, unless the later is all repeats.
 - **A warning changes no count, and never blocks "Use these counts".** It's only shown in the counter, so the estimate doesn't repeat it. The totals say how many texts have one, and name the first, taking the pasted text last. A text that's left out, as a copy is, has none.
 - **A passage of 50 or more words that repeats an earlier one, form for form, is left out whole.** The earlier one is in an earlier text, or ends before the repeat begins, and may itself have been left out as a repeat. No passage spans two texts. Files come in the order added, and then the pasted text. A repeat of under 50 words isn't noticed, but a copy of a whole text is left out at any length. If a text loses words in either way, its note says how many.
 - **XML, RTF, JSON and Praat files are left out.** Those are texts that begin with `<?xml`, as an ELAN file does, or with `{\rtf`, `{"`, `[{` or `File type = "ooTextFile`, even after a byte order mark or white space. White space may follow the first bracket of `{"` and `[{`. The note names the format, and says to export it as plain text. Other code isn't noticed, such as HTML or JSON that begins with `["`, and a transcript that does begin in one of those ways is left out too. A file that isn't UTF-8 is left out for that reason, whatever it holds.
@@ -111,7 +112,7 @@ The rest is **only tested**. Each generated collection is tried with unrelated c
 - Reading typed numbers, goals, prices and the money to spend, splitting text into forms, and noticing code or a copy of a text. A blank count is never taken for a zero.
 - The counts of texts that quote each other, and the words that each loses, against a plain search for repeats.
 - Skipping markup, against the three steps taken one by one, that subtitles have the counts of the speech in them, and that every word is counted, skipped or left out.
-- The warning of labels, against a search of every pair of forms, and that it changes no count.
+- The warning of labels, against a search of every pair of forms, and the warning of versions, on simulated interviews and their drafts. That neither changes a count.
 - That after adding files, removing them and changing the box in any order, the counts, notes and warnings are those of the remaining texts counted afresh.
 - That five million words count within ten seconds in Chromium, as one file or 500, with no repeats or with nothing else, and with markup. So does counting them again, after a file is removed or the box is changed.
 - All that the page shows. Page tests read back the figures, the labels, every point of the lines and the band for six collections, the markers against the axes, each row of the table against the goal card, and the download, which by word they make again from its own entries. They check that no amount changes another card or the download. They also try saving, Undo from two tabs, Escape in the counter, the keyboard along the whole curve, and damaged links.

@@ -7,6 +7,7 @@ import ./labels { LabelFinder }
 import ./markup { line_ends }
 import ./repeats { FormId, History }
 import ./sample { BothWays, Count, Counts, RecordingCount, Recordings, is_possible, rare_limit }
+import ./versions { VersionFinder }
 
 // How many times a form has been seen.
 pub type Frequency = Count where it >= 1
@@ -23,6 +24,8 @@ pub type Tally {
   wordings: Set<List<FormId>> = Set(),
   history: History = History(),
   label_finder: LabelFinder = LabelFinder(),
+  version_finder: VersionFinder = VersionFinder(),
+  texts_added: Int = 0,
 }
   // Leaving out repeats loses no form: each one that's been met is counted at least once.
   claim @frequencies.size == @ids.size
@@ -38,8 +41,9 @@ pub type Tally {
   }
   claim @spreads.sum() >= @recordings
 
-// A sign that some of what was counted wasn't said. It's only a guess, so it changes no count.
-pub type Warning = labels(forms: List<Text>)
+// A sign that some of what was counted wasn't said, or is counted twice. It's only a guess, so it
+// changes no count. A text's position is among all those added, even the ones that were left out.
+pub type Warning = labels(forms: List<Text>) | version_of(position: Int)
 
 pub type Outcome =
   | counted(words_lost: Int, skipped: Int, warnings: List<Warning>)
@@ -79,6 +83,7 @@ pub fn Tally.add_texts(edit self, texts: [Text?]) -> List<Outcome> {
   var outcomes = List<Outcome>(), known = KnownRuns()
   for text in texts {
     outcomes.push(if text is some(readable) { @add(readable, edit known) } else { :not_utf8 })
+    @texts_added += 1
   }
 
   outcomes
@@ -86,7 +91,9 @@ pub fn Tally.add_texts(edit self, texts: [Text?]) -> List<Outcome> {
 
 pub fn Tally.add_text(edit self, text: Str) -> Outcome {
   var known = KnownRuns()
-  @add(text, edit known)
+  outcome = @add(text, edit known)
+  @texts_added += 1
+  outcome
 }
 
 fn Tally.add(edit self, text: Str, edit known: KnownRuns) -> Outcome {
@@ -139,6 +146,12 @@ fn Tally.add_speech(edit self, text: Str, skipped: Int, edit known: KnownRuns) -
   var warnings = List<Warning>()
   labels = @label_finder.find(line_starts).map(id => copy @ids.key_at(id))
   if not labels.is_empty() { warnings.push(:labels(labels)) }
+
+  // A text that's all repeats adds nothing, so there's no harm in keeping it.
+  if @recordings == recording and @version_finder.add(@texts_added, wording) is some(earlier) {
+    warnings.push(:version_of(earlier))
+  }
+
   :counted(is_repeated.count(is_lost => is_lost), skipped, warnings)
 }
 

@@ -432,10 +432,26 @@ test "of any interviews and a draft of one, just the later of that pair has a wa
   var texts = List.filled_by(lengths.size, i => interview(Int(seed) + i, lengths[i], forms: forms))
   (source, draft) = (Int(drafted) % texts.size, Int(place) % (texts.size + 1))
   texts.insert(draft, draft_of(texts[source], percent: percent, seed: seed))
-  later = max(draft, source + 1)
+  (earlier, later) = (min(draft, source), max(draft, source + 1))
 
   var tally = Tally()
   for i, text in texts {
-    expect tally.add_text(transcript(text)).warnings().size == if i == later { 1 } else { 0 }
+    expected: List<Warning> = if i == later { [:version_of(earlier)] } else { [] }
+    expect tally.add_text(transcript(text)).warnings() == expected
   }
+}
+
+test "a text that's all repeats is no version" {
+  said = interview(0, 2_000)
+  var tally = Tally()
+  _ = tally.add_text(transcript(said))
+  expect tally.add_text(transcript(said[100..])) == :counted(1_900, 0, [])
+}
+
+test "a text can have both warnings, and the texts that were left out have positions too" {
+  said = interview(0, 2_000)
+  labeled = [said, draft_of(said)].map(text => transcript(text).replace("\n", "\n(A) "))
+  var tally = Tally()
+  _ = tally.add_texts([none, some("<?xml"), some(labeled[0])])
+  expect tally.add_text(labeled[1]).warnings() == [:labels(["a"]), :version_of(2)]
 }

@@ -1,3 +1,5 @@
+import ./interviews { draft_of, interview, transcript }
+
 // A text is a few lines. Each is a stretch of one long speech, so that texts overlap and repeat.
 // One that's labeled is cut up, with a label before each word.
 data Line { has_name: Bool, has_note: Bool, is_labeled: Bool, tens_from: Tens, tens_long: Tens }
@@ -50,5 +52,52 @@ test "after any changes, the counts and notes are those of the remaining texts c
     expect total.words_skipped == outcomes.sum(outcome => outcome.words_skipped())
     expect total.words_left_out == outcomes.sum(outcome => outcome.words_left_out())
     expect total.warned.size == outcomes.count(outcome => not outcome.warnings().is_empty())
+  }
+}
+
+// With two speakers and three drafts of each, files are often versions or copies of each other.
+data Version { speaker: Speaker, draft: Draft }
+type Speaker = Int where 0 <= it <= 1
+type Draft = Int where 0 <= it <= 2
+type Change = add(Version) | add_broken | remove(u8) | set_skipping(Bool)
+type Changes = List<Change> where it.size <= 6
+
+fn Version.text(self) -> Text {
+  transcript(draft_of(interview(@speaker, 1_500), percent: 4, seed: @draft))
+}
+
+test "after any changes, each later version names the first that remains" (
+  changes: Changes,
+  pasted: Version,
+) {
+  set_time_limit(120s)
+  var kept = Transcripts(true), files = List<Version?>()
+  for change in changes {
+    match change {
+      :add(version) => {
+        kept.add(["a.txt"], [version.text()])
+        files.push(version)
+      }
+      :add_broken => {
+        kept.add(["a.txt"], [none])
+        files.push(none)
+      }
+      :remove(which) => if not files.is_empty() {
+        index = Int(which) % files.size
+        kept.remove(kept.notes[index].id)
+        _ = files.remove(index)
+      }
+      :set_skipping(is_ticked) => kept.count_afresh(is_ticked)
+    }
+  }
+
+  outcomes = kept.notes.map(note => note.outcome) + [kept.total_with(pasted.text()).pasted]
+  for i, file in files + [some(pasted)] {
+    first = files[..i].find_where(earlier => earlier?.speaker == file?.speaker)
+    if file is not none and not files[..i].has(file) and first is some(position) {
+      expect outcomes[i].warnings() == [:version_of(position)]
+    } else {
+      expect outcomes[i].warnings() == []
+    }
   }
 }

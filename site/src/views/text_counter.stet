@@ -4,7 +4,7 @@ import uploads
 import widgets/dialog
 import ../rules/sample { BothWays, min_recordings }
 import ../rules/tally { Outcome, Warning }
-import ../rules/transcripts { Transcripts, pasted_name }
+import ../rules/transcripts { Note, Transcripts, pasted_name }
 
 // With less text than this, counting is over before anyone could read that it had begun.
 const slow_bytes = 500_000
@@ -73,8 +73,8 @@ pub view TextCounter(on.counted: BothWays, on.close) {
         <textarea autofocus value={edit @pasted}></textarea>
       </label>
       <small class="muted">
-        "Each file is one recording, and so is the pasted text. Case and punctuation are ignored. "
-        "The text isn't saved or sent anywhere."
+        "Each file is one recording, and so is the pasted text. Each interview belongs in exactly "
+        "one file. Case and punctuation are ignored. The text isn't saved or sent anywhere."
       </small>
       <div class="row">
         <uploads.FileButton accept=".txt,text/plain" on.files={add_files(value)}>
@@ -93,11 +93,11 @@ pub view TextCounter(on.counted: BothWays, on.close) {
       if @has_pasted_note or not @added.notes.is_empty() {
         <ul>
           if @has_pasted_note {
-            <li><TextNote name={pasted_name} outcome={@total.pasted}/></li>
+            <li><TextNote name={pasted_name} outcome={@total.pasted} files={@added.notes}/></li>
           }
           for file in @added.notes {
             <li>
-              <TextNote name={file.name} outcome={file.outcome}/>
+              <TextNote name={file.name} outcome={file.outcome} files={@added.notes}/>
               <button
                 class="small ghost"
                 aria-label="Remove {file.name}"
@@ -152,12 +152,12 @@ pub view TextCounter(on.counted: BothWays, on.close) {
   </dialog.AlertDialog>
 }
 
-view TextNote(name: Str, outcome: Outcome) {
+view TextNote(name: Str, outcome: Outcome, files: [Note]) {
   <span>
     "{name}: {note(outcome)}"
     for i, warning in outcome.warnings() key i {
       if i == 0 { ". " } else { " " }
-      <strong class="warned">{advice(warning)}</strong>
+      <strong class="warned">{advice(warning, files)}</strong>
     }
   </span>
 }
@@ -181,11 +181,13 @@ fn note(outcome: Outcome) -> Text {
   }
 }
 
-fn advice(warning: Warning) -> Text {
+fn advice(warning: Warning, files: [Note]) -> Text {
   match warning {
     :labels(forms) =>
       "Half or more of its lines begin with {forms.map(form => "“{form}”").join(" or ")}. "
         + "If those words weren't spoken, remove them or put them in square brackets."
+    :version_of(position) =>
+      "It looks like another version of {files[position].name}. Keep just one of the two."
   }
 }
 

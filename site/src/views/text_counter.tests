@@ -499,9 +499,10 @@ test "among twenty interviews, the later of two versions names the earlier, unti
   // Few stretches of 50 words are alike, so nearly all of the 189,000 words count.
   expect tab.texts(css("#tally")) == ["188,881 words, 48,126 forms"]
   expect tab.texts(css(".warned")) == [version_warning(earlier), "1 text has a warning: {later}"]
-  expect tab.texts(css(".counter li span", text: "version"))[0].starts_with("{later}: counted")
+  expect tab.texts(css(".counter li span:has(.warned)"))[0].starts_with("{later}: counted")
   expect not tab.is_disabled("Use these counts")
   tab.click("Remove {removed}")
+  wait(1s)
   expect tab.count(css(".warned")) == 0 and tab.has_text(css("#totals"), "20 recordings")
 }
 

@@ -1,0 +1,61 @@
+import ./interviews { draft_of, interview }
+
+// For each text, the earlier one that it looks like a version of.
+fn versions_among(texts: [List<Int>]) -> List<Int?> {
+  var finder = VersionFinder(), found = List<Int?>()
+  for position, text in texts {
+    found.push(finder.add(position, text.map(word => FormId(word))))
+  }
+
+  found
+}
+
+// The shortest start of a speech that has this many picked passages.
+fn start_with(passages: Int) -> List<Int> {
+  said = List.filled_by(3_000, i => FormId(i))
+  lengths = List.filled_by(said.size, length => length)
+  lengths[..lengths.partition_point(length => picked_passages(said[..length]).size < passages)]
+}
+
+test "two texts have to share 40% of the longer one's passages, and have 30 each" {
+  for (shorter, longer, is_version) in [
+    (40, 100, true), (39, 100, false), (30, 31, true), (29, 30, false),
+  ] {
+    pair = [start_with(shorter), start_with(longer)]
+    expect versions_among(each(pair[..], pair.reversed()[..]))
+      == [none, if is_version { some(0) } else { none }]
+  }
+}
+
+test "about one passage in 16 is picked" {
+  expect 900 <= picked_passages(interview(0, 16_000).map(word => FormId(word))).size <= 1_100
+}
+
+test "no two of twenty interviews are versions, even with a narrow vocabulary" {
+  forms = each(300, 600_000)
+  twenty = List.filled_by(20, speaker => interview(speaker, 9_000, forms: forms))
+  expect versions_among(twenty).all(found => found is none)
+  for i, later in twenty {
+    for earlier in twenty[..i] { expect versions_among([earlier, later]) == [none, none] }
+  }
+}
+
+test "a formula that two speakers keep repeating doesn't make them versions" {
+  formula = List.filled_by(100, i => i)
+  texts = [1, 2].map(
+    speaker => interview(speaker, 2_000).chunks(50).map(own => own + formula).flat_map(part => part)
+  )
+  expect versions_among(texts) == [none, none]
+}
+
+test "each draft names the first version, and one with a quarter of its words wrong isn't noticed" {
+  said = interview(0, 9_000)
+  every_tenth = List.filled_by(said.size, i => if i % 10 == 0 { 0 } else { said[i] })
+  expect versions_among([
+    interview(1, 9_000),
+    said,
+    draft_of(said),
+    every_tenth,
+    draft_of(said, percent: 25, seed: 1),
+  ]) == [none, none, 1, 1, none]
+}
