@@ -4,7 +4,9 @@
 A page test can't show this, since its clock is simulated. This goes by the time that the page's
 thread spends running, so that other work on the machine doesn't count against it.
 """
-import functools, http.server, json, os, shutil, subprocess, tempfile, threading
+import json
+
+from chromium import open_browser
 
 LIMIT_SECONDS = 10
 
@@ -41,15 +43,9 @@ const stamp = () => `${digits(2, 2)}:${digits(60, 2)}:${digits(60, 2)},${digits(
 const line = () => `${stamp()} Jón: ${speech(7)} [hlær] ${speech(7)}`
 const transcript = length => Array.from({length}, line).join("\\n")
 
-const button = label => [...document.querySelectorAll("button")].find(b => b.textContent == label)
-const pause = () => new Promise(resume => setTimeout(resume, 20))
-
-async function openCounter(texts) {
+function makeFiles(texts) {
   window.dropped = new DataTransfer()
   texts.forEach((text, i) => dropped.items.add(new File([text], `${i}.txt`)))
-  while (!button("Count a text")) await pause()
-  button("Count a text").click()
-  while (!document.querySelector(".counter")) await pause()
 }
 
 async function count() {
@@ -62,71 +58,7 @@ async function press(selector) {
   document.querySelector(selector).click()
   return await tallyWhenDone()
 }
-
-async function tallyWhenDone() {
-  do await pause(); while (button("Use these counts").disabled)
-  return document.querySelector("#tally").textContent
-}
 """
-
-
-class QuietHandler(http.server.SimpleHTTPRequestHandler):
-    def log_message(self, *_):
-        pass
-
-
-class Browser:
-    """Speaks the DevTools protocol, which Chromium reads from file 3 and writes to file 4."""
-
-    def __init__(self, profile):
-        program = os.environ.get("CHROME_PATH") or shutil.which("chromium") or "google-chrome"
-        flags = ["--headless", "--no-sandbox", "--remote-debugging-pipe", f"--user-data-dir={profile}"]
-        self.process = subprocess.Popen(
-            ["sh", "-c", 'exec "$@" 3<&0 4>&1 >/dev/null 2>&1', "sh", program, *flags],
-            stdin=subprocess.PIPE,
-            stdout=subprocess.PIPE,
-        )
-        self.watchdog = threading.Timer(300, self.process.kill)
-        self.watchdog.start()
-        self.session = {}
-
-    def receive(self):
-        message = b""
-        while (byte := self.process.stdout.read(1)) != b"\0":
-            assert byte, "Chromium stopped"
-            message += byte
-        return json.loads(message)
-
-    def call(self, method, **params):
-        request = {"id": 1, "method": method, "params": params, **self.session}
-        self.process.stdin.write(json.dumps(request).encode() + b"\0")
-        self.process.stdin.flush()
-        while "id" not in (reply := self.receive()):
-            pass
-        assert "result" in reply and "exceptionDetails" not in reply["result"], reply
-        return reply["result"]
-
-    def open_tab(self, url):
-        self.session = {}
-        target = self.call("Target.createTarget", url="about:blank")
-        self.session = self.call("Target.attachToTarget", flatten=True, **target)
-        self.call("Page.enable")
-        self.call("Page.navigate", url=url)
-        while self.receive().get("method") != "Page.loadEventFired":
-            pass
-        self.call("Performance.enable", timeDomain="threadTicks")
-
-    def run(self, code):
-        return self.call("Runtime.evaluate", expression=code, awaitPromise=True)["result"].get("value")
-
-    def busy_seconds(self):
-        metrics = self.call("Performance.getMetrics")["metrics"]
-        return next(metric["value"] for metric in metrics if metric["name"] == "ThreadTime")
-
-    def close(self):
-        self.process.stdin.close()
-        self.process.wait()
-        self.watchdog.cancel()
 
 
 def check(browser, name, code, words):
@@ -138,22 +70,15 @@ def check(browser, name, code, words):
 
 
 def main():
-    handler = functools.partial(QuietHandler, directory=os.environ["SITE"])
-    server = http.server.ThreadingHTTPServer(("127.0.0.1", 0), handler)
-    threading.Thread(target=server.serve_forever, daemon=True).start()
-    with tempfile.TemporaryDirectory(ignore_cleanup_errors=True) as profile:
-        browser = Browser(profile)
-        try:
-            for name, (texts, words) in CASES.items():
-                browser.open_tab(f"http://127.0.0.1:{server.server_port}/")
-                browser.run(f"{HELPERS}; openCounter({texts})")
-                check(browser, name, "count()", words)
-                if name == "500 transcripts":
-                    for press, (selector, words_after) in PRESSES.items():
-                        check(browser, press, f"press({json.dumps(selector)})", words_after)
-                browser.call("Page.close")
-        finally:
-            browser.close()
+    with open_browser() as browser:
+        for name, (texts, words) in CASES.items():
+            browser.open_counter()
+            browser.run(f"{HELPERS}; makeFiles({texts})")
+            check(browser, name, "count()", words)
+            if name == "500 transcripts":
+                for press, (selector, words_after) in PRESSES.items():
+                    check(browser, press, f"press({json.dumps(selector)})", words_after)
+            browser.call("Page.close")
 
 
 if __name__ == "__main__":
