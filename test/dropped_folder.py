@@ -1,0 +1,47 @@
+#!/usr/bin/env python3
+"""A dropped folder's note says that it couldn't be read, on the built page in Chromium.
+
+A page test can't show this, since it can only drop files that can be read.
+"""
+import json, pathlib, tempfile
+
+from chromium import open_browser
+
+UNREADABLE = "left out, since it couldn't be read. If it's a folder, drop the files inside it instead."
+
+
+def drop(browser, paths):
+    """Drags these from the disk to the counter, and gives its notes and then its totals."""
+    browser.open_counter()
+    box = browser.run("JSON.stringify(document.querySelector('#counter-title').getBoundingClientRect())")
+    box = json.loads(box)
+    data = {"items": [], "files": [str(path) for path in paths], "dragOperationsMask": 1}
+    for step in ["dragEnter", "dragOver", "drop"]:
+        browser.call("Input.dispatchDragEvent", type=step, x=box["x"] + 10, y=box["y"] + 10, data=data)
+    browser.run("tallyWhenDone()")
+    shown = "[...document.querySelectorAll('.counter li span, #totals, #tally')]"
+    return browser.run(f"{shown}.map(it => it.textContent).join('\\n')").split("\n")
+
+
+def check_folder(browser, top):
+    (top / "viðtöl").mkdir()
+    (top / "viðtöl" / "1.txt").write_text("hestur", encoding="utf-8")
+    (top / "a.txt").write_text("já nei takk", encoding="utf-8")
+    (top / "windows.txt").write_text("já", encoding="cp1252")
+    shown = drop(browser, [top / "viðtöl", top / "a.txt", top / "windows.txt"])
+    assert shown == [
+        f"viðtöl: {UNREADABLE}",
+        "a.txt: counted",
+        "windows.txt: left out, since it isn't UTF-8 text",
+        "1 recording, 0 words skipped, 0 words left out as copies or repeats",
+        "3 words, 3 forms",
+    ], shown
+
+
+def main():
+    with open_browser() as browser, tempfile.TemporaryDirectory() as top:
+        check_folder(browser, pathlib.Path(top))
+
+
+if __name__ == "__main__":
+    main()
