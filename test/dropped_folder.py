@@ -38,9 +38,35 @@ def check_folder(browser, top):
     ], shown
 
 
+def true_note(path):
+    try:
+        path.read_bytes().decode("utf-8")
+    except OSError:
+        return UNREADABLE
+    except UnicodeDecodeError:
+        return "left out, since it isn't UTF-8 text"
+    return "counted"
+
+
+def check_every_kind(browser, top):
+    """Whatever is dropped, its note gives the reason that Python finds."""
+    for folder in ["empty", "named.txt", "outer/inner"]:
+        (top / folder).mkdir(parents=True)
+    (top / "broken link").symlink_to(top / "nothing")
+    (top / "folder link").symlink_to(top / "outer")
+    (top / "empty.txt").touch()
+    for encoding in ["utf-8", "utf-8-sig", "utf-16", "latin-1", "mac-iceland"]:
+        (top / encoding).write_text(f"já {encoding}", encoding=encoding)
+    paths = sorted(top.iterdir()) + [top / "missing.txt"]
+    notes = drop(browser, paths)[:-2]
+    assert notes == [f"{path.name}: {true_note(path)}" for path in paths], notes
+
+
 def main():
-    with open_browser() as browser, tempfile.TemporaryDirectory() as top:
-        check_folder(browser, pathlib.Path(top))
+    with open_browser() as browser:
+        for check in [check_every_kind, check_folder]:
+            with tempfile.TemporaryDirectory() as top:
+                check(browser, pathlib.Path(top))
 
 
 if __name__ == "__main__":
