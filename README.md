@@ -12,7 +12,7 @@ Entries are saved in the browser. Clear, an example and a counted text each offe
     stet run --watch    # serves the page
     stet prove          # proves the claims
     stet test           # runs the tests, some of them in Chromium
-    stet test --scripts # also times five million words on the built page
+    stet test --scripts # also drops folders, and times five million words, on the built page
     stet release        # writes site/dist, to be served at the top of a site
 
 ## Rules and limits
@@ -42,6 +42,7 @@ Entries are saved in the browser. Clear, an example and a counted text each offe
 - **A warning changes no count, and never blocks "Use these counts".** It's only shown in the counter, so the estimate doesn't repeat it. The totals say how many texts have one, and name the first, taking the pasted text last. A text that's left out, as a copy is, has none.
 - **A passage of 50 or more words that repeats an earlier one, form for form, is left out whole.** The earlier one is in an earlier text, or ends before the repeat begins, and may itself have been left out as a repeat. No passage spans two texts. Files come in the order added, and then the pasted text. A repeat of under 50 words isn't noticed, but a copy of a whole text is left out at any length. If a text loses words in either way, its note says how many.
 - **XML, RTF, JSON and Praat files are left out.** Those are texts that begin with `<?xml`, as an ELAN file does, or with `{\rtf`, `{"`, `[{` or `File type = "ooTextFile`, even after a byte order mark or white space. White space may follow the first bracket of `{"` and `[{`. The note names the format, and says to export it as plain text. Other code isn't noticed, such as HTML or JSON that begins with `["`, and a transcript that does begin in one of those ways is left out too. A file that isn't UTF-8 is left out for that reason, whatever it holds.
+- **A folder, or a file that can't be read, is left out.** The page can't tell those apart, so the note says that it couldn't be read, and to drop a folder's files instead. The page never looks inside a folder.
 - **Points and commas part words,** so "t.d." and "1.500" are two each.
 
 ## The method
@@ -114,6 +115,7 @@ The rest is **only tested**. Each generated collection is tried with unrelated c
 - Skipping markup, against the three steps taken one by one, that subtitles have the counts of the speech in them, and that every word is counted, skipped or left out.
 - The warning of labels, against a search of every pair of forms, and the warning of versions, on simulated interviews and their drafts. That neither changes a count.
 - That after adding files, removing them and changing the box in any order, the counts, notes and warnings are those of the remaining texts counted afresh.
+- That folders, missing files and other encodings each get the right note in Chromium.
 - That five million words count within ten seconds in Chromium, as one file or 500, with no repeats or with nothing else, and with markup. So does counting them again, after a file is removed or the box is changed.
 - All that the page shows. Page tests read back the figures, the labels, every point of the lines and the band for six collections, the markers against the axes, each row of the table against the goal card, and the download, which by word they make again from its own entries. They check that no amount changes another card or the download. They also try saving, Undo from two tabs, Escape in the counter, the keyboard along the whole curve, and damaged links.
 

@@ -41,6 +41,13 @@ pub type Tally {
   }
   claim @spreads.sum() >= @recordings
 
+// What came of reading a file. A folder is unreadable.
+pub type Contents = text(Text) | not_utf8 | unreadable
+
+pub fn Contents.bytes(self) -> Int {
+  if self is :text(text) { text.size } else { 0 }
+}
+
 // A sign that some of what was counted wasn't said, or is counted twice. It's only a guess, so it
 // changes no count. A text's position is among all those added, even the ones that were left out.
 pub type Warning = labels(forms: List<Text>) | version_of(position: Int)
@@ -51,11 +58,12 @@ pub type Outcome =
   | only_markup(skipped: Int)
   | code(Format)
   | not_utf8
+  | unreadable
 
 pub fn Outcome.words_skipped(self) -> Int {
   match self {
     :counted(_, words, _) | :whole_copy(_, words) | :only_markup(words) => words
-    :code(_) | :not_utf8 => 0
+    :code(_) | :not_utf8 | :unreadable => 0
   }
 }
 
@@ -63,7 +71,7 @@ pub fn Outcome.words_skipped(self) -> Int {
 pub fn Outcome.words_left_out(self) -> Int {
   match self {
     :counted(words, _, _) | :whole_copy(words, _) => words
-    :only_markup(_) | :code(_) | :not_utf8 => 0
+    :only_markup(_) | :code(_) | :not_utf8 | :unreadable => 0
   }
 }
 
@@ -75,14 +83,18 @@ const typical_word_bytes = 7
 
 pub fn Tally.new(skips_markup: Bool = false) -> Tally { Tally { skips_markup } }
 
-// A text is none if its file isn't UTF-8.
-pub fn Tally.add_texts(edit self, texts: [Text?]) -> List<Outcome> {
+pub fn Tally.add_texts(edit self, texts: [Contents]) -> List<Outcome> {
   // A guess at the words saves rebuilding the history's table as each file comes.
-  @history.make_room(texts.sum(text => text?.size else 0) / typical_word_bytes)
+  @history.make_room(texts.sum(text => text.bytes()) / typical_word_bytes)
 
   var outcomes = List<Outcome>(), known = KnownRuns()
   for text in texts {
-    outcomes.push(if text is some(readable) { @add(readable, edit known) } else { :not_utf8 })
+    outcomes.push(match text {
+      :text(readable) => @add(readable, edit known)
+      :not_utf8 => :not_utf8
+      :unreadable => :unreadable
+    })
+
     @texts_added += 1
   }
 

@@ -203,7 +203,7 @@ test "every word is counted, but for whole copies and repeats of 50 words or mor
 test "whatever is repeated, every form is counted, and the counts are accepted" (pieces: Pieces) {
   texts = texts_from(pieces)
   var tally = Tally()
-  _ = tally.add_texts(texts.map(text => some(spelled(text))))
+  _ = tally.add_texts(texts.map(text => Contents.text(spelled(text))))
   forms = Set.of(texts.flat_map(text => text)).size
   expect tally.counts().forms == forms
   if forms > 0 { expect Sample(tally.counts()) succeeds }
@@ -246,10 +246,10 @@ test "code leaves no trace in the tally, whatever its format and its blanks" (
     for export in Export.all {
       code = start.text + export.pattern.replace("~", gap.text).replace("#", spelled(text))
       expect tally.add_text(code).words_skipped() == 0
-      _ = tally.add_texts([some(code)])
+      _ = tally.add_texts([:text(code)])
     }
 
-    _ = tally.add_texts([some(spelled(text))])
+    _ = tally.add_texts([:text(spelled(text))])
     _ = without_code.add_text(spelled(text))
   }
 
@@ -452,6 +452,6 @@ test "a text can have both warnings, and the texts that were left out have posit
   said = interview(0, 2_000)
   labeled = [said, draft_of(said)].map(text => transcript(text).replace("\n", "\n(A) "))
   var tally = Tally()
-  _ = tally.add_texts([none, some("<?xml"), some(labeled[0])])
-  expect tally.add_text(labeled[1]).warnings() == [:labels(["a"]), :version_of(2)]
+  _ = tally.add_texts([:not_utf8, :unreadable, :text("<?xml"), :text(labeled[0])])
+  expect tally.add_text(labeled[1]).warnings() == [:labels(["a"]), :version_of(3)]
 }

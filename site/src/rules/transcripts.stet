@@ -1,14 +1,14 @@
 // The files in the counter. Their texts are kept, since what one loses as a copy or a repeat may
 // count again once an earlier one is removed.
 import ./sample { BothWays }
-import ./tally { Outcome, Tally }
+import ./tally { Contents, Outcome, Tally }
 
 // What became of a file. Names may repeat, so each file has an id too.
 pub data Note { key id: Int, name: Text, outcome: Outcome }
 
 // `texts` and `notes` have an item for each file, in the order added.
 pub type Transcripts {
-  texts: List<Text?> = [],
+  texts: List<Contents> = [],
   pub readonly notes: List<Note> = [],
   tally: Tally,
   next_id: Int = 0,
@@ -31,8 +31,7 @@ pub fn Transcripts.new(skips_markup: Bool) -> Transcripts {
   Transcripts { tally: Tally(skips_markup: skips_markup) }
 }
 
-// A text is none if its file isn't UTF-8.
-pub fn Transcripts.add(edit self, names: [Text], take texts: List<Text?>) {
+pub fn Transcripts.add(edit self, names: [Text], take texts: List<Contents>) {
   require names.size == texts.size
 
   for i, outcome in @tally.add_texts(texts) {
@@ -56,7 +55,7 @@ pub fn Transcripts.count_afresh(edit self, skips_markup: Bool) {
   for i, outcome in @tally.add_texts(@texts) { @notes[i].outcome = outcome }
 }
 
-pub fn Transcripts.bytes(self) -> Int { @texts.sum(text => text?.size else 0) }
+pub fn Transcripts.bytes(self) -> Int { @texts.sum(text => text.bytes()) }
 
 pub fn Transcripts.total_with(self, pasted: Str) -> Total {
   var all = copy @tally

@@ -25,11 +25,16 @@ test "after any changes, the counts and notes are those of the remaining texts c
   steps: Steps,
   pasted: Lines,
 ) {
-  var kept = Transcripts(true), texts = List<Text?>(), skips_markup = true
+  var kept = Transcripts(true), texts = List<Contents>(), skips_markup = true
   for step in steps {
     match step {
       :add(drop) => {
-        more = drop.map(file => file.map(lines => written(lines)))
+        more = drop.map(file => if file is some(lines) {
+          Contents.text(written(lines))
+        } else {
+          :not_utf8
+        })
+
         kept.add(more.map(_ => Text("same name.txt")), more)
         texts += more
       }
@@ -45,7 +50,7 @@ test "after any changes, the counts and notes are those of the remaining texts c
     }
 
     var fresh = Tally(skips_markup: skips_markup)
-    outcomes = fresh.add_texts(texts + [some(written(pasted))])
+    outcomes = fresh.add_texts(texts + [Contents.text(written(pasted))])
     total = kept.total_with(written(pasted))
     expect total.counts == fresh.both_ways() and total.recordings == fresh.recordings
     expect kept.notes.map(note => note.outcome) + [total.pasted] == outcomes
@@ -59,7 +64,7 @@ test "after any changes, the counts and notes are those of the remaining texts c
 data Version { speaker: Speaker, draft: Draft }
 type Speaker = Int where 0 <= it <= 1
 type Draft = Int where 0 <= it <= 2
-type Change = add(Version) | add_broken | remove(u8) | set_skipping(Bool)
+type Change = add(Version) | add_folder | remove(u8) | set_skipping(Bool)
 type Changes = List<Change> where it.size <= 6
 
 fn Version.text(self) -> Text {
@@ -75,11 +80,11 @@ test "after any changes, each later version names the first that remains" (
   for change in changes {
     match change {
       :add(version) => {
-        kept.add(["a.txt"], [version.text()])
+        kept.add(["a.txt"], [:text(version.text())])
         files.push(version)
       }
-      :add_broken => {
-        kept.add(["a.txt"], [none])
+      :add_folder => {
+        kept.add(["a.txt"], [:unreadable])
         files.push(none)
       }
       :remove(which) => if not files.is_empty() {

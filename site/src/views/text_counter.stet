@@ -3,7 +3,7 @@ import browser
 import uploads
 import widgets/dialog
 import ../rules/sample { BothWays, min_recordings }
-import ../rules/tally { Outcome, Warning }
+import ../rules/tally { Contents, Outcome, Warning }
 import ../rules/transcripts { Note, Transcripts, pasted_name }
 
 // With less text than this, counting is over before anyone could read that it had begun.
@@ -22,8 +22,8 @@ pub view TextCounter(on.counted: BothWays, on.close) {
   action add_files(files: List<File>) {
     queue if running
 
-    var texts = List<Text?>()
-    for file in files { texts.push(await text_in(file)) }
+    var texts = List<Contents>()
+    for file in files { texts.push(await contents_of(file)) }
     @added.add(files.map(file => Files.name(file)), texts)
   }
 
@@ -162,10 +162,10 @@ view TextNote(name: Str, outcome: Outcome, files: [Note]) {
   </span>
 }
 
-// For a large file, this is quicker than `Files.read_text`.
-fn text_in(file: File) -> Text? {
-  bytes = try await Files.read_bytes(file)
-  try bytes.utf8()
+// `Files.read_text` is slower for a large file, and doesn't say why it failed.
+fn contents_of(file: File) -> Contents {
+  bytes = await Files.read_bytes(file) else return :unreadable
+  :text(bytes.utf8() else return :not_utf8)
 }
 
 fn note(outcome: Outcome) -> Text {
@@ -178,6 +178,8 @@ fn note(outcome: Outcome) -> Text {
     :only_markup(skipped) => "nothing is left to count after {were_skipped(skipped)}"
     :code(format) => "left out, since it's {format.description}. Export it as plain text."
     :not_utf8 => "left out, since it isn't UTF-8 text"
+    :unreadable =>
+      "left out, since it couldn't be read. If it's a folder, drop the files inside it instead."
   }
 }
 
