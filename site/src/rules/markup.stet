@@ -4,23 +4,38 @@ import unicode
 // Each word of the text is in just one of these.
 pub data Parted { speech: Text = "", markup: Text = "" }
 
-pub const line_ends = ascii_set("\r\n")
+// In a browser, splitting at one character is far quicker than splitting at either of two.
+pub fn with_line_feeds(text: Str) -> Text { text.replace("\r\n", "\n").replace("\r", "\n") }
 
+// Lines that can't hold markup are copied together, since a text may have one for each word.
 pub fn part(text: Str) -> Parted {
-  var parted = Parted {}
-  lines = text.replace("\r\n", "\n").split_in(line_ends)
-  for i, line in lines {
-    if is_number(line) and lines.get(i + 1) is some(below) and begins_with_cue_times(below) {
-      add_apart(edit parted.markup, line)
-      continue
+  lines = with_line_feeds(text)
+  if not may_hold_markup(lines) { return Parted { speech: lines } }
+
+  var parted = Parted {}, parted_to = 0, start = 0
+  for line in lines.split('\n') {
+    end = start + line.size
+    is_cue =
+      is_number(line) and end < lines.size and begins_with_cue_times(lines[end + 1..].cut('\n').0)
+    if is_cue or may_hold_markup(line) {
+      parted.speech.add(lines[parted_to..start])
+      if is_cue {
+        add_apart(edit parted.markup, line)
+      } else {
+        parted.add_pieces(without_notes(line, edit parted.markup))
+      }
+
+      parted_to = end
     }
 
-    parted.add_pieces(without_notes(line, edit parted.markup))
-    parted.speech.push('\n')
+    start = end + 1
   }
 
+  parted.speech.add(lines[parted_to..])
   parted
 }
+
+fn may_hold_markup(text: Str) -> Bool { text.has(':') or text.has('[') }
 
 fn is_number(line: Str) -> Bool {
   var has_digit = false, has_ended = false

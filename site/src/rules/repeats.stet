@@ -73,13 +73,14 @@ fn power_of_base(exponent: Int) -> u32 {
 // Enters each passage of `words[from..]` in the table, and marks the words of those that repeat. A
 // longer repeat is made of overlapping ones of 50 words, so it's marked whole.
 fn find_repeats(words: [i32], from: Size, edit slots: [i32]) -> List<Bool> {
-  var is_repeated = List.filled(words.size - from, false), hash: u32 = 0
+  var is_repeated = List.filled(words.size - from, false), hash: u32 = 0, marked_to = from
   for last in from..words.size {
     hash = hash *% hash_base +% u32.wrap(words[last])
     start = last + 1 - shortest_repeat
     if start < from { continue }
     if first_start(words, start, hash, edit slots) + shortest_repeat <= start {
-      for at in start..=last { is_repeated[at - from] = true }
+      for at in max(start, marked_to)..=last { is_repeated[at - from] = true }
+      marked_to = last + 1
     }
 
     hash = hash -% first_word_weight *% u32.wrap(words[start])
@@ -93,13 +94,22 @@ fn first_start(words: [i32], start: Size, hash: u32, edit slots: [i32]) -> Int {
   var slot = Int(hash *% hash_base) % slots.size
   while slots[slot] != empty_slot {
     earlier = Int(slots[slot])
-    if words[earlier..earlier + shortest_repeat] == words[start..start + shortest_repeat] {
-      return earlier
-    }
-
+    if is_same_passage(words, earlier, start) { return earlier }
     slot = (slot + 1) % slots.size
   }
 
   slots[slot] = i32(start)
   start
+}
+
+// In a browser, this is several times quicker than comparing two slices.
+fn is_same_passage(words: [i32], one: Int, other: Int) -> Bool {
+  require 0 <= one <= words.size - shortest_repeat and 0 <= other <= words.size - shortest_repeat
+  claim result == (words[one..one + 50] == words[other..other + 50])
+
+  for i in 0..shortest_repeat {
+    if words[one + i] != words[other + i] { return false }
+  }
+
+  true
 }

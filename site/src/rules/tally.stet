@@ -4,7 +4,7 @@ import ./forecast { Forecast }
 import ./formats { Format, format_of }
 import ./known_runs { KnownRuns }
 import ./labels { LabelFinder }
-import ./markup { line_ends }
+import ./markup { with_line_feeds }
 import ./repeats { FormId, History }
 import ./sample { BothWays, Count, Counts, RecordingCount, Recordings, is_possible, rare_limit }
 import ./versions { VersionFinder }
@@ -110,7 +110,7 @@ pub fn Tally.add_text(edit self, text: Str) -> Outcome {
 
 fn Tally.add(edit self, text: Str, edit known: KnownRuns) -> Outcome {
   if format_of(text) is some(format) { return :code(format) }
-  if not @skips_markup { return @add_speech(text, 0, edit known) }
+  if not @skips_markup { return @add_speech(with_line_feeds(text), 0, edit known) }
 
   parted = markup.part(text)
   @add_speech(parted.speech, count_words(parted.markup), edit known)
@@ -168,7 +168,7 @@ fn Tally.add_speech(edit self, text: Str, skipped: Int, edit known: KnownRuns) -
 }
 
 // A text's forms in order. Each new one is given the next id, and each line's first is added to
-// `line_starts`.
+// `line_starts`. Lines have to end in line feeds.
 fn wording_of(
   text: Str,
   edit ids: Map<Text, FormId>,
@@ -181,7 +181,7 @@ fn wording_of(
   }
 
   var wording = List<FormId>()
-  for line in text.split_in(line_ends) {
+  for line in text.split('\n') {
     start = wording.size
     for run in line.words() {
       if known.get(run) is some(id) {
