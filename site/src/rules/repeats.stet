@@ -91,7 +91,8 @@ fn find_repeats(words: [i32], from: Size, edit slots: [i32]) -> List<Bool> {
 
 // Where the passage at `start` first began. If that's here, it's entered in the table.
 fn first_start(words: [i32], start: Size, hash: u32, edit slots: [i32]) -> Int {
-  var slot = Int(hash *% hash_base) % slots.size
+  // A browser divides 30 bits as an integer, but 32 as a float.
+  var slot = Int((hash *% hash_base) >> 2) % slots.size
   while slots[slot] != empty_slot {
     earlier = Int(slots[slot])
     if is_same_passage(words, earlier, start) { return earlier }
