@@ -116,7 +116,7 @@ The rest is **only tested**. Each generated collection is tried with unrelated c
 - The warning of labels, against a search of every pair of forms, and the warning of versions, on simulated interviews and their drafts. That neither changes a count.
 - That after adding files, removing them and changing the box in any order, the counts, notes and warnings are those of the remaining texts counted afresh.
 - That folders, missing files and other encodings each get the right note in Chromium.
-- That five million words count within ten seconds in Chromium, as one file or 500, with no repeats or with nothing else, and with markup. So does counting them again, after a file is removed or the box is changed.
+- That five million words count within ten seconds in Chromium, as one file or 500, with markup and as subtitles, and that 500 different interviews get no warning. So does counting them again, after a file is removed or the box is changed. slow/five_million_odd_words.py, which is run by hand, does the same for repeats, labels, drafts and a line for each word. The slowest take 6 to 10 seconds, as the machine's speed varies. Thousands of small files take longer.
 - All that the page shows. Page tests read back the figures, the labels, every point of the lines and the band for six collections, the markers against the axes, each row of the table against the goal card, and the download, which by word they make again from its own entries. They check that no amount changes another card or the download. They also try saving, Undo from two tabs, Escape in the counter, the keyboard along the whole curve, and damaged links.
 
 ## Stet's parts

@@ -3,6 +3,7 @@
 
 A page test can't show this, since its clock is simulated. This goes by the time that the page's
 thread spends running, so that other work on the machine doesn't count against it.
+The odder texts are in slow/five_million_odd_words.py, which keeps this under a minute.
 """
 import json
 
@@ -14,19 +15,15 @@ LIMIT_SECONDS = 10
 CASES = {
     "one file": ("[speech(5e6)]", "5,000,000"),
     "500 files": ("Array.from({length: 500}, () => speech(1e4))", "5,000,000"),
-    "one passage twice": ("[(speech(2.5e6) + ' ').repeat(2)]", "2,500,000"),
-    "one word over and over": ("['já '.repeat(5e6)]", "50"),
-    "repeats of 49 words": ("[Array.from({length: 1e5}, (_, i) => 'já '.repeat(49) + i).join(' ')]", "5,000,000"),
-    "brackets that never close": ("['[já '.repeat(5e6)]", "50"),
-    "a colon after every word": ("['já: '.repeat(5e6)]", "50"),
-    "nothing but time stamps": ("[Array.from({length: 125e4}, stamp).join('\\n') + ' já']", "1"),
+    "500 files of subtitles": ("Array.from({length: 500}, () => subtitles(590))", "2,360,000"),
     "500 transcripts": ("Array.from({length: 500}, () => transcript(500))", "3,500,000"),
 }
 
-# These are pressed in turn after the last case, and each counts all the files again.
+# These are pressed in turn after the last case, and each counts all the files again. With
+# the box unticked, every line begins with an hour, so every file has a warning.
 PRESSES = {
-    "unticking the box": (".counter [type=checkbox]", "5,000,000"),
-    "removing a file": ("[aria-label='Remove 0.txt']", "4,990,000"),
+    "unticking the box": (".counter [type=checkbox]", "5,000,000", "500 texts have a warning. The first is 0.txt"),
+    "removing a file": ("[aria-label='Remove 0.txt']", "4,990,000", "499 texts have a warning. The first is 1.txt"),
 }
 
 HELPERS = """
@@ -42,6 +39,10 @@ const digits = (limit, width) => String(Math.floor(limit * random())).padStart(w
 const stamp = () => `${digits(2, 2)}:${digits(60, 2)}:${digits(60, 2)},${digits(1000, 3)}`
 const line = () => `${stamp()} Jón: ${speech(7)} [hlær] ${speech(7)}`
 const transcript = length => Array.from({length}, line).join("\\n")
+
+// A cue has eight words that are spoken and nine of markup.
+const cue = (_, i) => `${i + 1}\\r\\n${stamp()} --> ${stamp()}\\r\\n${speech(8)}\\r\\n`
+const subtitles = length => Array.from({length}, cue).join("\\r\\n")
 
 function makeFiles(texts) {
   window.dropped = new DataTransfer()
@@ -61,23 +62,29 @@ async function press(selector) {
 """
 
 
-def check(browser, name, code, words):
+def check(browser, name, code, words, warning=""):
     start = browser.busy_seconds()
     tally = browser.run(code)
     seconds = browser.busy_seconds() - start
     print(f"{name}: {tally} in {seconds:.1f} s", flush=True)
     assert tally.startswith(f"{words} word") and seconds <= LIMIT_SECONDS
+    warned = browser.run("document.querySelector('#totals .warned')?.textContent ?? ''")
+    assert warned == warning, warned
+
+
+def check_files(browser, name, texts, words, warning=""):
+    browser.open_counter()
+    browser.run(f"{HELPERS}; makeFiles({texts})")
+    check(browser, name, "count()", words, warning)
 
 
 def main():
     with open_browser() as browser:
-        for name, (texts, words) in CASES.items():
-            browser.open_counter()
-            browser.run(f"{HELPERS}; makeFiles({texts})")
-            check(browser, name, "count()", words)
+        for name, case in CASES.items():
+            check_files(browser, name, *case)
             if name == "500 transcripts":
-                for press, (selector, words_after) in PRESSES.items():
-                    check(browser, press, f"press({json.dumps(selector)})", words_after)
+                for press, (selector, *expected) in PRESSES.items():
+                    check(browser, press, f"press({json.dumps(selector)})", *expected)
             browser.call("Page.close")
 
 
