@@ -7,7 +7,7 @@ A web page that estimates how many new word forms more transcribed speech would 
 3. Set a coverage goal and the prices of a recorded hour, to get the words, hours and cost. Download the comparison of goals, or copy a link for a colleague.
 4. If the money is settled first, enter it under **What would it buy?** to get the hours, words, new forms and coverage that it pays for.
 
-Entries are saved in the browser. Clear, an example and a counted text each offer Undo for ten seconds, and after that or a reload the old counts are gone. Undo keeps a way of counting, a goal or a price that was set afterward, and asks before it erases later counts. Each way keeps its own counts, but for the two totals. Clear blanks both, and leaves the choice. The money to spend is saved and linked too, and Clear, the examples, the counter and Undo leave it alone. A link that lacks an entry is refused, unless it then looks like an older one. Links and entries from before there was money to spend open with it blank, and those from before there was a choice open by word. The first prices are placeholders, and the two interview examples and the pilot are simulated, and aren't measurements of Icelandic. The Shakespeare counts weren't checked against the paper, and the page says so.
+Entries are saved in the browser. Clear, an example and a counted text each offer Undo for ten seconds, and after that or a reload the old counts are gone. Undo keeps a way of counting, a goal or a price that was set afterward, and asks before it erases later counts. A later example's goal and way count as set afterward, so undoing the earlier of two examples keeps them, which can turn your goal into one that's "Already met". Undo the later one first. Each way keeps its own counts, but for the two totals. Clear blanks both, and leaves the choice. The money to spend is saved and linked too, and Clear, the examples, the counter and Undo leave it alone. A link that lacks an entry is refused, unless it then looks like an older one. Links and entries from before there was money to spend open with it blank, and those from before there was a choice open by word. The first prices are placeholders, and the two interview examples and the pilot are simulated, and aren't measurements of Icelandic. The Shakespeare counts weren't checked against the paper, and the page says so.
 
     stet run --watch    # serves the page
     stet prove          # proves the claims
@@ -19,15 +19,16 @@ Entries are saved in the browser. Clear, an example and a counted text each offe
 
 - **An estimate is firm up to twice today's size, and rough up to four times. There are no figures beyond.** Those are rules of thumb, and not confidence levels. If no goal is in reach, the card says to collect more and count again.
 - **By recording, even a firm estimate assumes that new recordings are like the ones you have.** New regions, speakers or topics will cost more. It takes 5 recordings, and fewer than 12 is a doubt, which is shown ahead of any other but an example's.
-- **By word, it assumes that words come in no special order.** Real speakers return to their own topics, so expect less coverage and a higher cost. The cards for the goal and the money give the chosen way's warning with every answer but "Too distant". The page hasn't been tried on real Icelandic speech. On simulated text in random order, firm estimates by word asked for between 3% too few words and 23% too many. But the first third of an English manual gave a 3.6% chance of a new word and raised no doubt, and 12.4% of the words in its last third were new.
+- **By word, it assumes that words come in no special order.** Real speakers return to their own topics, so expect less coverage and a higher cost. The cards for the goal and the money give the chosen way's warning with every answer but "Too distant". The page hasn't been tried on real Icelandic speech. On simulated text in random order, firm estimates by word asked for between 3% too few words and 35% too many. The worst were in languages whose forms were running out. But the first third of an English manual gave a 3.6% chance of a new word and raised no doubt, and 12.4% of the words in its last third were new.
+- **The two ways aren't compared.** A goal can be "Already met" by word while the counts by recording, which the page also holds, put it many hours away. Only the warning about order hints at that.
 - **Money buys whole hours, each at both prices.** The amount is whole, from 0 to a trillion, and is written as the prices are. It affects only its own card, which is hidden with the goal's while there's no estimate. If it doesn't pay for an hour, the card says what one costs. If the pace or a price can't be read, or both prices are 0, it asks for them to be corrected. The reliability is that of the size which all the hours would bring, so a firm goal's cost can be rough if its last hour passes twice today's size.
-- **Money that would take the collection past four times its size is "Too distant".** The card still gives the hours, the money left over and the words, which aren't estimates. It gives no forms or coverage for that size, and says what they'd be at four times. So the cost of a goal whose last hour passes that limit still shows the goal's coverage.
+- **Money that would take the collection past four times its size is "Too distant".** The card still gives the hours, the money left over and the words, which aren't estimates. It gives no forms or coverage for that size, and says what they'd be at four times, without the chosen way's warning. So the cost of a goal whose last hour passes that limit still shows the goal's coverage.
 - **A count of 0 gets no bar,** and any other gets at least a sliver.
 - **A download carries its warnings and its entries.** After the goals and an empty row come the way of counting, its warning, any doubt, its twelve or fourteen counts, the pace and the two prices. A pace or a price that can't be read is left blank.
 - **A first count that's less than 1.5 times the second is doubted,** since Zipf's law makes it at least 2 times. The cause may be a dropped digit or a narrow vocabulary.
 - **An example's ten counts with other totals are doubted,** ahead of every other doubt, since they stay behind the way of counting that you didn't fill in. That's when the chosen way's ten counts are exactly an example's, from either of its ways, and the words or the forms aren't. The doubt names the example, and nothing is erased. Changing even one of the ten ends it, and counts that are left from a collection of your own aren't noticed.
 - **A slip that leaves plausible counts isn't noticed.** In counts like the interviews', an extra zero in the words, or 23,987 for 32,987, turns 72 hours into "Already met". The hours under the totals let a researcher see the first. They need only the words and the pace, and change no verdict.
-- **Each file, and the pasted text, is one recording if any of its words are counted.** The counter can't tell that a file holds two interviews, or half of one. A repeated passage belongs only to the recording where it first came. "Use these counts" fills in both ways and chooses "By recording". With under five recordings it chooses "By word", and blanks the counts by recording. Removing a file, or changing the box for markup, counts all the texts afresh.
+- **Each file, and the pasted text, is one recording if any of its words are counted.** The counter can't tell that a file holds two interviews, or half of one. An interview in several files makes coverage look higher, with no warning, so the counter's help says that each belongs in exactly one. A repeated passage belongs only to the recording where it first came. So a file that holds the whole collection is left out if it comes last, but if it comes first it's the only recording, and the estimate is by word. "Use these counts" fills in both ways and chooses "By recording". With under five recordings it chooses "By word", and blanks the counts by recording. Removing a file, or changing the box for markup, counts all the texts afresh.
 - **Speaker names, time stamps and notes are skipped by three rules,** unless the box is unticked. That comes after the check for code, and before copies and repeats are looked for. In each line, it skips:
   1. Everything from a "[" to the next "]", as if it were a space.
   2. Each piece between white space that has no letter, and has a colon between two digits.
@@ -38,7 +39,7 @@ Entries are saved in the browser. Clear, an example and a counted text each offe
   A line ends at a line feed, a carriage return, or the two together. Any Unicode white space parts pieces, and characters that can't be seen are ignored, as they are in words. The skipped words in the totals include those of a text that's then left out as a copy.
 - **It guesses no further.** These still count as words: a name of two words ("Jón Þór:"), a name with no space after its colon ("ANNA:já") or with something before it ("- ANNA:", or the arrow between two time stamps), a stamp with a letter or no colon ("10:30am", "01.02"), a note in other brackets, and one that isn't closed on its line. These are skipped though they were spoken: a time or a score ("14:30", "2:1"), and a line's first word if a colon follows it.
 - **A text whose lines begin alike is warned of,** since "Speaker 1:" or ELAN's columns would count as speech. That goes by its lines that still have words once any markup is skipped. If there are 20 or more, and two forms (or one) begin at least half, its note names the two that begin most. It leaves out the second if that begins just one line, and the first begins half by itself. Labels go unnoticed in a shorter text, in the middle of a line, or if no two begin half the lines, as with five speakers who take equal turns. Speech whose lines do begin alike is warned of too.
-- **A text that looks like a version of an earlier one is warned of,** since a draft would count as a new recording, and make its speaker's own forms look shared. Its note names the earlier text. That's when the two share at least 40% of each one's passages of five words, judged by a sample of about one passage in 16, which has to hold 30 from each. A passage belongs to the first text that had it. A draft with a tenth of its words changed shares about 59%. It may miss a draft of under 1,500 words, and misses half of those of 500. Nor does it notice one with more than about a sixth of its words changed, or one that holds only a small part of the interview. Two files that overlap by that much are warned of too, unless the later is all repeats.
+- **A text that looks like a version of an earlier one is warned of,** since a draft would count as a new recording, and make its speaker's own forms look shared. Its note names the earlier text. That's when the two share at least 40% of each one's passages of five words, judged by a sample of about one passage in 16, which has to hold 30 from each. A passage belongs to the first text that had it. A draft with a tenth of its words changed shares about 59%. In simulations it missed half of such drafts at 500 words, one in 1,000 at 1,500, and none in 20,000 at 3,000. It doesn't notice one with more than about a sixth of its words changed, or one that holds only a small part of the interview. Two files that overlap by that much are warned of too, unless the later is all repeats.
 - **A warning changes no count, and never blocks "Use these counts".** It's only shown in the counter, so the estimate doesn't repeat it. The totals say how many texts have one, and name the first, taking the pasted text last. A text that's left out, as a copy is, has none.
 - **A passage of 50 or more words that repeats an earlier one, form for form, is left out whole.** The earlier one is in an earlier text, or ends before the repeat begins, and may itself have been left out as a repeat. No passage spans two texts. Files come in the order added, and then the pasted text. A repeat of under 50 words isn't noticed, but a copy of a whole text is left out at any length. If a text loses words in either way, its note says how many.
 - **XML, RTF, JSON and Praat files are left out.** Those are texts that begin with `<?xml`, as an ELAN file does, or with `{\rtf`, `{"`, `[{` or `File type = "ooTextFile`, even after a byte order mark or white space. White space may follow the first bracket of `{"` and `[{`. The note names the format, and says to export it as plain text. Other code isn't noticed, such as HTML or JSON that begins with `["`, and a transcript that does begin in one of those ways is left out too. A file that isn't UTF-8 is left out for that reason, whatever it holds.

@@ -7,7 +7,9 @@ fn common_word(edit rng: Rng, forms: Int) -> Int { F64(forms).pow(rng.float()).t
 pub fn interview(speaker: Int, length: Int, forms: Int = 600_000) -> List<Int> {
   var rng = random.stream(speaker, 0), said = List<Int>()
   for i in 0..length {
-    said.push(if i > 0 and rng.chance(0.2) { said[rng.below(i)] } else { common_word(edit rng, forms) })
+    said.push(
+      if i > 0 and rng.chance(0.2) { said[rng.below(i)] } else { common_word(edit rng, forms) }
+    )
   }
 
   said
