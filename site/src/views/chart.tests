@@ -170,6 +170,19 @@ test "the keyboard can read the point just after today, as the mouse can" {
   expect tab.has_text(css("#readout"), "At 495,720 words")
 }
 
+test "the up and down arrows move along the curve, Ctrl holds it still, and Tab leaves it" {
+  tab = open_tab("/")
+  tab.press_in(css(".plot"), "up")
+  expect tab.texts(css("#readout"))
+    == ["At 495,720 words: about 49,420 forms and 93.26% coverage, for 2 hours and 152,000 ISK."]
+  for _ in 0..2 { tab.press("down") }
+  expect tab.texts(css("#readout")) == ["At 476,280 words: about 48,101 forms."]
+  tab.press("ctrl+right")
+  expect tab.texts(css("#readout")) == ["At 476,280 words: about 48,101 forms."]
+  tab.press("tab")
+  expect tab.texts(css("#readout")) == ["Today: 486,000 words, 48,763 forms and 93.21% coverage."]
+}
+
 test "the keyboard reaches every point that's drawn, in both directions" {
   set_time_limit(120s)
   tab = open_tab("/")

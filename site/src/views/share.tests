@@ -35,6 +35,17 @@ test "a link asks before it replaces someone's work" {
   expect tab.value("Once") == "32,987"
 }
 
+test "a link to what the browser already holds opens without asking" {
+  tab = open_tab("/")
+  tab.type("Coverage goal (%)", "94")
+  tab.click("Copy link")
+  expect tab.is_visible("Copied a link to these counts, goal and prices.")
+  link = tab.copied() else panic("nothing was copied")
+  tab.visit("/?{link.cut('?').1 else ""}")
+  expect not tab.is_visible("Open them") and tab.address() == "/"
+  expect tab.texts(css(".goal dd"))[2..] == ["23 hours", "1,748,000 ISK"]
+}
+
 test "a link that's cut short says so" {
   tab = open_tab(copied_address().first_bytes(60))
   expect tab.is_visible("That link is damaged, so its figures aren't shown.")

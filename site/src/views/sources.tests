@@ -1,4 +1,4 @@
-import test_tabs { BrowserTab, css, open_tab }
+import test_tabs { BrowserTab, css, open_tab, wait }
 import ../steps {
   download, enter_counts, enter_recordings, open_example_by_recording, shown_counts,
 }
@@ -15,6 +15,34 @@ test "an example brings its counts and a goal, and is named until it's changed" 
   expect tab.texts(css(".figures dd")) == ["1,089,597", "13,584", "122 hours", "9,272,000 ISK"]
   tab.type("Once", "14000")
   expect tab.count(css("#example-note")) == 0
+}
+
+test "the pilot study is announced, and has its own chance, budget and table" {
+  tab = open_tab("/")
+  tab.click("Examples")
+  tab.click("Pilot study")
+  expect tab.is_visible("Loaded “Pilot study”.")
+  expect tab.texts(css("#chance, #coverage strong")) == ["19.0%", "80.97%"]
+  expect tab.value("Coverage goal (%)") == "84"
+  expect tab.texts(css("#verdict .badge, .goal dd"))
+    == ["Firm estimate", "16,854", "2,916", "2 hours", "152,000 ISK"]
+  rough = tab.texts(css("tr:has([aria-label='Aim for 86%']) > *"))
+  expect rough[1] == "Rough estimate" and rough[4] == "5"
+  expect tab.texts(css("tr:has([aria-label='Aim for 87%']) .badge"))
+    == ["Too distant to estimate reliably"]
+}
+
+test "an example that changes nothing has no notice, and Clear offers Undo for ten seconds" {
+  tab = open_tab("/")
+  tab.click("Examples")
+  tab.click("Interview archive")
+  expect not tab.screen().contains("Loaded") and not tab.is_visible("Undo")
+  tab.click("Clear")
+  expect tab.is_visible("Cleared the counts.")
+  wait(9s)
+  expect tab.is_visible("Undo")
+  wait(2s)
+  expect not tab.is_visible("Undo") and tab.is_visible("12 counts to go")
 }
 
 test "clearing twice can be undone, and that leaves the prices alone" {

@@ -251,6 +251,45 @@ test "once a file is removed, what the others lost to it counts again" {
   ]
 }
 
+test "two files may have one name, and each has its own Remove" {
+  tab = counter_with([("a.txt", "já nei"), ("a.txt", "hestur kind hús")])
+  expect tab.texts(css("#totals"))[0].starts_with("2 recordings,")
+  expect tab.texts(css("#tally")) == ["5 words, 5 forms"]
+  tab.click(css(".counter li:nth-child(2) button"))
+  expect tab.texts(css("#totals"))[0].starts_with("1 recording,")
+  expect tab.texts(css("#tally")) == ["2 words, 2 forms"]
+}
+
+test "a file with no words is counted but is no recording, and points part words" {
+  tab = counter_with([("empty.txt", ""), ("marks.txt", "… !")])
+  expect tab.texts(css(".counter li span")) == ["empty.txt: counted", "marks.txt: counted"]
+  expect tab.texts(css("#totals"))[0].starts_with("0 recordings,")
+  expect tab.is_disabled("Use these counts")
+  tab.paste("Paste transcripts", "t.d. 1.500 kr.")
+  expect tab.texts(css("#totals"))[0].starts_with("1 recording,")
+  expect tab.texts(css("#tally")) == ["5 words, 5 forms"]
+}
+
+test "a file of the whole collection is the only recording if it's first, and none if it's last" {
+  words = List.filled_by(300, i => "orð{i + 1}")
+  whole: List<(Text, Text)> = [("all.txt", words.join(" "))]
+  parts = List.filled_by(5, i => ("{i + 1}.txt", words[60 * i..60 * (i + 1)].join(" ")))
+  tab = counter_with(whole + parts)
+  expect tab.texts(css(".counter li span"))[1..]
+    == parts.map(((name, _)) => "{name}: counted, but 60 words were left out as repeats")
+  expect tab.texts(css("#totals"))[0].starts_with("1 recording,")
+  expect tab.texts(css("#tally")) == ["300 words, 300 forms"]
+  expect tab.has_text(css("#next-way"), "chooses “By word”")
+
+  tab.click("Remove all.txt")
+  drop_each(tab, whole)
+  expect tab.texts(css(".counter li span"))[5]
+    == "all.txt: counted, but 300 words were left out as repeats"
+  expect tab.texts(css("#totals"))[0].starts_with("5 recordings,")
+  expect tab.texts(css("#tally")) == ["300 words, 300 forms"]
+  expect tab.has_text(css("#next-way"), "chooses “By recording”")
+}
+
 test "while a long text is counted again, the old counts can't be used, and no press is lost" {
   set_time_limit(120s)
   tab = counter_with([("long.txt", "já" + " ".repeat(slow_bytes))] + five_files)
