@@ -14,8 +14,8 @@ import ./rules/typed_rates { TypedRates }
 
 // Entries are saved as they were typed, so that a half-filled form survives a reload.
 pub data Entries {
-  counts: TypedCounts = typed_counts.written(examples.interviews),
-  goal: Text = Example.interviews.goal,
+  counts: TypedCounts = typed_counts.written(examples.archive),
+  goal: Text = Example.archive.goal,
   prices: TypedRates = TypedRates {},
   way: Way = :by_word,
   amount: Text = "",

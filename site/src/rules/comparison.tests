@@ -1,6 +1,6 @@
-import ./examples { interviews }
+import ./examples { archive }
+import ./recipes { Recipe }
 import ./sample { Sample }
-import ./samples { Recipe }
 
 test "the table is short, and every row before its last has a price" (recipe: Recipe) {
   forecast = Forecast(recipe.samples()[each(0..8)])
@@ -15,7 +15,7 @@ test "the table is short, and every row before its last has a price" (recipe: Re
 }
 
 test "without rates, the download has words and forms, and leaves the price blank" {
-  text = to_csv(Forecast(Sample(interviews)), 9_999, TypedRates { recording: "", currency: " " })
+  text = to_csv(Forecast(Sample(archive)), 9_999, TypedRates { recording: "", currency: " " })
   expect text.starts_with("\u{feff}Coverage")
   expect text.lines()[..9] == [
     "Coverage goal (%),Reliability,More words,New forms,Hours,Cost",

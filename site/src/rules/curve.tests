@@ -1,9 +1,9 @@
-import ./examples { interviews, speakers_by_recording }
+import ./examples { archive, interviews_by_recording }
+import ./recipes { Recipe }
 import ./sample { Counts, Sample }
-import ./samples { Recipe }
 
 test "the curve runs from nothing, through today, to four times today's size" {
-  points = discovery_curve(Forecast(Sample(interviews)))
+  points = discovery_curve(Forecast(Sample(archive)))
   expect points[0] == Point { words: 0, forms: 0 }
   expect points[5] == Point { words: 48_600, forms: 9_633 }
   expect points[50] == Point { words: 486_000, forms: 48_763 }
@@ -13,7 +13,7 @@ test "the curve runs from nothing, through today, to four times today's size" {
 
 // These come from solving the model's formulas outside this program.
 test "by recording, new forms are forecast from the forms found in one recording" {
-  forecast = Forecast(Sample(speakers_by_recording))
+  forecast = Forecast(Sample(interviews_by_recording))
   points = discovery_curve(forecast)
   expect [50, 100, 200].map(i => points[i].forms) == [75_371, 122_535, 195_996]
   expect best_case_curve(forecast)[150].forms == 173_965

@@ -1,9 +1,9 @@
-import ./examples { interviews, pilot, shakespeare }
+import ./examples { archive, pilot, shakespeare }
+import ./recipes { Recipe, enlarged }
 import ./sample { Counts, Recordings, Sample }
-import ./samples { Recipe, enlarged }
 
 test "ordinary collections raise no doubt" {
-  expect doubt_about(Forecast(Sample(each(interviews, pilot, shakespeare)))) is none
+  expect doubt_about(Forecast(Sample(each(archive, pilot, shakespeare)))) is none
 }
 
 test "counts that follow Zipf's law raise no doubt, at any size" (recipe: Recipe) {
@@ -19,7 +19,7 @@ fn slips(count: Int) -> List<Int> {
 }
 
 test "a dropped digit is noticed in any count, whichever digit it is" {
-  var counts = each(interviews, shakespeare)
+  var counts = each(archive, shakespeare)
   index = each(0..10)
   for slip in slips(counts.rare[index]) {
     counts.rare[index] = slip

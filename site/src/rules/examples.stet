@@ -1,17 +1,20 @@
 // Collections to try the page with.
 import ./sample { BothWays, Counts, Recordings }
 
-pub table Example | title: Str                | goal: Str | note: Str {
-  interviews      | "Interview archive"       | "95"      | "simulated counts for 54 hours of interviews."
-  speakers        | "Interviews by recording" | "88"      | "simulated counts for 54 interviews, whose speakers repeat their own words."
-  pilot           | "Pilot study"             | "84"      | "simulated counts for a two-hour pilot."
-  shakespeare     | "Shakespeare"             | "99"      | "all of Shakespeare, from Efron and Thisted (1976), though the counts weren't checked against the paper."
+pub table Example         | title: Str                | goal: Str | note: Str {
+  archive                 | "Interview archive"       | "95"      | "simulated counts for 54 hours of interviews."
+  interviews_by_recording | "Interviews by recording" | "88"      | "simulated counts for 54 interviews, whose speakers repeat their own words."
+  pilot                   | "Pilot study"             | "84"      | "simulated counts for a two-hour pilot."
+  shakespeare             | "Shakespeare"             | "99"      | "all of Shakespeare, from Efron and Thisted (1976), though the counts weren't checked against the paper."
 }
 
 pub fn Example.counts(self) -> BothWays {
   match self {
-    :interviews => BothWays { by_word: interviews }
-    :speakers => BothWays { by_word: speakers_by_word, by_recording: speakers_by_recording }
+    :archive => BothWays { by_word: archive }
+    :interviews_by_recording => BothWays {
+      by_word: interviews_by_word,
+      by_recording: interviews_by_recording,
+    }
     :pilot => BothWays { by_word: pilot }
     :shakespeare => BothWays { by_word: shakespeare }
   }
@@ -50,7 +53,7 @@ pub spec fn are_left_from_an_example(counts: Counts) -> Bool {
 
 // This and the pilot were drawn at random from one Zipf-Mandelbrot vocabulary of 600,000 forms.
 // They aren't measurements of Icelandic.
-pub const interviews = Counts {
+pub const archive = Counts {
   words: 486_000,
   forms: 48_763,
   rare: [32_987, 6_112, 2_486, 1_391, 880, 573, 492, 375, 315, 243],
@@ -70,13 +73,13 @@ pub const shakespeare = Counts {
 }
 
 // These are simulated too, with speakers who repeat their own words.
-const speakers_by_word = Counts {
+const interviews_by_word = Counts {
   words: 486_000,
   forms: 75_371,
   rare: [44_689, 13_229, 5_669, 2_924, 1_811, 1_190, 835, 624, 472, 392],
 }
 
-pub const speakers_by_recording = Counts {
+pub const interviews_by_recording = Counts {
   words: 486_000,
   forms: 75_371,
   rare: [53_870, 9_747, 3_730, 1_829, 1_170, 808, 593, 445, 336, 300],

@@ -1,8 +1,8 @@
 import random
-import ./curve { discovery_curve }
 import ./collections { true_counts }
+import ./curve { discovery_curve }
+import ./recipes { Recipe }
 import ./sample { Counts }
-import ./samples { Recipe }
 
 test "holding an estimate within what's possible only rounds it" (recipe: Recipe, step: u8) {
   forecast = Forecast(recipe.samples()[each(0..8)])

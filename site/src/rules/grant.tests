@@ -1,8 +1,8 @@
 import ./budget { Pace }
-import ./examples { interviews, pilot, shakespeare, speakers_by_recording }
+import ./examples { archive, interviews_by_recording, pilot, shakespeare }
 import ./plan { nearby_goals }
+import ./recipes { Recipe }
 import ./sample { Sample }
-import ./samples { Recipe }
 
 const first_rates = Rates { words_per_hour: 9_000, recording: 16_000, transcription: 60_000 }
 
@@ -19,7 +19,7 @@ fn coverage_shown(purchase: Purchase) -> Coverage {
 
 // The forms and the coverage come from the model's formulas, worked outside this program.
 test "money buys whole hours, and the forms and coverage of their words" {
-  expect bought(Forecast(Sample(interviews)), 3_000_000, first_rates) == Purchase {
+  expect bought(Forecast(Sample(archive)), 3_000_000, first_rates) == Purchase {
     hours: 39,
     left_over: 36_000,
     words: 351_000,
@@ -29,7 +29,7 @@ test "money buys whole hours, and the forms and coverage of their words" {
 
 // The archive holds 54 hours.
 test "a purchase is firm up to twice today's size, and rough up to four times" {
-  forecast = Forecast(Sample(interviews))
+  forecast = Forecast(Sample(archive))
   at_horizon = Gain { size: 1_944_000, forms: 73_475, coverage: 9590 }
   prospects =
     [54, 55, 162, 163].map(hours => bought(forecast, hours * 76_000, first_rates).prospect)
@@ -39,7 +39,7 @@ test "a purchase is firm up to twice today's size, and rough up to four times" {
 }
 
 test "nothing is bought without rates, without a price, or for less than an hour's cost" {
-  forecast = Forecast(Sample(interviews))
+  forecast = Forecast(Sample(archive))
   free = Rates { words_per_hour: 9_000, recording: 0, transcription: 0 }
   expect quote_for(forecast, each(0, 3_000_000), none) == :needs_rates
   expect quote_for(forecast, each(0, 3_000_000), free) == :needs_a_price
@@ -55,7 +55,7 @@ test "the most money at the lowest price and the fastest pace doesn't overflow" 
 
 // At most paces, the last hour of the farthest goal runs past four times today's size.
 test "a goal's cost buys its hours and reaches it, at any pace" (pace: Pace) {
-  forecast = Forecast(Sample(each(interviews, pilot, shakespeare, speakers_by_recording)))
+  forecast = Forecast(Sample(each(archive, pilot, shakespeare, interviews_by_recording)))
   rates = Rates { ..first_rates, words_per_hour: pace }
   for goal in nearby_goals(forecast) + [forecast.coverage_at(forecast.horizon())] {
     :collect(size, _) = plan_for(forecast, goal) else continue

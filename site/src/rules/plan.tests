@@ -1,10 +1,10 @@
-import ./examples { interviews, pilot, shakespeare, speakers_by_recording }
+import ./examples { archive, interviews_by_recording, pilot, shakespeare }
+import ./recipes { Recipe }
 import ./sample { Counts, Sample }
-import ./samples { Recipe }
 
 // The sizes come from solving the model's formula for the growth, outside this program.
 test "goals go from met, through firm and rough, to too distant" {
-  forecast = Forecast(Sample(interviews))
+  forecast = Forecast(Sample(archive))
   expect plan_for(forecast, 9321) == :already_met(:firm)
   expect plan_for(forecast, 9322) is :collect(_, :firm)
   expect plan_for(forecast, 9450) == :collect(870_999, :firm)
@@ -14,7 +14,7 @@ test "goals go from met, through firm and rough, to too distant" {
 }
 
 test "by recording, the chance starts from the unshared words, and falls as the model says" {
-  forecast = Forecast(Sample(speakers_by_recording))
+  forecast = Forecast(Sample(interviews_by_recording))
   expect plan_for(forecast, 8612) == :already_met(:firm)
   expect plan_for(forecast, 8613) is :collect(_, :firm)
   expect plan_for(forecast, 8800) == :collect(486_000 + 250_416, :firm)
@@ -51,7 +51,7 @@ fn chance_at(forecast: Forecast, words: Int) -> F64 {
 }
 
 test "every goal takes the size that the model's formula gives, to the word" {
-  forecast = Forecast(Sample(each(interviews, pilot, shakespeare, speakers_by_recording)))
+  forecast = Forecast(Sample(each(archive, pilot, shakespeare, interviews_by_recording)))
   today = forecast.sample.words()
   var before = 0
   for goal in 1..10_000 {
@@ -67,11 +67,11 @@ test "every goal takes the size that the model's formula gives, to the word" {
 
 // Coverage is 94.71% at twice the size.
 test "the last firm goal is the one that's met by twice the size" {
-  forecast = Forecast(Sample(interviews))
+  forecast = Forecast(Sample(archive))
   expect plan_for(forecast, 9471) is :collect(_, :firm)
   expect plan_for(forecast, 9472) is :collect(_, :rough)
 }
 
 test "nearby goals are round, and end with one that's too distant" {
-  expect nearby_goals(Forecast(Sample(interviews))) == [9350, 9400, 9450, 9500, 9550, 9600]
+  expect nearby_goals(Forecast(Sample(archive))) == [9350, 9400, 9450, 9500, 9550, 9600]
 }

@@ -1,7 +1,7 @@
 import ./collections { true_counts }
 import ./forecast { Forecast }
-import ./interviews { draft_of, interview, transcript }
 import ./sample { Sample }
+import ./simulated_speech { draft_of, interview, transcript }
 
 fn forms_in(text: Str) -> List<Text> {
   var tally = Tally()

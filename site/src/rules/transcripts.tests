@@ -1,4 +1,4 @@
-import ./interviews { draft_of, interview, transcript }
+import ./simulated_speech { draft_of, interview, transcript }
 
 // A text is a few lines. Each is a stretch of one long speech, so that texts overlap and repeat.
 // One that's labeled is cut up, with a label before each word.

@@ -1,4 +1,4 @@
-import ./interviews { draft_of, interview }
+import ./simulated_speech { draft_of, interview }
 
 // For each text, the earlier one that it looks like a version of.
 fn versions_among(texts: [List<Int>]) -> List<Int?> {

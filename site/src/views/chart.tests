@@ -1,5 +1,5 @@
 import test_tabs { BrowserTab, css, open_tab }
-import ../rules/examples { interviews, pilot, shakespeare }
+import ../rules/examples { archive, pilot, shakespeare }
 import ../rules/sample { Counts, Sample }
 import ../steps { enter_counts, open_example_by_recording }
 
@@ -54,7 +54,7 @@ fn positions(tab: BrowserTab, line: Str) -> List<(F64, F64)> {
 // The plot is 4.8 times as wide as today's words, and a quarter higher than the forecast's end.
 test "every point of each line is drawn where it belongs, and no line falls" {
   set_time_limit(120s)
-  counts = each(interviews, pilot, shakespeare, halving, one_word, nothing_new)
+  counts = each(archive, pilot, shakespeare, halving, one_word, nothing_new)
   tab = open_tab("/")
   enter_counts(tab, counts.words, counts.forms, counts.rare.map(count => Int(count)))
   (past, future, band) =

@@ -1,4 +1,4 @@
-// Simulated speech. Each word is the number of its form.
+// Simulated interviews and drafts of them, for tests. Each word is the number of its form.
 import random { Rng }
 
 fn common_word(edit rng: Rng, forms: Int) -> Int { F64(forms).pow(rng.float()).to_int_clamped() }

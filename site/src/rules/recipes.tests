@@ -1,3 +1,4 @@
+// Possible counts of every kind, for tests that generate their inputs.
 import ./sample { Counts, Recordings, Sample, max_count }
 
 // In Zipfian text, the forms seen once are a fixed share of all the forms, which sets the taper.
