@@ -30,15 +30,15 @@ view Page() {
     <main>
       <div class="inputs"><CountsForm/><RatesForm/></div>
       <div class="results">
-        if worksheet.outlook is some(outlook) {
-          if doubt_about(outlook) is some(doubt) {
-            <p class="alert warning" role="status">{advice(outlook.sample.way(), doubt)}</p>
+        if worksheet.forecast is some(forecast) {
+          if doubt_about(forecast) is some(doubt) {
+            <p class="alert warning" role="status">{advice(forecast.sample.way(), doubt)}</p>
           }
-          <NextWord outlook={outlook}/>
-          <Chart outlook={outlook}/>
-          <GoalCard outlook={outlook}/>
-          <GrantCard outlook={outlook}/>
-          <GoalTable outlook={outlook}/>
+          <NextWord forecast={forecast}/>
+          <Chart forecast={forecast}/>
+          <GoalCard forecast={forecast}/>
+          <GrantCard forecast={forecast}/>
+          <GoalTable forecast={forecast}/>
         } else {
           <NoEstimate/>
         }

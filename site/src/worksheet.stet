@@ -33,7 +33,7 @@ pub live prices = @entries.prices
 pub live typed_amount = @entries.amount
 
 pub live reading = @counts.reading(@way)
-pub live outlook: Forecast? = if @reading is :accepted(sample) { Forecast(sample) } else { none }
+pub live forecast: Forecast? = if @reading is :accepted(sample) { Forecast(sample) } else { none }
 pub live goal = read_goal(@typed_goal)
 pub live rates = @prices.rates()
 pub live amount = read_amount(@typed_amount)

@@ -1,5 +1,5 @@
-// What it takes to grow a collection to some size. The goal card, the table and the curve's readout
-// all get their figures here, so that they can't disagree.
+// What it takes to grow a collection to some size. The goal card, the money card, the table and the
+// curve's readout all get their figures here, so that they can't disagree.
 import ./budget { Budget, Rates }
 import ./forecast { Forecast, Words, forms_never_fall }
 

@@ -8,14 +8,14 @@ import ../rules/plan { firm_limit, plan_for }
 import ../rules/plot { Plot, tick_label, ticks }
 import ../worksheet
 
-pub view Chart(outlook: Forecast) {
+pub view Chart(forecast: Forecast) {
   var probed: Int? = none
-  live points = discovery_curve(outlook)
+  live points = discovery_curve(forecast)
   live frame = Plot(@points[last_index])
-  live readout = describe(outlook, @points[@probed else today_index])
+  live readout = describe(forecast, @points[@probed else today_index])
 
   fn probe_at(share_of_width: F64) {
-    multiple = share_of_width * @frame.max_words / F64(outlook.sample.words())
+    multiple = share_of_width * @frame.max_words / F64(forecast.sample.words())
     @probed = (multiple * F64(today_index)).round().to_int_clamped(0, last_index)
   }
 
@@ -45,12 +45,12 @@ pub view Chart(outlook: Forecast) {
         event.prevent_default()
       }
     >
-      <Zones frame={@frame} outlook={outlook}/>
+      <Zones frame={@frame} forecast={forecast}/>
       <Axes frame={@frame}/>
-      <Lines frame={@frame} points={@points} fewest={best_case_curve(outlook)}/>
+      <Lines frame={@frame} points={@points} fewest={best_case_curve(forecast)}/>
       <Marker frame={@frame} point={@points[today_index]} kind="today" label="Today"/>
-      if worksheet.goal is some(goal) and plan_for(outlook, goal) is :collect(words, _) {
-        point = point_at(outlook, words)
+      if worksheet.goal is some(goal) and plan_for(forecast, goal) is :collect(words, _) {
+        point = point_at(forecast, words)
         <Marker frame={@frame} point={point} kind="target" label="{percent(goal)} goal"/>
       }
       if @probed is some(index) {
@@ -78,23 +78,23 @@ table steps_for(key: Str) -> Int? {
   else                       => none
 }
 
-fn describe(outlook: Forecast, point: Point) -> Text {
+fn describe(forecast: Forecast, point: Point) -> Text {
   (words, forms) = (point.words.with_noun("word"), point.forms.with_noun("form"))
-  today = outlook.sample.words()
+  today = forecast.sample.words()
   if point.words < today { return "At {words}: about {forms}." }
 
-  coverage = percent(outlook.coverage_at(point.words))
+  coverage = percent(forecast.coverage_at(point.words))
   if point.words == today { return "Today: {words}, {forms} and {coverage} coverage." }
 
   estimate = "At {words}: about {forms} and {coverage} coverage"
-  budget = extension_to(outlook, point.words, worksheet.rates).budget else return "{estimate}."
+  budget = extension_to(forecast, point.words, worksheet.rates).budget else return "{estimate}."
   "{estimate}, for {budget.hours.with_noun("hour")} and {worksheet.money(budget.total)}."
 }
 
-view Zones(frame: Plot, outlook: Forecast) {
-  live today = frame.x(outlook.sample.words())
-  live firm = frame.x(firm_limit(outlook))
-  live horizon = frame.x(outlook.horizon())
+view Zones(frame: Plot, forecast: Forecast) {
+  live today = frame.x(forecast.sample.words())
+  live firm = frame.x(firm_limit(forecast))
+  live horizon = frame.x(forecast.horizon())
 
   <div class="zones">
     <span style.width="{@today}%">"Collected"</span>

@@ -8,7 +8,7 @@ import ../worksheet { money }
 import ./field { Field }
 import ./verdict { SizeVerdict, Verdict }
 
-pub view GoalCard(outlook: Forecast) {
+pub view GoalCard(forecast: Forecast) {
   <section class="card stack goal" aria-labelledby="goal-title">
     <h2 id="goal-title">"What would it take?"</h2>
     <div class="goal-controls">
@@ -20,19 +20,19 @@ pub view GoalCard(outlook: Forecast) {
         problem={if worksheet.goal is none { "Enter 0.01 to 99.99." } else { none }}
         on.type={worksheet.set_goal(value)}
       />
-      <GoalSlider outlook={outlook}/>
+      <GoalSlider forecast={forecast}/>
     </div>
     <div class="answer" tabindex="-1">
       if worksheet.goal is some(goal) {
-        match plan_for(outlook, goal) {
-          :already_met(reliability) => <AlreadyMet outlook={outlook} reliability={reliability}/>
+        match plan_for(forecast, goal) {
+          :already_met(reliability) => <AlreadyMet forecast={forecast} reliability={reliability}/>
           :collect(words, reliability) => <Estimate
-            outlook={outlook}
+            forecast={forecast}
             goal={goal}
             words={words}
             reliability={reliability}
           />
-          :too_distant => <TooDistant outlook={outlook}/>
+          :too_distant => <TooDistant forecast={forecast}/>
         }
       } else {
         <p class="muted">
@@ -46,15 +46,15 @@ pub view GoalCard(outlook: Forecast) {
 
 // The track runs from today's coverage to a little past the horizon, and is colored by reliability.
 // A browser clamps a slider's value to its range, so each new range gets a new slider.
-view GoalSlider(outlook: Forecast) {
-  live firm = if doubt_about(outlook) is none {
-    outlook.coverage_at(firm_limit(outlook))
+view GoalSlider(forecast: Forecast) {
+  live firm = if doubt_about(forecast) is none {
+    forecast.coverage_at(firm_limit(forecast))
   } else {
     @low
   }
 
-  live farthest = outlook.coverage_at(outlook.horizon())
-  live low = outlook.coverage_today().clamp(1, full_coverage - 2)
+  live farthest = forecast.coverage_at(forecast.horizon())
+  live low = forecast.coverage_today().clamp(1, full_coverage - 2)
   live high = (@farthest + (@farthest - @low) / 4 + 1).clamp(@low + 1, full_coverage - 1)
 
   <div class="goal-slider">
@@ -78,11 +78,11 @@ view GoalSlider(outlook: Forecast) {
   </div>
 }
 
-view Estimate(outlook: Forecast, goal: Goal, words: Words, reliability: Reliability) {
-  live added = extension_to(outlook, words, worksheet.rates)
+view Estimate(forecast: Forecast, goal: Goal, words: Words, reliability: Reliability) {
+  live added = extension_to(forecast, words, worksheet.rates)
 
   <p id="verdict" role="status">
-    <SizeVerdict outlook={outlook} size={words} reliability={reliability}/>
+    <SizeVerdict forecast={forecast} size={words} reliability={reliability}/>
   </p>
   <dl class="figures">
     <div><dt>"More words"</dt><dd>{@added.words.with_commas()}</dd></div>
@@ -95,8 +95,8 @@ view Estimate(outlook: Forecast, goal: Goal, words: Words, reliability: Reliabil
   <p id="breakdown" class="muted">
     if @added.budget is some(budget) {
       "That's {money(budget.recording)} to record and {money(budget.transcription)} to transcribe."
-      if plan_for(outlook.best_case(), goal) is :collect(fewest, _) {
-        least = extension_to(outlook.best_case(), fewest, worksheet.rates)
+      if plan_for(forecast.best_case(), goal) is :collect(fewest, _) {
+        least = extension_to(forecast.best_case(), fewest, worksheet.rates)
         if least.budget is some(best) and best.hours < budget.hours {
           " In the best case, {best.hours.with_noun("hour")} and {money(best.total)} would do."
         }
@@ -105,28 +105,28 @@ view Estimate(outlook: Forecast, goal: Goal, words: Words, reliability: Reliabil
       "Correct the figures under “One recorded hour” to see hours and cost."
     }
   </p>
-  <Assumption outlook={outlook}/>
+  <Assumption forecast={forecast}/>
 }
 
-view AlreadyMet(outlook: Forecast, reliability: Reliability) {
+view AlreadyMet(forecast: Forecast, reliability: Reliability) {
   <p id="verdict" role="status">
     <Verdict found={:already_met(reliability)}/>
-    today = percent(outlook.coverage_today())
+    today = percent(forecast.coverage_today())
     match reliability {
       :firm => " The collection covers {today} today, so this goal needs no more recording."
       :rough => " They put coverage at {today} today. Read the warning above before you stop recording."
     }
   </p>
-  <Assumption outlook={outlook}/>
+  <Assumption forecast={forecast}/>
 }
 
-view Assumption(outlook: Forecast) {
-  <p id="assumption">{warning(outlook.sample.way())}</p>
+view Assumption(forecast: Forecast) {
+  <p id="assumption">{warning(forecast.sample.way())}</p>
 }
 
-view TooDistant(outlook: Forecast) {
-  live farthest = outlook.coverage_at(outlook.horizon())
-  live has_nearer_goal = @farthest > outlook.coverage_today()
+view TooDistant(forecast: Forecast) {
+  live farthest = forecast.coverage_at(forecast.horizon())
+  live has_nearer_goal = @farthest > forecast.coverage_today()
 
   <p id="verdict" role="status">
     <Verdict found={:too_distant}/>

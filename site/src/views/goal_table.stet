@@ -8,8 +8,8 @@ import ../rules/plan { plan_for }
 import ../worksheet
 import ./verdict { Verdict }
 
-pub view GoalTable(outlook: Forecast) {
-  live options = comparison.compare(outlook, worksheet.goal, worksheet.rates)
+pub view GoalTable(forecast: Forecast) {
+  live options = comparison.compare(forecast, worksheet.goal, worksheet.rates)
 
   // Every column rises with the goal, so there's nothing to sort by.
   live columns = [
@@ -24,7 +24,7 @@ pub view GoalTable(outlook: Forecast) {
 
   fn download() {
     Files.download(
-      File([comparison.to_csv(outlook, worksheet.goal, worksheet.prices)], "coverage-goals.csv")
+      File([comparison.to_csv(forecast, worksheet.goal, worksheet.prices)], "coverage-goals.csv")
     )
   }
 
@@ -37,13 +37,13 @@ pub view GoalTable(outlook: Forecast) {
     </header>
     <data_table.Table table={@table} label="Goals" empty="There are no goals left to compare.">
       view cell(option, field) {
-        <Cell outlook={outlook} option={option} field={field}/>
+        <Cell forecast={forecast} option={option} field={field}/>
       }
     </data_table.Table>
   </section>
 }
 
-view Cell(outlook: Forecast, option: Option, field: Str) {
+view Cell(forecast: Forecast, option: Option, field: Str) {
   match field {
     "goal" => {
       <button
@@ -55,7 +55,7 @@ view Cell(outlook: Forecast, option: Option, field: Str) {
         {percent(option.goal)}
       </button>
     }
-    "verdict" => <Verdict found={plan_for(outlook, option.goal)}/>
+    "verdict" => <Verdict found={plan_for(forecast, option.goal)}/>
     "words" => "{figure(option.words)}"
     "forms" => "{figure(option.forms)}"
     "hours" => "{figure(option.hours)}"

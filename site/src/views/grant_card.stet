@@ -7,7 +7,7 @@ import ../worksheet { money }
 import ./field { Field }
 import ./verdict { SizeVerdict, Verdict }
 
-pub view GrantCard(outlook: Forecast) {
+pub view GrantCard(forecast: Forecast) {
   live is_unreadable = worksheet.amount is none and not worksheet.typed_amount.is_blank()
 
   <section class="card stack grant" aria-labelledby="grant-title">
@@ -21,7 +21,7 @@ pub view GrantCard(outlook: Forecast) {
       on.type={worksheet.set_amount(value)}
     />
     if worksheet.amount is some(amount) {
-      match quote_for(outlook, amount, worksheet.rates) {
+      match quote_for(forecast, amount, worksheet.rates) {
         :needs_rates => <p role="status">
           "Correct the pace or the prices under “One recorded hour” to see what this would buy."
         </p>
@@ -31,7 +31,7 @@ pub view GrantCard(outlook: Forecast) {
         :under_an_hour(hour_cost) => <p role="status">
           "This doesn't pay for an hour, which costs {money(hour_cost)}."
         </p>
-        :buys(purchase) => <Bought outlook={outlook} purchase={purchase}/>
+        :buys(purchase) => <Bought forecast={forecast} purchase={purchase}/>
       }
     } else {
       <p class="muted">"If the money is settled, enter it to see how far it would go."</p>
@@ -39,11 +39,11 @@ pub view GrantCard(outlook: Forecast) {
   </section>
 }
 
-view Bought(outlook: Forecast, purchase: Purchase) {
+view Bought(forecast: Forecast, purchase: Purchase) {
   <p role="status">
     match purchase.prospect {
       :within_reach(gain, reliability) => <SizeVerdict
-        outlook={outlook}
+        forecast={forecast}
         size={gain.size}
         reliability={reliability}
       />
@@ -60,7 +60,7 @@ view Bought(outlook: Forecast, purchase: Purchase) {
     }
   </dl>
   match purchase.prospect {
-    :within_reach(_, _) => <p id="grant-assumption">{warning(outlook.sample.way())}</p>
+    :within_reach(_, _) => <p id="grant-assumption">{warning(forecast.sample.way())}</p>
     :too_distant(at_horizon) => <BeyondReach at_horizon={at_horizon}/>
   }
 }

@@ -1,8 +1,8 @@
 import ../rules/forecast { Forecast }
 import ../rules/numbers
 
-pub view NextWord(outlook: Forecast) {
-  live chance = outlook.sample.chance_of_new()
+pub view NextWord(forecast: Forecast) {
+  live chance = forecast.sample.chance_of_new()
 
   <section class="card next-word" aria-labelledby="chance-title">
     <div>
@@ -13,12 +13,12 @@ pub view NextWord(outlook: Forecast) {
           "That's about 1 word in {(1.0 / @chance).round().to_int_clamped().with_commas()}. "
         }
         "The forms you have cover "
-        <strong>{numbers.percent(outlook.coverage_today())}</strong>
+        <strong>{numbers.percent(forecast.coverage_today())}</strong>
         " of fresh speech."
       </p>
       <p id="way" class="muted">
-        <strong>"{outlook.sample.way().label}: "</strong>
-        match outlook.sample.way() {
+        <strong>"{forecast.sample.way().label}: "</strong>
+        match forecast.sample.way() {
           :by_word => "the chance is the share of words whose form appears just once."
           :by_recording => "the chance is the share of words whose form is in just one recording."
         }

@@ -7,9 +7,9 @@ pub view Verdict(found: Plan) {
 }
 
 // How far to trust an estimate for a collection of this size, and why.
-pub view SizeVerdict(outlook: Forecast, size: Words, reliability: Reliability) {
-  live multiple = size_multiple(outlook, size)
-  live is_doubted = doubt_about(outlook) is not none
+pub view SizeVerdict(forecast: Forecast, size: Words, reliability: Reliability) {
+  live multiple = size_multiple(forecast, size)
+  live is_doubted = doubt_about(forecast) is not none
 
   <Verdict found={:collect(size, reliability)}/>
   " The collection would be {@multiple / 100}.{(@multiple % 100).zero_pad(2)} times its size, "
