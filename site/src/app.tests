@@ -1,8 +1,5 @@
 import test_tabs { css, open_tab }
-import ./steps {
-  download, enter_counts, open_example_by_recording, shown_counts, warning_about_order,
-  warning_about_recordings,
-}
+import ./steps { assumption_about_order, assumption_about_recordings, download, enter_counts, open_example_by_recording, shown_counts }
 
 with test_tabs
 
@@ -166,7 +163,7 @@ test "99,998 forms seen once aren't called few, on the page or in the download" 
 }
 
 // The words and forms come from solving the model's formulas outside this program.
-test "the example by recording has its own coverage, curve, budget and warning" {
+test "the example by recording has its own coverage, curve, budget and assumption" {
   tab = open_example_by_recording()
   expect shown_counts(tab)
     == "486,000 75,371 54 67,442 53,870 9,747 3,730 1,829 1,170 808 593 445 336 300"
@@ -177,7 +174,7 @@ test "the example by recording has its own coverage, curve, budget and warning" 
   expect tab.texts(css("#verdict .badge")) == ["Firm estimate"]
   expect tab.texts(css(".figures dd")) == ["250,416", "25,715", "28 hours", "2,128,000 ISK"]
   expect tab.has_text(css("#breakdown"), "In the best case, 22 hours")
-  expect tab.texts(css("#assumption")) == [warning_about_recordings]
+  expect tab.texts(css("#assumption")) == [assumption_about_recordings]
   expect not tab.screen().contains("no special order")
   tab.type("Coverage goal (%)", "90")
   expect tab.texts(css("#verdict .badge")) == ["Rough estimate"]
@@ -200,7 +197,7 @@ test "the page follows the chosen way and names it, with nothing to type again" 
   tab.type("Coverage goal (%)", "92")
   expect tab.texts(css("#verdict .badge")) == ["Firm estimate"]
   expect tab.texts(css(".figures dd"))[2] == "15 hours"
-  expect tab.texts(css("#assumption")) == [warning_about_order]
+  expect tab.texts(css("#assumption")) == [assumption_about_order]
   tab.type("Coverage goal (%)", "88")
   tab.click("By recording")
   expect tab.texts(css("main")) == by_recording

@@ -9,9 +9,9 @@ pub fn enter_counts(tab: BrowserTab, words: Int, forms: Int, rare: [Int]) {
   for i in 0..10 { tab.type(css("#rare-{i}"), "{rare.get(i) else 0}") }
 }
 
-pub const warning_about_order = "This assumes that words come in no special order. Real speakers return to their own topics, so expect less coverage and a higher cost."
+pub const assumption_about_order = "This assumes that words come in no special order. Real speakers return to their own topics, so expect less coverage and a higher cost."
 
-pub const warning_about_recordings = "This assumes that new recordings are like the ones you have. New regions, speakers or topics will cost more."
+pub const assumption_about_recordings = "This assumes that new recordings are like the ones you have. New regions, speakers or topics will cost more."
 
 pub fn open_example_by_recording() -> BrowserTab {
   tab = open_tab("/")

@@ -2,7 +2,7 @@
 import csv
 import fields
 import ./budget { Rates }
-import ./doubts { advice, doubt_about, warning }
+import ./doubts { advice, assumption, doubt_about }
 import ./examples { are_left_from_an_example }
 import ./extension { extension_to, larger_takes_no_less }
 import ./forecast { Forecast, Words }
@@ -71,7 +71,7 @@ pub fn compare(forecast: Forecast, chosen: Goal?, rates: Rates?) -> List<Option>
   claim every row in result { follows_its_plan(row, forecast, rates) }
   claim never panics except ["deep recursion"]
 
-  // A row can be read apart from the page and its warning, so doubted counts never sound sure.
+  // A row can be read apart from the page and its doubt, so doubted counts never sound sure.
   // Nor do an example's with other totals.
   claim if doubt_about(forecast) is not none or are_left_from_an_example(forecast.sample.counts) {
     every row in result {
@@ -173,7 +173,7 @@ fn basis(forecast: Forecast, prices: TypedRates) -> List<(Text, Text)> {
   spec first_rare = first + if today.recordings is none { 2 } else { 4 }
   claim result.size == first_rare + 13
   claim result[0].1 == if today.recordings is none { "By word" } else { "By recording" }
-  claim result[1].1 == warning(today.way())
+  claim result[1].1 == assumption(today.way())
   claim if doubt_about(forecast) is some(doubt) { result[2].1 == advice(today.way(), doubt) }
   claim result[first].1 == "{today.words}" and result[first + 1].1 == "{today.forms}"
   claim if today.recordings is some(given) {
@@ -188,7 +188,7 @@ fn basis(forecast: Forecast, prices: TypedRates) -> List<(Text, Text)> {
   }
 
   way = forecast.sample.way()
-  var rows: List<(Text, Text)> = [("Way of counting", way.label), ("Warning", warning(way))]
+  var rows: List<(Text, Text)> = [("Way of counting", way.label), ("Warning", assumption(way))]
   if doubt_about(forecast) is some(doubt) { rows.push(("Doubt", advice(way, doubt))) }
 
   counts = forecast.sample.counts

@@ -30,8 +30,9 @@ pub table advice(way: Way, doubt: Doubt) -> Text {
   :by_recording | :uneven         => "The ten counts by recording don't taper as the model expects, so every forecast is rough. Check for a mistyped count, or a recording that's included twice."
 }
 
-// Ten counts can't show topics, so this goes with every estimate, doubted or not.
-pub table warning(way: Way) -> Str {
+// What a way of counting takes for granted. Ten counts can't show topics, so this goes with every
+// estimate, doubted or not. The download labels it "Warning".
+pub table assumption(way: Way) -> Str {
   :by_word      => "This assumes that words come in no special order. Real speakers return to their own topics, so expect less coverage and a higher cost."
   :by_recording => "This assumes that new recordings are like the ones you have. New regions, speakers or topics will cost more."
 }

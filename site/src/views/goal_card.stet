@@ -1,12 +1,12 @@
 // The coverage goal, and what it would take.
-import ../rules/doubts { doubt_about, warning }
+import ../rules/doubts { doubt_about }
 import ../rules/extension { extension_to }
 import ../rules/forecast { Forecast, Words, full_coverage, horizon_multiple }
 import ../rules/numbers { percent }
 import ../rules/plan { Goal, Reliability, firm_limit, plan_for }
 import ../worksheet { money }
 import ./field { Field }
-import ./verdict { SizeVerdict, Verdict }
+import ./verdict { Assumption, SizeVerdict, Verdict }
 
 pub view GoalCard(forecast: Forecast) {
   <section class="card stack goal" aria-labelledby="goal-title">
@@ -105,7 +105,7 @@ view Estimate(forecast: Forecast, goal: Goal, words: Words, reliability: Reliabi
       "Correct the figures under “One recorded hour” to see hours and cost."
     }
   </p>
-  <Assumption forecast={forecast}/>
+  <Assumption id="assumption" forecast={forecast}/>
 }
 
 view AlreadyMet(forecast: Forecast, reliability: Reliability) {
@@ -117,11 +117,7 @@ view AlreadyMet(forecast: Forecast, reliability: Reliability) {
       :rough => " They put coverage at {today} today. Read the warning above before you stop recording."
     }
   </p>
-  <Assumption forecast={forecast}/>
-}
-
-view Assumption(forecast: Forecast) {
-  <p id="assumption">{warning(forecast.sample.way())}</p>
+  <Assumption id="assumption" forecast={forecast}/>
 }
 
 view TooDistant(forecast: Forecast) {

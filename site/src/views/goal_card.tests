@@ -1,5 +1,5 @@
 import test_tabs { css, open_tab }
-import ../steps { enter_counts, warning_about_order }
+import ../steps { assumption_about_order, enter_counts }
 
 with test_tabs
 
@@ -91,10 +91,10 @@ test "a firm estimate says what it assumes" {
   tab = open_tab("/")
   tab.type("Coverage goal (%)", "93.22")
   expect tab.texts(css("#verdict .badge")) == ["Firm estimate"]
-  expect tab.texts(css(".goal #assumption")) == [warning_about_order]
+  expect tab.texts(css(".goal #assumption")) == [assumption_about_order]
 }
 
-test "every answer has the warning, except the one that gives no estimate" {
+test "every answer has the assumption, except the one that gives no estimate" {
   (field, typed, verdict) = each(
     ("Coverage goal (%)", "93", "Already met"),
     ("Words in all", "4,860,000", "Seems met, but the counts are in doubt"),
@@ -109,7 +109,8 @@ test "every answer has the warning, except the one that gives no estimate" {
   tab = open_tab("/")
   tab.type(field, typed)
   expect tab.texts(css("#verdict .badge")) == [verdict]
-  expect tab.has_text(css(".goal"), warning_about_order) == not verdict.starts_with("Too distant")
+  expect tab.has_text(css(".goal"), assumption_about_order)
+    == not verdict.starts_with("Too distant")
 }
 
 test "the multiple is rounded up, so that it agrees with the verdict" {

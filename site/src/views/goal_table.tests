@@ -1,7 +1,5 @@
 import test_tabs { BrowserTab, css, open_tab }
-import ../steps {
-  download, open_example_by_recording, warning_about_order, warning_about_recordings,
-}
+import ../steps { assumption_about_order, assumption_about_recordings, download, open_example_by_recording }
 
 with test_tabs
 
@@ -71,13 +69,13 @@ test "no column is cut off on a tablet or a small laptop" {
   }
 }
 
-test "after the goals and an empty row, the download has the warning and the entries" {
+test "after the goals and an empty row, the download has the assumption and the entries" {
   rows = download(open_tab("/")).map(row => row.join(": "))
   expect rows[4] == "95: Rough estimate: 644726: 36934: 72: 5472000"
   expect rows[7..] == [
     "",
     "Way of counting: By word",
-    "Warning: {warning_about_order}",
+    "Warning: {assumption_about_order}",
     "Words in all: 486000",
     "Distinct forms: 48763",
     "Forms seen once: 32987",
@@ -96,7 +94,7 @@ test "after the goals and an empty row, the download has the warning and the ent
   ]
 }
 
-test "a download has the page's warnings, and all that a colleague needs to make it again" {
+test "a download has the page's assumption and doubt, and all that a colleague needs to make it again" {
   set_time_limit(120s)
   (field, typed) = each(
     ("Words in all", "1.000.000.000.000"),
@@ -114,8 +112,8 @@ test "a download has the page's warnings, and all that a colleague needs to make
   tab.type(field, typed)
   rows = download(tab)
   gap = rows.find_where(row => row.join("").is_empty()) else panic("there's no empty row")
-  (warnings, entries) = (rows[gap + 2..rows.size - 15], rows[rows.size - 15..])
-  expect warnings.map(row => row[1])
+  (caveats, entries) = (rows[gap + 2..rows.size - 15], rows[rows.size - 15..])
+  expect caveats.map(row => row[1])
     == tab.texts(css("#assumption")) + tab.texts(css(".results .alert"))
 
   // One entry that can't be read doesn't take the others with it.
@@ -129,14 +127,14 @@ test "a download has the page's warnings, and all that a colleague needs to make
   expect download(colleague) == rows
 }
 
-test "a download by recording says so, and has that way's warning, doubt and counts" {
+test "a download by recording says so, and has that way's assumption, doubt and counts" {
   tab = open_example_by_recording()
   rows = download(tab).map(row => row.join(": "))
   expect rows[2] == "88: Firm estimate: 250416: 25715: 28: 2128000"
   expect rows[7..] == [
     "",
     "Way of counting: By recording",
-    "Warning: {warning_about_recordings}",
+    "Warning: {assumption_about_recordings}",
     "Words in all: 486000",
     "Distinct forms: 75371",
     "Recordings: 54",

@@ -1,11 +1,10 @@
 // The money to spend, and what it would buy.
-import ../rules/doubts { warning }
 import ../rules/forecast { Forecast, horizon_multiple }
 import ../rules/grant { Gain, Purchase, quote_for }
 import ../rules/numbers { percent }
 import ../worksheet { money }
 import ./field { Field }
-import ./verdict { SizeVerdict, Verdict }
+import ./verdict { Assumption, SizeVerdict, Verdict }
 
 pub view GrantCard(forecast: Forecast) {
   live is_unreadable = worksheet.amount is none and not worksheet.typed_amount.is_blank()
@@ -60,7 +59,7 @@ view Bought(forecast: Forecast, purchase: Purchase) {
     }
   </dl>
   match purchase.prospect {
-    :within_reach(_, _) => <p id="grant-assumption">{warning(forecast.sample.way())}</p>
+    :within_reach(_, _) => <Assumption id="grant-assumption" forecast={forecast}/>
     :too_distant(at_horizon) => <BeyondReach at_horizon={at_horizon}/>
   }
 }

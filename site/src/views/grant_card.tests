@@ -1,6 +1,6 @@
 import test_tabs { BrowserTab, css, open_tab }
 import ../steps {
-  download, enter_counts, grant_figures, warning_about_order, warning_about_recordings,
+  assumption_about_order, assumption_about_recordings, download, enter_counts, grant_figures,
 }
 
 with test_tabs
@@ -37,7 +37,7 @@ test "an amount is turned into hours, money left over, words, forms and coverage
   expect grant_figures(tab) == ["39 hours", "36,000 ISK", "351,000", "21,453", "94.41%"]
   expect tab.texts(css(".grant p")) == [
     "Firm estimate The collection would be 1.73 times its size, which today's counts can speak for.",
-    warning_about_order,
+    assumption_about_order,
   ]
   expect tab.texts(css(".goal dd"))[2] == "72 hours"
 }
@@ -54,7 +54,7 @@ test "the last króna of an hour decides the figures and the reliability" {
   ] {
     tab.type("Money to spend", typed)
     expect grant_figures(tab).join(" | ") == shown and verdict(tab) == "{reliability} estimate"
-    expect tab.texts(css("#grant-assumption")) == [warning_about_order]
+    expect tab.texts(css("#grant-assumption")) == [assumption_about_order]
   }
 }
 
@@ -64,12 +64,12 @@ test "the answer follows the way of counting, and is rough while the counts are 
   tab.click("Interviews by recording")
   expect grant_figures(tab) == ["39 hours", "36,000 ISK", "351,000", "35,135", "88.53%"]
   expect verdict(tab) == "Firm estimate"
-  expect tab.texts(css("#grant-assumption")) == [warning_about_recordings]
+  expect tab.texts(css("#grant-assumption")) == [assumption_about_recordings]
   tab.type("Recordings", "11")
   expect verdict(tab) == "Rough estimate" and tab.has_text(css(".grant"), "the counts are in doubt")
   tab.click("By word")
   expect grant_figures(tab)[3..] == ["27,338", "93.29%"] and verdict(tab) == "Firm estimate"
-  expect tab.texts(css("#grant-assumption")) == [warning_about_order]
+  expect tab.texts(css("#grant-assumption")) == [assumption_about_order]
 }
 
 test "the answer follows the pace, the prices and the currency" {

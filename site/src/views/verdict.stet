@@ -1,4 +1,5 @@
-import ../rules/doubts { doubt_about }
+// How far to trust an answer, as the cards and the table show it.
+import ../rules/doubts { assumption, doubt_about }
 import ../rules/forecast { Forecast, Words }
 import ../rules/plan { Plan, Reliability, size_multiple, verdict }
 
@@ -18,6 +19,10 @@ pub view SizeVerdict(forecast: Forecast, size: Words, reliability: Reliability) 
     :rough if @is_doubted => "but the counts are in doubt, as the warning above says."
     :rough => "so count again partway."
   }
+}
+
+pub view Assumption(id: HtmlName, forecast: Forecast) {
+  <p id={id}>{assumption(forecast.sample.way())}</p>
 }
 
 table tone(found: Plan) -> Literal {
