@@ -20,6 +20,13 @@ pub fn open_example_by_recording() -> BrowserTab {
   tab
 }
 
+// Copies the link, and gives the address at which a tab opens it.
+pub fn copy_address(tab: BrowserTab) -> Text {
+  tab.click("Copy link")
+  link = tab.copied() else panic("nothing was copied")
+  "/?{link.cut('?').1 else ""}"
+}
+
 // Downloads the comparison, and gives its cells. An empty row has one empty cell.
 pub fn download(tab: BrowserTab) -> List<List<Text>> {
   tab.click("Download CSV")

@@ -1,6 +1,6 @@
 import test_tabs { BrowserTab, css, open_tab, wait }
 import ../steps {
-  download, enter_counts, enter_recordings, open_example_by_recording, shown_counts,
+  copy_address, download, enter_counts, enter_recordings, open_example_by_recording, shown_counts,
 }
 
 with test_tabs
@@ -184,9 +184,7 @@ test "the example's counts don't pass for mine behind the other way, however the
 
   tab.click("By word")
   tab.type("Money to spend", "76,000")
-  tab.click("Copy link")
-  link = tab.copied() else panic("nothing was copied")
-  colleague = open_tab("/?{link.cut('?').1 else ""}", browser: "colleague")
+  colleague = open_tab(copy_address(tab), browser: "colleague")
   doubt = doubt_naming("Interview archive")
   expect tab.texts(css(".results .alert")) == [doubt]
   tab.reload()
