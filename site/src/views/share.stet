@@ -34,7 +34,7 @@ fn entry_names() -> Text {
 task open_link {
   text = router.query("entries") else return
 
-  if json.try_decode<Entries>(text) is some(linked) and is_whole(text, linked) {
+  if json.try_decode<Entries>(text) is some(linked) and is_whole(text) {
     await offer(linked)
   } else {
     toasts.show("That link is damaged, so its figures aren't shown.", kind: :error, duration: 0s)
@@ -44,30 +44,26 @@ task open_link {
   router.replace("/")
 }
 
-// This is all that a link held before there was money to spend.
-data EntriesWithoutAmount is Json { counts: TypedCounts, goal: Text, prices: TypedRates, way: Way }
+// Three kinds of link open. Each older kind is all that a link held at the time, and the entries
+// that came later get their defaults. Any other link is damaged, since a default for a lost entry
+// would pass for the sender's figure.
+fn is_whole(text: Str) -> Bool {
+  is_exactly<Entries>(text)
+    or is_exactly<LinkBeforeAmount>(text)
+    or is_exactly<LinkBeforeWays>(text)
+}
 
-// This is all that a link held before there was a way to choose.
-data EarlierCounts is Json { words: Text, forms: Text, rare: [Text; rare_limit] }
-data EarlierEntries is Json { counts: EarlierCounts, goal: Text, prices: TypedRates }
+// From before there was money to spend.
+data LinkBeforeAmount is Json { counts: TypedCounts, goal: Text, prices: TypedRates, way: Way }
 
-// Decoding fills in a missing entry with its default, which would pass for the sender's figure.
-fn is_whole(text: Str, linked: Entries) -> Bool {
-  counts = EarlierCounts {
-    words: linked.counts.words,
-    forms: linked.counts.forms,
-    rare: linked.counts.rare,
-  }
+// From before there was a way of counting to choose.
+data LinkBeforeWays is Json { counts: CountsBeforeWays, goal: Text, prices: TypedRates }
+data CountsBeforeWays is Json { words: Text, forms: Text, rare: [Text; rare_limit] }
 
-  earlier = EarlierEntries { counts, goal: linked.goal, prices: linked.prices }
-  without_amount = EntriesWithoutAmount {
-    counts: linked.counts,
-    goal: linked.goal,
-    prices: linked.prices,
-    way: linked.way,
-  }
-
-  text == json.encode(linked) or text == json.encode(without_amount) or text == json.encode(earlier)
+// Decoding fills in what's missing and skips what's unknown, so only a whole link encodes back to
+// the same text.
+fn is_exactly<Link: Json>(text: Str) -> Bool {
+  json.try_decode<Link>(text) is some(link) and json.encode(link) == text
 }
 
 fn offer(linked: Entries) {
