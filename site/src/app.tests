@@ -1,5 +1,8 @@
 import test_tabs { css, open_tab }
-import ./steps { assumption_about_order, assumption_about_recordings, download, enter_counts, open_example_by_recording, shown_counts }
+import ./steps {
+  assumption_about_order, assumption_about_recordings, download, enter_counts,
+  open_example_by_recording, shown_counts,
+}
 
 with test_tabs
 

@@ -16,12 +16,13 @@ import ./rules/typed_rates { TypedRates }
 pub data Entries {
   counts: TypedCounts = typed_counts.written(examples.archive),
   goal: Text = Example.archive.goal,
-  prices: TypedRates = TypedRates {},
+  rates: TypedRates = TypedRates {},
   way: Way = :by_word,
   amount: Text = "",
 }
 
-pub Entries is Json
+// Saved entries and links have always called the rates "prices".
+pub Entries is Json { rates as "prices" }
 
 live saved = storage.slot("how-much-more-text", Entries {})
 
@@ -29,20 +30,20 @@ pub live entries = @saved.value
 pub live counts = @entries.counts
 pub live way = @entries.way
 pub live typed_goal = @entries.goal
-pub live prices = @entries.prices
+pub live typed_rates = @entries.rates
 pub live typed_amount = @entries.amount
 
 pub live reading = @counts.reading(@way)
 pub live forecast: Forecast? = if @reading is :accepted(sample) { Forecast(sample) } else { none }
 pub live goal = read_goal(@typed_goal)
-pub live rates = @prices.rates()
+pub live rates = @typed_rates.rates()
 pub live amount = read_amount(@typed_amount)
 
 fn read_goal(typed: Str) -> Goal? { Goal.of(try numbers.read_percent(typed)) }
 
 fn read_amount(typed: Str) -> Amount? { Amount.of(try numbers.read_whole(typed)) }
 
-pub fn money(amount: Int) -> Text { @prices.money(amount) }
+pub fn money(amount: Int) -> Text { @typed_rates.money(amount) }
 
 pub fn set_words(typed: Text) { @saved.change(it => it.counts.words = typed) }
 
@@ -69,7 +70,7 @@ pub fn set_goal(typed: Text) { @saved.change(it => it.goal = typed) }
 
 pub fn choose_goal(coverage: Int) { set_goal(numbers.percent_digits(coverage)) }
 
-pub fn set_prices(typed: TypedRates) { @saved.change(it => it.prices = typed) }
+pub fn set_rates(typed: TypedRates) { @saved.change(it => it.rates = typed) }
 
 pub fn set_amount(typed: Text) { @saved.change(it => it.amount = typed) }
 

@@ -145,11 +145,11 @@ spec fn is_in_order(lower: Int?, higher: Int?) -> Bool {
 }
 
 // The rows are worked out here, so that they can't come from other entries than those below them.
-pub fn to_csv(forecast: Forecast, chosen: Goal?, prices: TypedRates) -> Text {
+pub fn to_csv(forecast: Forecast, chosen: Goal?, typed_rates: TypedRates) -> Text {
   var sheet = csv.Writer.for_people(',')
-  cost = with_currency("Cost", prices)
+  cost = with_currency("Cost", typed_rates)
   sheet.write_row(["Coverage goal (%)", "Reliability", "More words", "New forms", "Hours", cost])
-  for option in compare(forecast, chosen, prices.rates()) {
+  for option in compare(forecast, chosen, typed_rates.rates()) {
     sheet.write_cell(numbers.percent_digits(option.goal))
     sheet.write_cell(option.verdict)
     for figure in [option.words, option.forms, option.hours, option.cost] {
@@ -160,14 +160,14 @@ pub fn to_csv(forecast: Forecast, chosen: Goal?, prices: TypedRates) -> Text {
   }
 
   goals = sheet.take_text()
-  for (label, value) in basis(forecast, prices) { sheet.write_row([label, value]) }
+  for (label, value) in basis(forecast, typed_rates) { sheet.write_row([label, value]) }
 
   // Excel needs this mark to read the file as UTF-8. The writer won't write an empty row.
   "\u{feff}{goals}\r\n{sheet.take_text()}"
 }
 
 // What the estimates rest on, as labels and values, since a download is read away from the page.
-fn basis(forecast: Forecast, prices: TypedRates) -> List<(Text, Text)> {
+fn basis(forecast: Forecast, typed_rates: TypedRates) -> List<(Text, Text)> {
   spec today = forecast.sample.counts
   spec first = if doubt_about(forecast) is none { 2 } else { 3 }
   spec first_rare = first + if today.recordings is none { 2 } else { 4 }
@@ -181,7 +181,7 @@ fn basis(forecast: Forecast, prices: TypedRates) -> List<(Text, Text)> {
   }
 
   claim every i in 0..10 { result[first_rare + i].1 == "{today.rare[i]}" }
-  claim if prices.rates() is some(rates) {
+  claim if typed_rates.rates() is some(rates) {
     result[first_rare + 10].1 == "{rates.words_per_hour}"
       and result[first_rare + 11].1 == "{rates.recording}"
       and result[first_rare + 12].1 == "{rates.transcription}"
@@ -201,10 +201,11 @@ fn basis(forecast: Forecast, prices: TypedRates) -> List<(Text, Text)> {
 
   for i, count in counts.rare { rows.push((rare_label(way, i + 1), "{count}")) }
 
-  (recording, transcription) = (read_price(prices.recording), read_price(prices.transcription))
-  rows.push(("Words spoken in an hour", cell(read_pace(prices.words_per_hour))))
-  rows.push((with_currency("Cost to record an hour", prices), cell(recording)))
-  rows.push((with_currency("Cost to transcribe an hour", prices), cell(transcription)))
+  (recording, transcription) =
+    (read_price(typed_rates.recording), read_price(typed_rates.transcription))
+  rows.push(("Words spoken in an hour", cell(read_pace(typed_rates.words_per_hour))))
+  rows.push((with_currency("Cost to record an hour", typed_rates), cell(recording)))
+  rows.push((with_currency("Cost to transcribe an hour", typed_rates), cell(transcription)))
   rows
 }
 
@@ -217,6 +218,6 @@ fn rare_label(way: Way, times: Int) -> Text {
 
 fn cell(figure: Int?) -> Text { figure.map(number => "{number}") else "" }
 
-fn with_currency(label: Str, prices: TypedRates) -> Text {
-  if prices.currency.is_blank() { label } else { "{label} ({prices.currency.trim()})" }
+fn with_currency(label: Str, typed_rates: TypedRates) -> Text {
+  if typed_rates.currency.is_blank() { label } else { "{label} ({typed_rates.currency.trim()})" }
 }

@@ -39,7 +39,7 @@ pub view CountsForm() {
 // Researchers know how many hours they have, so this gives away a slip in the words.
 view HoursSoFar() {
   words = read_count(worksheet.counts.words) else return
-  pace = read_pace(worksheet.prices.words_per_hour) else return
+  pace = read_pace(worksheet.typed_rates.words_per_hour) else return
   tenths = tenths_of_hours(words, pace)
 
   <p id="hours">

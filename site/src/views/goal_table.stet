@@ -24,7 +24,10 @@ pub view GoalTable(forecast: Forecast) {
 
   fn download() {
     Files.download(
-      File([comparison.to_csv(forecast, worksheet.goal, worksheet.prices)], "coverage-goals.csv")
+      File(
+        [comparison.to_csv(forecast, worksheet.goal, worksheet.typed_rates)],
+        "coverage-goals.csv",
+      )
     )
   }
 

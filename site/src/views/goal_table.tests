@@ -1,5 +1,7 @@
 import test_tabs { BrowserTab, css, open_tab }
-import ../steps { assumption_about_order, assumption_about_recordings, download, open_example_by_recording }
+import ../steps {
+  assumption_about_order, assumption_about_recordings, download, open_example_by_recording,
+}
 
 with test_tabs
 

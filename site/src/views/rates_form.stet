@@ -1,9 +1,9 @@
 import ../rules/typed_rates { TypedRates, pace_problem, price_problem }
-import ../worksheet { set_prices }
+import ../worksheet { set_rates }
 import ./field { Field }
 
 pub view RatesForm() {
-  live typed = worksheet.prices
+  live typed = worksheet.typed_rates
 
   <section class="card stack rates" aria-labelledby="rates-title">
     <h2 id="rates-title">"One recorded hour"</h2>
@@ -14,7 +14,7 @@ pub view RatesForm() {
         inputmode="numeric"
         typed={@typed.words_per_hour}
         problem={pace_problem(@typed.words_per_hour)}
-        on.type={set_prices(TypedRates { ..@typed, words_per_hour: value })}
+        on.type={set_rates(TypedRates { ..@typed, words_per_hour: value })}
       />
       <Field
         id="currency"
@@ -22,7 +22,7 @@ pub view RatesForm() {
         maxlength="8"
         typed={@typed.currency}
         problem={none}
-        on.type={set_prices(TypedRates { ..@typed, currency: value })}
+        on.type={set_rates(TypedRates { ..@typed, currency: value })}
       />
       <Field
         id="recording"
@@ -30,7 +30,7 @@ pub view RatesForm() {
         inputmode="numeric"
         typed={@typed.recording}
         problem={price_problem(@typed.recording)}
-        on.type={set_prices(TypedRates { ..@typed, recording: value })}
+        on.type={set_rates(TypedRates { ..@typed, recording: value })}
       />
       <Field
         id="transcription"
@@ -38,7 +38,7 @@ pub view RatesForm() {
         inputmode="numeric"
         typed={@typed.transcription}
         problem={price_problem(@typed.transcription)}
-        on.type={set_prices(TypedRates { ..@typed, transcription: value })}
+        on.type={set_rates(TypedRates { ..@typed, transcription: value })}
       />
     </div>
     <small class="muted">
