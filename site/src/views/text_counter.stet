@@ -2,9 +2,9 @@
 import browser
 import uploads
 import widgets/dialog
+import ../rules/counter/tally { Contents, Outcome, Warning }
+import ../rules/counter/transcripts { Note, Transcripts, pasted_name }
 import ../rules/sample { BothWays, min_recordings }
-import ../rules/tally { Contents, Outcome, Warning }
-import ../rules/transcripts { Note, Transcripts, pasted_name }
 
 // With less text than this, counting is over before anyone could read that it had begun.
 const slow_bytes = 500_000

@@ -1,5 +1,5 @@
 import test_tabs { BrowserTab, css, open_tab, wait }
-import ../rules/simulated_speech { draft_of, interview, transcript }
+import ../rules/counter/simulated_speech { draft_of, interview, transcript }
 import ../steps { open_example_by_recording, shown_counts }
 
 with test_tabs

@@ -1,6 +1,6 @@
 // The files in the counter. Their texts are kept, since what one loses as a copy or a repeat may
 // count again once an earlier one is removed.
-import ./sample { BothWays }
+import ../sample { BothWays }
 import ./tally { Contents, Outcome, Tally }
 
 // What became of a file. Names may repeat, so each file has an id too.

@@ -1,6 +1,6 @@
-import ./collections { true_counts }
-import ./forecast { Forecast }
-import ./sample { Sample }
+import ../collections { true_counts }
+import ../forecast { Forecast }
+import ../sample { Sample }
 import ./simulated_speech { draft_of, interview, transcript }
 
 fn forms_in(text: Str) -> List<Text> {

@@ -1,12 +1,12 @@
 // Counts the words in transcripts, for someone who has the text and not the figures.
 import unicode
-import ./forecast { Forecast }
+import ../forecast { Forecast }
+import ../sample { BothWays, Count, Counts, RecordingCount, Recordings, is_possible, rare_limit }
 import ./formats { Format, format_of }
 import ./known_runs { KnownRuns }
 import ./labels { LabelFinder }
 import ./markup { with_line_feeds }
 import ./repeats { FormId, History }
-import ./sample { BothWays, Count, Counts, RecordingCount, Recordings, is_possible, rare_limit }
 import ./versions { VersionFinder }
 
 // How many times a form has been seen.
