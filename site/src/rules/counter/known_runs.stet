@@ -1,4 +1,5 @@
 // Most runs between spaces hold one form, and come many times. Those are only taken apart once.
+import ./hashing { fnv_prime, fnv_start }
 import ./repeats { FormId }
 
 const empty_slot: i32 = -1
@@ -66,7 +67,7 @@ fn KnownRuns.spells(self, entry: Int, run: Str) -> Bool {
 
 // This is FNV-1a, cut to 30 bits, which a browser can still keep as a small integer.
 fn hash_of(run: Str) -> i32 {
-  var hash: u32 = 0x811c9dc5
-  for i in 0..run.size { hash = (hash ^ u32(run[i])) *% 0x01000193 }
+  var hash = fnv_start
+  for i in 0..run.size { hash = (hash ^ u32(run[i])) *% fnv_prime }
   i32(hash >> 2)
 }

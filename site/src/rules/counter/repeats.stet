@@ -1,4 +1,5 @@
 // Finds the passages that repeat earlier ones, as when two transcripts overlap.
+import ./hashing { golden_multiplier }
 
 // A shorter repeat may really have been said twice.
 pub const shortest_repeat = 50
@@ -59,7 +60,9 @@ pub fn History.make_room(edit self, more_words: Int) {
   _ = find_repeats(@words, 0, edit @slots)
 }
 
-const hash_base: u32 = 0x9e3779b1
+// A passage's hash has its words as digits in this base, so that it can roll on by a word at a
+// time.
+const hash_base = golden_multiplier
 
 // What the first word of a passage has been multiplied by in its hash.
 const first_word_weight = power_of_base(shortest_repeat - 1)

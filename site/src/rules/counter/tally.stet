@@ -87,7 +87,10 @@ pub fn Tally.add_texts(edit self, texts: [Contents]) -> List<Outcome> {
   // A guess at the words saves rebuilding the history's table as each file comes.
   @history.make_room(texts.sum(text => text.bytes()) / typical_word_bytes)
 
-  var outcomes = List<Outcome>(), known = KnownRuns()
+  // The known runs only save time, and are shared by these texts and then dropped. The tally is
+  // copied whenever the pasted text changes, so they'd be copied too if it kept them.
+  var known = KnownRuns()
+  var outcomes = List<Outcome>()
   for text in texts {
     outcomes.push(match text {
       :text(readable) => @add(readable, edit known)

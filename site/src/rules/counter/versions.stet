@@ -1,4 +1,5 @@
 // Notices two versions of one transcript, which differ too often for their repeats to be left out.
+import ./hashing { fnv_start, golden_multiplier }
 import ./repeats { FormId }
 
 // Two speakers seldom say the same five words, yet a draft with a tenth of its words wrong keeps
@@ -42,11 +43,14 @@ pub fn VersionFinder.add(edit self, position: Int, text: [FormId]) -> Int? {
   none
 }
 
+// The hash takes FNV-1a's steps, a form at a time. It has the golden multiplier in place of FNV's
+// prime, since passages are picked by their top bits. Any change to it picks other passages, and so
+// changes which drafts are warned of.
 fn picked_passages(text: [FormId]) -> Set<u32> {
   var picked = Set<u32>()
   for end in passage_words..=text.size {
-    var hash: u32 = 0x811c9dc5
-    for at in end - passage_words..end { hash = (hash ^ u32(text[at])) *% 0x9e3779b1 }
+    var hash = fnv_start
+    for at in end - passage_words..end { hash = (hash ^ u32(text[at])) *% golden_multiplier }
     if hash < picked_below { picked.add(hash) }
   }
 

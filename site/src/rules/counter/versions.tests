@@ -27,6 +27,15 @@ test "two texts have to share 40% of the longer one's passages, and have 30 each
   }
 }
 
+// The hashes were worked out outside this program. Other ones would change which drafts are warned
+// of.
+test "the same passages are always picked, and have the same hashes" {
+  expect picked_passages(List.filled_by(100, i => FormId(i))) == Set.of([
+    0x0378_8d85, 0x0df8_1928, 0x039b_419e, 0x0e46_3fa0, 0x0459_fc23, 0x060c_e8ca, 0x0541_aa30,
+    0x0ed6_f7b5, 0x0fa3_98fa,
+  ])
+}
+
 test "about one passage in 16 is picked" {
   expect 900 <= picked_passages(interview(0, 16_000).map(word => FormId(word))).size <= 1_100
 }
