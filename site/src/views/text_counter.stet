@@ -2,7 +2,8 @@
 import browser
 import uploads
 import widgets/dialog
-import ../rules/counter/tally { Contents, Outcome, Warning }
+import ../rules/counter/outcome { Outcome, Warning }
+import ../rules/counter/tally { Contents }
 import ../rules/counter/transcripts { Note, Transcripts, pasted_name }
 import ../rules/sample { BothWays, min_recordings }
 

@@ -4,12 +4,9 @@ import unicode
 // Each word of the text is in just one of these.
 pub data Parted { speech: Text = "", markup: Text = "" }
 
-// In a browser, splitting at one character is far quicker than splitting at either of two.
-pub fn with_line_feeds(text: Str) -> Text { text.replace("\r\n", "\n").replace("\r", "\n") }
-
-// Lines that can't hold markup are copied together, since a text may have one for each word.
-pub fn part(text: Str) -> Parted {
-  lines = with_line_feeds(text)
+// Lines have to end in line feeds. Those that can't hold markup are copied together, since a text
+// may have one for each word.
+pub fn part(lines: Str) -> Parted {
   if not may_hold_markup(lines) { return Parted { speech: lines } }
 
   var parted = Parted {}, parted_to = 0, start = 0

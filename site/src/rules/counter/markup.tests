@@ -1,6 +1,8 @@
+import ./wording { with_line_feeds }
+
 fn pieces_of(text: Str) -> List<Text> { unicode.words(text).map(piece => "{piece}") }
 
-fn speech_in(text: Str) -> Text { pieces_of(part(text).speech).join(" ") }
+fn speech_in(text: Str) -> Text { pieces_of(part(with_line_feeds(text)).speech).join(" ") }
 
 test speech_in {
   "[00:01:02] ANNA: já já [hlær] nei"     => "já já nei"
@@ -46,7 +48,8 @@ test "a line is a subtitle's number only if it's just digits, and directly above
   }
 }
 
-// The ticket's three steps, one after another. This gives the pieces that remain.
+// A slow model of README.md's three steps for a line: notes in square brackets, then time stamps,
+// and then a name. This gives the pieces that remain.
 fn plainly_skipped(line: Str) -> List<Text> {
   chars = line.char_list()
   var unbracketed = "", at = 0
@@ -91,7 +94,7 @@ test "just what the three steps say is skipped, and no letter or digit is lost" 
 ) {
   written = lines.map(line => line.map(scrap => scraps[Int(scrap) % scraps.size]).join(""))
   text = written.join(each("\n", "\r\n", "\r"))
-  parted = part(text)
+  parted = part(with_line_feeds(text))
   expect pieces_of(parted.speech) == written.flat_map(line => plainly_skipped(line))
   for sign in ["a", "þ", "0", "7"] {
     expect parted.speech.count(sign) + parted.markup.count(sign) == text.count(sign)

@@ -1,13 +1,14 @@
 // Counts the words in transcripts, for someone who has the text and not the figures.
-import unicode
 import ../forecast { Forecast }
 import ../sample { BothWays, Count, Counts, RecordingCount, Recordings, is_possible, rare_limit }
-import ./formats { Format, format_of }
+import ./formats { format_of }
 import ./known_runs { KnownRuns }
 import ./labels { LabelFinder }
-import ./markup { with_line_feeds }
+import ./markup { Parted }
+import ./outcome { Outcome, Warning }
 import ./repeats { FormId, History }
 import ./versions { VersionFinder }
+import ./wording { Wording, count_words, with_line_feeds, wording_of }
 
 // How many times a form has been seen.
 pub type Frequency = Count where it >= 1
@@ -48,37 +49,6 @@ pub fn Contents.bytes(self) -> Int {
   if self is :text(text) { text.size } else { 0 }
 }
 
-// A sign that some of what was counted wasn't said, or is counted twice. It's only a guess, so it
-// changes no count. A text's position is among all those added, even the ones that were left out.
-pub type Warning = labels(forms: List<Text>) | version_of(position: Int)
-
-pub type Outcome =
-  | counted(words_lost: Int, skipped: Int, warnings: List<Warning>)
-  | whole_copy(words: Int, skipped: Int)
-  | only_markup(skipped: Int)
-  | code(Format)
-  | not_utf8
-  | unreadable
-
-pub fn Outcome.words_skipped(self) -> Int {
-  match self {
-    :counted(_, words, _) | :whole_copy(_, words) | :only_markup(words) => words
-    :code(_) | :not_utf8 | :unreadable => 0
-  }
-}
-
-// The words that were left out as a copy or as repeats.
-pub fn Outcome.words_left_out(self) -> Int {
-  match self {
-    :counted(words, _, _) | :whole_copy(words, _) => words
-    :only_markup(_) | :code(_) | :not_utf8 | :unreadable => 0
-  }
-}
-
-pub fn Outcome.warnings(self) -> List<Warning> {
-  if self is :counted(_, _, warnings) { warnings } else { [] }
-}
-
 const typical_word_bytes = 7
 
 pub fn Tally.new(skips_markup: Bool = false) -> Tally { Tally { skips_markup } }
@@ -113,16 +83,15 @@ pub fn Tally.add_text(edit self, text: Str) -> Outcome {
 
 fn Tally.add(edit self, text: Str, edit known: KnownRuns) -> Outcome {
   if format_of(text) is some(format) { return :code(format) }
-  if not @skips_markup { return @add_speech(with_line_feeds(text), 0, edit known) }
 
-  parted = markup.part(text)
+  lines = with_line_feeds(text)
+  parted = if @skips_markup { markup.part(lines) } else { Parted { speech: lines } }
   @add_speech(parted.speech, count_words(parted.markup), edit known)
 }
 
 // A copy or a repeat would turn every form that was seen once into one that was seen twice.
 fn Tally.add_speech(edit self, text: Str, skipped: Int, edit known: KnownRuns) -> Outcome {
-  var line_starts = List<FormId>()
-  wording = wording_of(text, edit @ids, edit known, edit line_starts)
+  Wording { words: wording, line_starts } = wording_of(text, edit @ids, edit known)
   if wording.is_empty() and skipped > 0 { return :only_markup(skipped) }
   if not wording.is_empty() and not @wordings.add(wording) {
     return :whole_copy(wording.size, skipped)
@@ -170,42 +139,6 @@ fn Tally.add_speech(edit self, text: Str, skipped: Int, edit known: KnownRuns) -
   :counted(is_repeated.count(is_lost => is_lost), skipped, warnings)
 }
 
-// A text's forms in order. Each new one is given the next id, and each line's first is added to
-// `line_starts`. Lines have to end in line feeds.
-fn wording_of(
-  text: Str,
-  edit ids: Map<Text, FormId>,
-  edit known: KnownRuns,
-  edit line_starts: List<FormId>,
-) -> List<FormId> {
-  claim ids.size >= (old ids).size
-  claim every id in (old ids).size..ids.size {
-    any word in result { word == id }
-  }
-
-  var wording = List<FormId>()
-  for line in text.split('\n') {
-    start = wording.size
-    for run in line.words() {
-      if known.get(run) is some(id) {
-        wording.push(id)
-        continue
-      }
-
-      forms = words_in_run(run).map(word => form_of(word))
-      for form in forms {
-        id = ids.get_or_insert(form, FormId(ids.size))
-        wording.push(id)
-        if forms.size == 1 { known.add(run, id) }
-      }
-    }
-
-    if wording.size > start { line_starts.push(wording[start]) }
-  }
-
-  wording
-}
-
 pub fn Tally.counts(self) -> Counts {
   claim result.forms == @ids.size
   claim @ids.is_empty() or is_possible(result)
@@ -242,49 +175,6 @@ pub proof fn coverage_by_recording_is_no_higher(
     by_recording.coverage_today() <= by_word.coverage_today()
   }
 }
-
-fn count_words(text: Str) -> Int {
-  var count = 0
-  for run in text.words() { count += words_in_run(run).size }
-  count
-}
-
-fn words_in_run(run: Str) -> List<Text> {
-  var words = List<Text>(), word = "", joiner = ""
-  for c in run.chars {
-    // These can't be seen, like the soft hyphens that web pages put inside long Icelandic words.
-    if unicode.is_default_ignorable(c) { continue }
-    if unicode.is_word_char(c) {
-      word.add(joiner)
-      word.push_char(c)
-      joiner.clear()
-    } else if not word.is_empty() {
-      if joiner.is_empty() and as_joiner(c) is some(plain) {
-        joiner.add(plain)
-      } else {
-        words.push(word)
-        word.clear()
-        joiner.clear()
-      }
-    }
-  }
-
-  if not word.is_empty() { words.push(word) }
-  words
-}
-
-// One of these is part of a word only if it's alone inside it, as in "Suður-Afríka" or "o'er".
-fn as_joiner(c: Char) -> Text? {
-  match c {
-    '-' | '\u{2010}' | '\u{2011}' => "-"
-    '\'' | '’' => "'"
-    else => none
-  }
-}
-
-// An accent may be stored apart from its letter, or two letters as one ligature. Neither makes a
-// second form.
-fn form_of(word: Str) -> Text { unicode.nfkc(unicode.lower(word)) }
 
 pub fn count_frequencies(frequencies: [Frequency]) -> Counts {
   claim result.words == frequencies.sum(times => times) and result.forms == frequencies.size

@@ -3,42 +3,11 @@ import ../forecast { Forecast }
 import ../sample { Sample }
 import ./simulated_speech { draft_of, interview, transcript }
 
-fn forms_in(text: Str) -> List<Text> {
-  var tally = Tally()
-  _ = tally.add_text(text)
-  tally.ids.keys()
-}
-
-test "case, punctuation and the way an accent is stored don't make a new form" {
-  expect forms_in("„Þú,“ ÞÚ… þu\u{301}!\r\nþú") == ["þú"]
-  expect forms_in("o'er O’er 'o'er'") == ["o'er"]
-}
-
-test "inflections and accented letters do make new forms" {
-  expect forms_in("hestur hest hesti hests a á").size == 6
-}
-
-test "a hyphen joins a word, but a dash is no word" {
-  expect forms_in("Suður-Afríka - já—nei -- 1944") == ["suður-afríka", "já", "nei", "1944"]
-}
-
 test "texts add up, and the last word of one doesn't run into the next" {
   var tally = Tally()
   _ = tally.add_text("já ".repeat(11) + "sko ".repeat(10) + "nei")
   _ = tally.add_text("nei hestur")
   expect tally.counts() == Counts { words: 24, forms: 4, rare: [1, 1, 0, 0, 0, 0, 0, 0, 0, 1] }
-}
-
-test "a soft hyphen doesn't split a word, but a no-break space does" {
-  expect forms_in("\u{feff}orða\u{ad}forði\u{a0}orðaforði") == ["orðaforði"]
-}
-
-test "a dash that's typed as two hyphens parts two words" {
-  expect forms_in("já--nei") == ["já", "nei"]
-}
-
-test "a word processor's hyphens and ligatures don't make new forms, and nor does an emoji" {
-  expect forms_in("Suður\u{2011}Afríka ﬁskur ❤\u{fe0f}") == ["suður-afríka", "fiskur"]
 }
 
 const vocabulary: List<Text> = ["já", "á", "þú", "fiskur", "suður-afríka", "o'er", "1944"]

@@ -1,7 +1,8 @@
 // The files in the counter. Their texts are kept, since what one loses as a copy or a repeat may
 // count again once an earlier one is removed.
 import ../sample { BothWays }
-import ./tally { Contents, Outcome, Tally }
+import ./outcome { Outcome }
+import ./tally { Contents, Tally }
 
 // What became of a file. Names may repeat, so each file has an id too.
 pub data Note { key id: Int, name: Text, outcome: Outcome }
