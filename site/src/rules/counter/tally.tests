@@ -1,13 +1,14 @@
 import ../collections { true_counts }
 import ../forecast { Forecast }
-import ../sample { Sample }
+import ../sample { Counts, Recordings, Sample }
 import ./simulated_speech { draft_of, interview, transcript }
 
 test "texts add up, and the last word of one doesn't run into the next" {
   var tally = Tally()
   _ = tally.add_text("já ".repeat(11) + "sko ".repeat(10) + "nei")
   _ = tally.add_text("nei hestur")
-  expect tally.counts() == Counts { words: 24, forms: 4, rare: [1, 1, 0, 0, 0, 0, 0, 0, 0, 1] }
+  expect tally.both_ways().by_word
+    == Counts { words: 24, forms: 4, rare: [1, 1, 0, 0, 0, 0, 0, 0, 0, 1] }
 }
 
 const vocabulary: List<Text> = ["já", "á", "þú", "fiskur", "suður-afríka", "o'er", "1944"]
@@ -62,8 +63,10 @@ test "the forms are the words that were said, however they're set down" (
 
   var tally = Tally()
   _ = tally.add_text(set_down(said, changes))
-  expect tally.frequencies.size == expected.size
-  for form, times in expected { expect tally.frequencies[tally.ids[form]] == times }
+  expect tally.occurrences.frequencies.size == expected.size
+  for form, times in expected {
+    expect tally.occurrences.frequencies[tally.ids[form]] == times
+  }
 }
 
 test "a text adds nothing if it has the same words in the same order, and else all but repeats" (
@@ -80,7 +83,7 @@ test "a text adds nothing if it has the same words in the same order, and else a
   _ = tally.add_text(set_down(again, changes))
   first = words_to_count(words_of(said), []).size
   second = words_to_count(words_of(again), [words_of(said)]).size
-  expect tally.counts().words == if is_copy { first } else { first + second }
+  expect tally.both_ways().by_word.words == if is_copy { first } else { first + second }
 }
 
 // Random words would never repeat for long, so texts are built from these pieces. A chant goes
@@ -165,8 +168,11 @@ test "every word is counted, but for whole copies and repeats of 50 words or mor
       == if is_copy { Outcome.whole_copy(lost, 0) } else { :counted(lost, 0, []) }
   }
 
-  for form, times in expected { expect tally.frequencies[tally.ids[form]] == times }
-  expect tally.counts().words == expected.values().sum()
+  for form, times in expected {
+    expect tally.occurrences.frequencies[tally.ids[form]] == times
+  }
+
+  expect tally.both_ways().by_word.words == expected.values().sum()
 }
 
 test "whatever is repeated, every form is counted, and the counts are accepted" (pieces: Pieces) {
@@ -174,8 +180,8 @@ test "whatever is repeated, every form is counted, and the counts are accepted" 
   var tally = Tally()
   _ = tally.add_texts(texts.map(text => Contents.text(spelled(text))))
   forms = Set.of(texts.flat_map(text => text)).size
-  expect tally.counts().forms == forms
-  if forms > 0 { expect Sample(tally.counts()) succeeds }
+  expect tally.both_ways().by_word.forms == forms
+  if forms > 0 { expect Sample(tally.both_ways().by_word) succeeds }
 }
 
 test "no passage spans two texts, whether it's the earlier one or the repeat" {
@@ -247,7 +253,8 @@ test "a text is a recording if it keeps a word, and a repeat belongs only where 
   }
 
   counts = tally.both_ways()
-  expect tally.recordings == recordings.size and counts.by_word == tally.counts()
+  expect tally.occurrences.recordings == recordings.size
+  expect counts.by_word.words == recordings.sum(kept => kept.size)
   expect counts.by_recording == true_counts(recordings)
   if counts.by_recording is some(by_recording) {
     expect Forecast(Sample(by_recording)).coverage_today()
@@ -276,8 +283,8 @@ test "every word of a text is counted, skipped or left out, and none is two of t
   var plain = Tally(), skipping = Tally(skips_markup: true)
   (before, after) = (plain.add_text(text), skipping.add_text(text))
   expect before.words_skipped() == 0
-  expect plain.counts().words + before.words_left_out()
-    == skipping.counts().words + after.words_left_out() + after.words_skipped()
+  expect plain.both_ways().by_word.words + before.words_left_out()
+    == skipping.both_ways().by_word.words + after.words_left_out() + after.words_skipped()
 }
 
 test "markup is skipped after the check for XML, and before the one for a copy" {
@@ -375,7 +382,7 @@ test "however two speakers are labeled, the labels are skipped or a warning name
     lines = List.filled_by(speakers.size, i => "{label.pattern.replace("#", speakers[i])} w{i}")
     var tally = Tally(skips_markup: is_ticked)
     warnings = tally.add_text(lines.join(if has_returns { "\r\r" } else { "\n" })).warnings()
-    if tally.counts().words == speakers.size {
+    if tally.both_ways().by_word.words == speakers.size {
       expect warnings == []
     } else {
       first_words = if label is :timed and not is_ticked { "00" } else { "anna jón" }

@@ -65,7 +65,7 @@ pub fn Transcripts.total_with(self, pasted: Str) -> Total {
   if not outcome.warnings().is_empty() { warned.push(pasted_name) }
   Total {
     counts: all.both_ways(),
-    recordings: all.recordings,
+    recordings: all.occurrences.recordings,
     words_skipped: outcome.words_skipped() + @notes.sum(note => note.outcome.words_skipped()),
     words_left_out: outcome.words_left_out() + @notes.sum(note => note.outcome.words_left_out()),
     warned,

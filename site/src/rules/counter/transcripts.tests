@@ -52,7 +52,7 @@ test "after any changes, the counts and notes are those of the remaining texts c
     var fresh = Tally(skips_markup: skips_markup)
     outcomes = fresh.add_texts(texts + [Contents.text(written(pasted))])
     total = kept.total_with(written(pasted))
-    expect total.counts == fresh.both_ways() and total.recordings == fresh.recordings
+    expect total.counts == fresh.both_ways() and total.recordings == fresh.occurrences.recordings
     expect kept.notes.map(note => note.outcome) + [total.pasted] == outcomes
     expect total.words_skipped == outcomes.sum(outcome => outcome.words_skipped())
     expect total.words_left_out == outcomes.sum(outcome => outcome.words_left_out())
