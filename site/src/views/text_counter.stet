@@ -2,9 +2,9 @@
 import browser
 import uploads
 import widgets/dialog
+import ../rules/counter/document { Contents, Document }
 import ../rules/counter/outcome { Outcome, Warning }
-import ../rules/counter/tally { Contents }
-import ../rules/counter/transcripts { Note, Transcripts, pasted_name }
+import ../rules/counter/transcripts { Transcript, Transcripts }
 import ../rules/sample { BothWays, min_recordings }
 
 // With less text than this, counting is over before anyone could read that it had begun.
@@ -16,16 +16,20 @@ pub view TextCounter(on.counted: BothWays, on.close) {
   var added = Transcripts(true)
   live total = @added.total_with(@pasted)
   live counts = @total.counts.by_word
-  live has_pasted_note = @total.pasted != :counted(0, 0, [])
+  live lists_pasted = not @total.pasted.outcome.is_uneventful()
   live is_counting = add_files.running or remove.running or set_skipping.running
 
   // The tally is copied after each wait, so all the files are read before any is counted.
   action add_files(files: List<File>) {
     queue if running
 
-    var texts = List<Contents>()
-    for file in files { texts.push(await contents_of(file)) }
-    @added.add(files.map(file => Files.name(file)), texts)
+    var documents = List<Document>()
+    for file in files {
+      contents = await contents_of(file)
+      documents.push(Document { name: Files.name(file), contents })
+    }
+
+    @added.add(documents)
   }
 
   action remove(id: Int) {
@@ -52,7 +56,9 @@ pub view TextCounter(on.counted: BothWays, on.close) {
   action escape() {
     skip if running
 
-    if @counts.words + @total.words_skipped > 0 or @total.pasted is :code(_) or @is_counting {
+    if @counts.words + @total.words_skipped > 0
+        or @total.pasted.outcome is :code(_)
+        or @is_counting {
       if not await dialog.confirm(
         "Discard this text?",
         accept: "Discard",
@@ -91,17 +97,17 @@ pub view TextCounter(on.counted: BothWays, on.close) {
         "That's anything in [square brackets], a time such as 01:02, a subtitle's number, and a "
         "line's first word if it ends in a colon. Other markup counts as words."
       </small>
-      if @has_pasted_note or not @added.notes.is_empty() {
+      if @lists_pasted or not @added.files.is_empty() {
         <ul>
-          if @has_pasted_note {
-            <li><TextNote name={pasted_name} outcome={@total.pasted} files={@added.notes}/></li>
+          if @lists_pasted {
+            <li><Report transcript={@total.pasted}/></li>
           }
-          for file in @added.notes {
+          for file in @added.files {
             <li>
-              <TextNote name={file.name} outcome={file.outcome} files={@added.notes}/>
+              <Report transcript={file}/>
               <button
                 class="small ghost"
-                aria-label="Remove {file.name}"
+                aria-label="Remove {file.document.name}"
                 on.click={remove(file.id)}
               >
                 "Remove"
@@ -153,12 +159,13 @@ pub view TextCounter(on.counted: BothWays, on.close) {
   </dialog.AlertDialog>
 }
 
-view TextNote(name: Str, outcome: Outcome, files: [Note]) {
+// Says what became of a file, or of the pasted text.
+view Report(transcript: Transcript) {
   <span>
-    "{name}: {note(outcome)}"
-    for i, warning in outcome.warnings() key i {
+    "{transcript.document.name}: {describe(transcript.outcome)}"
+    for i, warning in transcript.outcome.warnings() key i {
       if i == 0 { ". " } else { " " }
-      <strong class="warned">{advice(warning, files)}</strong>
+      <strong class="warned">{advice(warning)}</strong>
     }
   </span>
 }
@@ -169,7 +176,7 @@ fn contents_of(file: File) -> Contents {
   :text(bytes.utf8() else return :not_utf8)
 }
 
-fn note(outcome: Outcome) -> Text {
+fn describe(outcome: Outcome) -> Text {
   match outcome {
     :counted(0, 0, _) => "counted"
     :counted(0, skipped, _) => "counted, but {were_skipped(skipped)}"
@@ -184,13 +191,12 @@ fn note(outcome: Outcome) -> Text {
   }
 }
 
-fn advice(warning: Warning, files: [Note]) -> Text {
+fn advice(warning: Warning) -> Text {
   match warning {
     :labels(forms) =>
       "Half or more of its lines begin with {forms.map(form => "“{form}”").join(" or ")}. "
         + "If those words weren't spoken, remove them or put them in square brackets."
-    :version_of(position) =>
-      "It looks like another version of {files[position].name}. Keep just one of the two."
+    :version_of(name) => "It looks like another version of {name}. Keep just one of the two."
   }
 }
 

@@ -2,8 +2,8 @@
 import ./formats { Format }
 
 // A sign that some of what was counted wasn't said, or is counted twice. It's only a guess, so it
-// changes no count. A text's position is among all those added, even the ones that were left out.
-pub type Warning = labels(forms: List<Text>) | version_of(position: Int)
+// changes no count.
+pub type Warning = labels(forms: List<Text>) | version_of(name: Text)
 
 pub type Outcome =
   | counted(words_lost: Int, skipped: Int, warnings: List<Warning>)
@@ -27,6 +27,16 @@ pub fn Outcome.words_left_out(self) -> Int {
     :only_markup(_) | :code(_) | :not_utf8 | :unreadable => 0
   }
 }
+
+// Whether every word was counted, with nothing to point out.
+pub fn Outcome.is_uneventful(self) -> Bool {
+  self is :counted(_, _, _)
+    and @words_skipped() == 0
+    and @words_left_out() == 0
+    and not @has_warning()
+}
+
+pub fn Outcome.has_warning(self) -> Bool { not @warnings().is_empty() }
 
 pub fn Outcome.warnings(self) -> List<Warning> {
   if self is :counted(_, _, warnings) { warnings } else { [] }

@@ -1,6 +1,8 @@
-// Counts the words in transcripts, for someone who has the text and not the figures.
+// Counts the words in transcripts, for someone who has the text and not the figures. This takes
+// each text through the counter's steps in order, and each step has a file of its own.
 import ../sample { BothWays }
 import ./both_ways { count_both_ways }
+import ./document { Document }
 import ./formats { format_of }
 import ./known_runs { KnownRuns }
 import ./labels { LabelFinder }
@@ -20,7 +22,6 @@ pub type Tally {
   history: History = History(),
   label_finder: LabelFinder = LabelFinder(),
   version_finder: VersionFinder = VersionFinder(),
-  texts_added: Int = 0,
 }
   // Each form that's been met is among the occurrences, and so is counted at least once.
   claim @occurrences.frequencies.size == @ids.size
@@ -29,52 +30,38 @@ pub type Tally {
     every id in wording { id < @ids.size }
   }
 
-// What came of reading a file. A folder is unreadable.
-pub type Contents = text(Text) | not_utf8 | unreadable
-
-pub fn Contents.bytes(self) -> Int {
-  if self is :text(text) { text.size } else { 0 }
-}
-
 const typical_word_bytes = 7
 
 pub fn Tally.new(skips_markup: Bool = false) -> Tally { Tally { skips_markup } }
 
-pub fn Tally.add_texts(edit self, texts: [Contents]) -> List<Outcome> {
+// Counts the documents in order, and returns what became of each.
+pub fn Tally.add(edit self, documents: [Document]) -> List<Outcome> {
   // A guess at the words saves rebuilding the history's table as each file comes.
-  @history.make_room(texts.sum(text => text.bytes()) / typical_word_bytes)
+  @history.make_room(documents.sum(document => document.bytes()) / typical_word_bytes)
 
-  // The known runs only save time, and are shared by these texts and then dropped. The tally is
+  // The known runs only save time, and are shared by these documents and then dropped. The tally is
   // copied whenever the pasted text changes, so they'd be copied too if it kept them.
   var known = KnownRuns()
   var outcomes = List<Outcome>()
-  for text in texts {
-    outcomes.push(match text {
-      :text(readable) => @add(readable, edit known)
+  for document in documents {
+    outcomes.push(match document.contents {
+      :text(text) => @count(document.name, text, edit known)
       :not_utf8 => :not_utf8
       :unreadable => :unreadable
     })
-
-    @texts_added += 1
   }
 
   outcomes
 }
 
-pub fn Tally.add_text(edit self, text: Str) -> Outcome {
-  var known = KnownRuns()
-  outcome = @add(text, edit known)
-  @texts_added += 1
-  outcome
-}
-
-fn Tally.add(edit self, text: Str, edit known: KnownRuns) -> Outcome {
+fn Tally.count(edit self, name: Str, text: Str, edit known: KnownRuns) -> Outcome {
   if format_of(text) is some(format) { return :code(format) }
 
   lines = with_line_feeds(text)
   parted = if @skips_markup { markup.part(lines) } else { Parted { speech: lines } }
   skipped = count_words(parted.markup)
-  Wording { words, line_starts } = wording_of(parted.speech, edit @ids, edit known)
+  wording = wording_of(parted.speech, edit @ids, edit known)
+  words = wording.words
   if words.is_empty() and skipped > 0 { return :only_markup(skipped) }
 
   // A copy or a repeat would turn every form that was seen once into one that was seen twice.
@@ -83,16 +70,20 @@ fn Tally.add(edit self, text: Str, edit known: KnownRuns) -> Outcome {
   @occurrences.add(words, is_repeated, @ids.size)
 
   words_lost = is_repeated.count(is_lost => is_lost)
+  :counted(words_lost, skipped, @find_warnings(name, wording, words_lost))
+}
+
+fn Tally.find_warnings(edit self, name: Str, wording: Wording, words_lost: Int) -> List<Warning> {
   var warnings = List<Warning>()
-  labels = @label_finder.find(line_starts).map(id => copy @ids.key_at(id))
+  labels = @label_finder.find(wording.line_starts).map(id => copy @ids.key_at(id))
   if not labels.is_empty() { warnings.push(:labels(labels)) }
 
   // A text that's all repeats adds nothing, so there's no harm in keeping it.
-  if words_lost < words.size and @version_finder.add(@texts_added, words) is some(earlier) {
+  if words_lost < wording.words.size and @version_finder.add(name, wording.words) is some(earlier) {
     warnings.push(:version_of(earlier))
   }
 
-  :counted(words_lost, skipped, warnings)
+  warnings
 }
 
 pub fn Tally.both_ways(self) -> BothWays {

@@ -3,10 +3,14 @@ import ../forecast { Forecast }
 import ../sample { Counts, Recordings, Sample }
 import ./simulated_speech { draft_of, interview, transcript }
 
+pub fn named(name: Str, text: Str) -> Document { Document { name, contents: :text(text) } }
+
+pub fn add_text(edit tally: Tally, text: Str) -> Outcome { tally.add([named("a.txt", text)])[0] }
+
 test "texts add up, and the last word of one doesn't run into the next" {
   var tally = Tally()
-  _ = tally.add_text("já ".repeat(11) + "sko ".repeat(10) + "nei")
-  _ = tally.add_text("nei hestur")
+  _ = add_text(edit tally, "já ".repeat(11) + "sko ".repeat(10) + "nei")
+  _ = add_text(edit tally, "nei hestur")
   expect tally.both_ways().by_word
     == Counts { words: 24, forms: 4, rare: [1, 1, 0, 0, 0, 0, 0, 0, 0, 1] }
 }
@@ -62,7 +66,7 @@ test "the forms are the words that were said, however they're set down" (
   }
 
   var tally = Tally()
-  _ = tally.add_text(set_down(said, changes))
+  _ = add_text(edit tally, set_down(said, changes))
   expect tally.occurrences.frequencies.size == expected.size
   for form, times in expected {
     expect tally.occurrences.frequencies[tally.ids[form]] == times
@@ -79,8 +83,8 @@ test "a text adds nothing if it has the same words in the same order, and else a
   is_copy = again.map(((word, _)) => word_at(word)) == said.map(((word, _)) => word_at(word))
 
   var tally = Tally()
-  _ = tally.add_text(set_down(said, []))
-  _ = tally.add_text(set_down(again, changes))
+  _ = add_text(edit tally, set_down(said, []))
+  _ = add_text(edit tally, set_down(again, changes))
   first = words_to_count(words_of(said), []).size
   second = words_to_count(words_of(again), [words_of(said)]).size
   expect tally.both_ways().by_word.words == if is_copy { first } else { first + second }
@@ -164,7 +168,7 @@ test "every word is counted, but for whole copies and repeats of 50 words or mor
     for word in kept { expected.get_or_insert("w{word}", 0) += 1 }
     is_copy = not text.is_empty() and texts[..i].has(text)
     lost = text.size - kept.size
-    expect tally.add_text(spelled(text))
+    expect add_text(edit tally, spelled(text))
       == if is_copy { Outcome.whole_copy(lost, 0) } else { :counted(lost, 0, []) }
   }
 
@@ -178,7 +182,7 @@ test "every word is counted, but for whole copies and repeats of 50 words or mor
 test "whatever is repeated, every form is counted, and the counts are accepted" (pieces: Pieces) {
   texts = texts_from(pieces)
   var tally = Tally()
-  _ = tally.add_texts(texts.map(text => Contents.text(spelled(text))))
+  _ = tally.add(texts.map(text => named("a.txt", spelled(text))))
   forms = Set.of(texts.flat_map(text => text)).size
   expect tally.both_ways().by_word.forms == forms
   if forms > 0 { expect Sample(tally.both_ways().by_word) succeeds }
@@ -189,7 +193,7 @@ test "no passage spans two texts, whether it's the earlier one or the repeat" {
   (start, end, both) = (spelled(whole[..49]), spelled(whole[49..]), spelled(whole))
   var tally = Tally()
   for text in each([start, end, both], [both, start, end]) {
-    expect tally.add_text(text) == :counted(0, 0, [])
+    expect add_text(edit tally, text) == :counted(0, 0, [])
   }
 }
 
@@ -220,12 +224,11 @@ test "code leaves no trace in the tally, whatever its format and its blanks" (
   for text in texts_from(pieces) {
     for export in Export.all {
       code = start.text + export.pattern.replace("~", gap.text).replace("#", spelled(text))
-      expect tally.add_text(code).words_skipped() == 0
-      _ = tally.add_texts([:text(code)])
+      expect add_text(edit tally, code).words_skipped() == 0
     }
 
-    _ = tally.add_texts([:text(spelled(text))])
-    _ = without_code.add_text(spelled(text))
+    _ = add_text(edit tally, spelled(text))
+    _ = add_text(edit without_code, spelled(text))
   }
 
   expect tally.both_ways() == without_code.both_ways()
@@ -233,7 +236,7 @@ test "code leaves no trace in the tally, whatever its format and its blanks" (
 
 test "a text is only taken for XML if it begins as XML does" {
   var tally = Tally()
-  expect tally.add_text(each("já <?xml", "<xml>", "<? xml", "?xml")) == :counted(0, 0, [])
+  expect add_text(edit tally, each("já <?xml", "<xml>", "<? xml", "?xml")) == :counted(0, 0, [])
 }
 
 // There are enough short texts here to make five recordings, and some common forms.
@@ -247,7 +250,7 @@ test "a text is a recording if it keeps a word, and a repeat belongs only where 
   texts = short_texts.map(text => text.map(word => Int(word))) + texts_from(pieces)
   var tally = Tally(), recordings = List<List<Int>>()
   for i, text in texts {
-    _ = tally.add_text(spelled(text))
+    _ = add_text(edit tally, spelled(text))
     kept = words_to_count(text, texts[..i])
     if not kept.is_empty() { recordings.push(kept) }
   }
@@ -265,7 +268,10 @@ test "a text is a recording if it keeps a word, and a repeat belongs only where 
 test "a text that's all repeats is no recording, and makes no form shared" {
   said = List.filled_by(60, i => i)
   var tally = Tally()
-  for text in [spelled(said), spelled(said[5..]), "a", "b", "c", "d"] { _ = tally.add_text(text) }
+  for text in [spelled(said), spelled(said[5..]), "a", "b", "c", "d"] {
+    _ = add_text(edit tally, text)
+  }
+
   expect tally.both_ways().by_recording?.recordings == Recordings { count: 5, unshared_words: 64 }
 }
 
@@ -281,7 +287,7 @@ test "every word of a text is counted, skipped or left out, and none is two of t
   }
 
   var plain = Tally(), skipping = Tally(skips_markup: true)
-  (before, after) = (plain.add_text(text), skipping.add_text(text))
+  (before, after) = (add_text(edit plain, text), add_text(edit skipping, text))
   expect before.words_skipped() == 0
   expect plain.both_ways().by_word.words + before.words_left_out()
     == skipping.both_ways().by_word.words + after.words_left_out() + after.words_skipped()
@@ -289,9 +295,9 @@ test "every word of a text is counted, skipped or left out, and none is two of t
 
 test "markup is skipped after the check for XML, and before the one for a copy" {
   var tally = Tally(skips_markup: true)
-  expect tally.add_text("<?xml: já") == :code(:xml)
-  expect tally.add_text("[hlær] <?xml já") == :counted(0, 1, [])
-  expect tally.add_text("0:01 A: xml já") == :whole_copy(2, 3)
+  expect add_text(edit tally, "<?xml: já") == :code(:xml)
+  expect add_text(edit tally, "[hlær] <?xml já") == :counted(0, 1, [])
+  expect add_text(edit tally, "0:01 A: xml já") == :whole_copy(2, 3)
 }
 
 // How a program writes a cue's number and its times.
@@ -324,8 +330,8 @@ test "subtitles have the counts of the speech in them, however they're cut and n
   line_end = each("\n", "\r\n", "\r")
   var plain = Tally(), subtitled = Tally(skips_markup: true)
   for text in texts_from(pieces) {
-    said = plain.add_text(spelled(text))
-    shown = subtitled.add_text(as_subtitles(text, style, cue_words).replace("\n", line_end))
+    said = add_text(edit plain, spelled(text))
+    shown = add_text(edit subtitled, as_subtitles(text, style, cue_words).replace("\n", line_end))
     expect shown.words_left_out() == said.words_left_out()
   }
 
@@ -337,16 +343,16 @@ test "a line is judged by its first form once markup is skipped, and only if it 
   lines = List.filled_by(20, i => "[a] 0:01 B: – „{if i % 2 == 0 { "Tal" } else { "TAL" }}/w{i}")
   wordless = ["", "…", "[hlær]", "1", "0:01 --> 0:02", ""].join(line_end)
   var tally = Tally(skips_markup: true)
-  expect tally.add_text(lines[..19].join(line_end + wordless)).warnings() == []
-  expect tally.add_text(lines.join(line_end + wordless)).warnings() == [:labels(["tal"])]
+  expect add_text(edit tally, lines[..19].join(line_end + wordless)).warnings() == []
+  expect add_text(edit tally, lines.join(line_end + wordless)).warnings() == [:labels(["tal"])]
 }
 
 test "a warning of labels changes no count" (pieces: Pieces) {
   var in_lines = Tally(), in_one_line = Tally()
   for text in texts_from(pieces) {
     written = text.map(word => "tal w{word}").join("\n")
-    warned = in_lines.add_text(written)
-    expect in_one_line.add_text(written.replace("\n", " ")).words_left_out()
+    warned = add_text(edit in_lines, written)
+    expect add_text(edit in_one_line, written.replace("\n", " ")).words_left_out()
       == warned.words_left_out()
     if warned is :counted(_, _, warnings) {
       expect warnings.has(:labels(["tal"])) == (text.size >= 20)
@@ -381,7 +387,7 @@ test "however two speakers are labeled, the labels are skipped or a warning name
   for label in Label.all {
     lines = List.filled_by(speakers.size, i => "{label.pattern.replace("#", speakers[i])} w{i}")
     var tally = Tally(skips_markup: is_ticked)
-    warnings = tally.add_text(lines.join(if has_returns { "\r\r" } else { "\n" })).warnings()
+    warnings = add_text(edit tally, lines.join(if has_returns { "\r\r" } else { "\n" })).warnings()
     if tally.both_ways().by_word.words == speakers.size {
       expect warnings == []
     } else {
@@ -413,22 +419,30 @@ test "of any interviews and a draft of one, just the later of that pair has a wa
 
   var tally = Tally()
   for i, text in texts {
-    expected: List<Warning> = if i == later { [:version_of(earlier)] } else { [] }
-    expect tally.add_text(transcript(text)).warnings() == expected
+    expected: List<Warning> = if i == later { [:version_of("{earlier}.txt")] } else { [] }
+    expect tally.add([named("{i}.txt", transcript(text))])[0].warnings() == expected
   }
 }
 
 test "a text that's all repeats is no version" {
   said = interview(0, 2_000)
   var tally = Tally()
-  _ = tally.add_text(transcript(said))
-  expect tally.add_text(transcript(said[100..])) == :counted(1_900, 0, [])
+  _ = add_text(edit tally, transcript(said))
+  expect add_text(edit tally, transcript(said[100..])) == :counted(1_900, 0, [])
 }
 
-test "a text can have both warnings, and the texts that were left out have positions too" {
+test "a text can have both warnings, and names its version even after texts that were left out" {
   said = interview(0, 2_000)
   labeled = [said, draft_of(said)].map(text => transcript(text).replace("\n", "\n(A) "))
   var tally = Tally()
-  _ = tally.add_texts([:not_utf8, :unreadable, :text("<?xml"), :text(labeled[0])])
-  expect tally.add_text(labeled[1]).warnings() == [:labels(["a"]), :version_of(3)]
+  _ = tally.add([
+    Document { name: "latin1.txt", contents: :not_utf8 },
+    Document { name: "folder", contents: :unreadable },
+    named("a.eaf", "<?xml"),
+    named("final.txt", labeled[0]),
+  ])
+
+  // A draft may have the same name, as it would in another folder.
+  draft = named(each("draft.txt", "final.txt"), labeled[1])
+  expect tally.add([draft])[0].warnings() == [:labels(["a"]), :version_of("final.txt")]
 }

@@ -1,21 +1,15 @@
 // The files in the counter. Their texts are kept, since what one loses as a copy or a repeat may
 // count again once an earlier one is removed.
 import ../sample { BothWays }
+import ./document { Document }
 import ./outcome { Outcome }
-import ./tally { Contents, Tally }
+import ./tally { Tally }
 
-// What became of a file. Names may repeat, so each file has an id too.
-pub data Note { key id: Int, name: Text, outcome: Outcome }
+// A document, and what became of it. Names may repeat, so each has an id too.
+pub data Transcript { key id: Int, document: Document, outcome: Outcome }
 
-// `texts` and `notes` have an item for each file, in the order added.
-pub type Transcripts {
-  texts: List<Contents> = [],
-  pub readonly notes: List<Note> = [],
-  tally: Tally,
-  next_id: Int = 0,
-}
-
-pub const pasted_name = "Pasted text"
+// The files are in the order added, which is the order that they're counted in.
+pub type Transcripts { pub readonly files: List<Transcript> = [], tally: Tally, next_id: Int = 0 }
 
 // The files and the pasted text together. `warned` names those with a warning, in the order
 // counted.
@@ -25,50 +19,45 @@ pub data Total {
   words_skipped: Int,
   words_left_out: Int,
   warned: List<Text>,
-  pasted: Outcome,
+  pasted: Transcript,
 }
 
 pub fn Transcripts.new(skips_markup: Bool) -> Transcripts {
   Transcripts { tally: Tally(skips_markup: skips_markup) }
 }
 
-pub fn Transcripts.add(edit self, names: [Text], take texts: List<Contents>) {
-  require names.size == texts.size
-
-  for i, outcome in @tally.add_texts(texts) {
-    @notes.push(Note { id: @next_id, name: names[i], outcome })
+pub fn Transcripts.add(edit self, documents: [Document]) {
+  for i, outcome in @tally.add(documents) {
+    @files.push(Transcript { id: @next_id, document: documents[i], outcome })
     @next_id += 1
   }
-
-  @texts.append(texts)
 }
 
 // A second press of a file's button finds it gone, and does nothing.
 pub fn Transcripts.remove(edit self, id: Int) {
-  index = @notes.find_where(note => note.id == id) else return
-  _ = @notes.remove(index)
-  _ = @texts.remove(index)
+  index = @files.find_where(file => file.id == id) else return
+  _ = @files.remove(index)
   @count_afresh(@tally.skips_markup)
 }
 
 pub fn Transcripts.count_afresh(edit self, skips_markup: Bool) {
   @tally = Tally(skips_markup: skips_markup)
-  for i, outcome in @tally.add_texts(@texts) { @notes[i].outcome = outcome }
+  outcomes = @tally.add(@files.map(file => file.document))
+  for i, outcome in outcomes { @files[i].outcome = outcome }
 }
 
-pub fn Transcripts.bytes(self) -> Int { @texts.sum(text => text.bytes()) }
+pub fn Transcripts.bytes(self) -> Int { @files.sum(file => file.document.bytes()) }
 
+// The pasted text is counted as one more file. It's added to a copy, since it may change again.
 pub fn Transcripts.total_with(self, pasted: Str) -> Total {
-  var all = copy @tally
-  outcome = all.add_text(pasted)
-  var warned = @notes.filter(note => not note.outcome.warnings().is_empty()).map(note => note.name)
-  if not outcome.warnings().is_empty() { warned.push(pasted_name) }
+  var all = copy self
+  all.add([Document { name: "Pasted text", contents: :text(pasted) }])
   Total {
-    counts: all.both_ways(),
-    recordings: all.occurrences.recordings,
-    words_skipped: outcome.words_skipped() + @notes.sum(note => note.outcome.words_skipped()),
-    words_left_out: outcome.words_left_out() + @notes.sum(note => note.outcome.words_left_out()),
-    warned,
-    pasted: outcome,
+    counts: all.tally.both_ways(),
+    recordings: all.tally.occurrences.recordings,
+    words_skipped: all.files.sum(file => file.outcome.words_skipped()),
+    words_left_out: all.files.sum(file => file.outcome.words_left_out()),
+    warned: all.files.filter(file => file.outcome.has_warning()).map(file => file.document.name),
+    pasted: all.files[@files.size],
   }
 }

@@ -1,4 +1,5 @@
 import ./simulated_speech { draft_of, interview, transcript }
+import ./tally { named }
 
 // A text is a few lines. Each is a stretch of one long speech, so that texts overlap and repeat.
 // One that's labeled is cut up, with a label before each word.
@@ -21,26 +22,26 @@ fn written(lines: [Line]) -> Text {
     .join("\n")
 }
 
-test "after any changes, the counts and notes are those of the remaining texts counted afresh" (
+test "after any changes, the counts and outcomes are those of the remaining texts counted afresh" (
   steps: Steps,
   pasted: Lines,
 ) {
-  var kept = Transcripts(true), texts = List<Contents>(), skips_markup = true
+  var kept = Transcripts(true), texts = List<Document>(), skips_markup = true
   for step in steps {
     match step {
       :add(drop) => {
         more = drop.map(file => if file is some(lines) {
-          Contents.text(written(lines))
+          named("same name.txt", written(lines))
         } else {
-          :not_utf8
+          Document { name: "same name.txt", contents: :not_utf8 }
         })
 
-        kept.add(more.map(_ => Text("same name.txt")), more)
+        kept.add(more)
         texts += more
       }
       :remove(which) => if not texts.is_empty() {
         index = Int(which) % texts.size
-        kept.remove(kept.notes[index].id)
+        kept.remove(kept.files[index].id)
         _ = texts.remove(index)
       }
       :set_skipping(is_ticked) => {
@@ -50,10 +51,10 @@ test "after any changes, the counts and notes are those of the remaining texts c
     }
 
     var fresh = Tally(skips_markup: skips_markup)
-    outcomes = fresh.add_texts(texts + [Contents.text(written(pasted))])
+    outcomes = fresh.add(texts + [named("Pasted text", written(pasted))])
     total = kept.total_with(written(pasted))
     expect total.counts == fresh.both_ways() and total.recordings == fresh.occurrences.recordings
-    expect kept.notes.map(note => note.outcome) + [total.pasted] == outcomes
+    expect kept.files.map(file => file.outcome) + [total.pasted.outcome] == outcomes
     expect total.words_skipped == outcomes.sum(outcome => outcome.words_skipped())
     expect total.words_left_out == outcomes.sum(outcome => outcome.words_left_out())
     expect total.warned.size == outcomes.count(outcome => not outcome.warnings().is_empty())
@@ -77,30 +78,30 @@ test "after any changes, each later version names the first that remains" (
 ) {
   set_time_limit(120s)
   var kept = Transcripts(true), files = List<Version?>()
-  for change in changes {
+  for step, change in changes {
     match change {
       :add(version) => {
-        kept.add(["a.txt"], [:text(version.text())])
+        kept.add([named("{step}.txt", version.text())])
         files.push(version)
       }
       :add_folder => {
-        kept.add(["a.txt"], [:unreadable])
+        kept.add([Document { name: "folder {step}", contents: :unreadable }])
         files.push(none)
       }
       :remove(which) => if not files.is_empty() {
         index = Int(which) % files.size
-        kept.remove(kept.notes[index].id)
+        kept.remove(kept.files[index].id)
         _ = files.remove(index)
       }
       :set_skipping(is_ticked) => kept.count_afresh(is_ticked)
     }
   }
 
-  outcomes = kept.notes.map(note => note.outcome) + [kept.total_with(pasted.text()).pasted]
+  outcomes = kept.files.map(file => file.outcome) + [kept.total_with(pasted.text()).pasted.outcome]
   for i, file in files + [some(pasted)] {
     first = files[..i].find_where(earlier => earlier?.speaker == file?.speaker)
     if file is not none and not files[..i].has(file) and first is some(position) {
-      expect outcomes[i].warnings() == [:version_of(position)]
+      expect outcomes[i].warnings() == [:version_of(kept.files[position].document.name)]
     } else {
       expect outcomes[i].warnings() == []
     }

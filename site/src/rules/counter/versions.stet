@@ -14,29 +14,31 @@ const picked_below: u32 = 0x1000_0000
 // Fewer than this, which is about 500 words, could be alike by chance.
 const fewest_passages = 30
 
-// A passage is known by its hash, and a text by its position among all the texts. `first_in` has
-// the text where each passage first came, and `passages_in` has how many different ones a text has.
-pub type VersionFinder { first_in: Map<u32, Int>, passages_in: Map<Int, Int> }
+// A text that was long enough to compare, and how many different passages were picked from it.
+data Compared { name: Text, passages: Int }
 
-pub fn VersionFinder.new() -> VersionFinder {
-  VersionFinder { first_in: Map(), passages_in: Map() }
-}
+// A passage is known by its hash. `first_in` has where in `texts` each passage first came.
+pub type VersionFinder { texts: List<Compared>, first_in: Map<u32, Int> }
 
-// Returns the position of an earlier text that this one looks like a version of.
-pub fn VersionFinder.add(edit self, position: Int, text: [FormId]) -> Int? {
+pub fn VersionFinder.new() -> VersionFinder { VersionFinder { texts: [], first_in: Map() } }
+
+// Returns the name of an earlier text that this one looks like a version of.
+pub fn VersionFinder.add(edit self, name: Str, text: [FormId]) -> Text? {
   passages = picked_passages(text)
   if passages.size < fewest_passages { return none }
 
+  latest = @texts.size
+  @texts.push(Compared { name, passages: passages.size })
   var shared_with = Map<Int, Int>()
   for passage in passages {
-    source = @first_in.get_or_insert(passage, position)
-    if source != position { shared_with.increment(source) }
+    source = @first_in.get_or_insert(passage, latest)
+    if source != latest { shared_with.increment(source) }
   }
 
-  @passages_in[position] = passages.size
-  for earlier, shared in shared_with {
-    if 100 * shared >= least_percent_shared * max(passages.size, @passages_in[earlier]) {
-      return earlier
+  for source, shared in shared_with {
+    earlier = @texts[source]
+    if 100 * shared >= least_percent_shared * max(passages.size, earlier.passages) {
+      return earlier.name
     }
   }
 

@@ -1,10 +1,10 @@
 import ./simulated_speech { draft_of, interview }
 
-// For each text, the earlier one that it looks like a version of.
+// For each text, the earlier one that it looks like a version of. A text's name is its position.
 fn versions_among(texts: [List<Int>]) -> List<Int?> {
   var finder = VersionFinder(), found = List<Int?>()
   for position, text in texts {
-    found.push(finder.add(position, text.map(word => FormId(word))))
+    found.push(finder.add("{position}", text.map(word => FormId(word)))?.to_int())
   }
 
   found
