@@ -1,3 +1,5 @@
+import ./made_up_texts { Pieces, spelled, texts_from }
+import ./tally { Tally, add_text, counts_in }
 import ./wording { with_line_feeds }
 
 fn pieces_of(text: Str) -> List<Text> { unicode.words(text).map(piece => "{piece}") }
@@ -99,4 +101,42 @@ test "just what the three steps say is skipped, and no letter or digit is lost" 
   for sign in ["a", "þ", "0", "7"] {
     expect parted.speech.count(sign) + parted.markup.count(sign) == text.count(sign)
   }
+}
+
+// How a program writes a cue's number and its times.
+table CueStyle | heading: Str {
+  subrip       | "#\n00:00:01,000 --> 00:00:03,000"
+  web_vtt      | "#\n00:01.000 --> 00:03.000"
+  tight        | "#\n0:01-->0:03"
+  padded       | "\u{feff} # \n\t0:01\u{a0}-->  0:03 "
+  unnumbered   | "00:01.000 --> 00:03.000"
+}
+
+type CueWords = Int where 1 <= it <= 12
+
+// Each word is a bare number on a line of its own, so that it looks just like a cue's.
+fn as_subtitles(text: [Int], style: CueStyle, cue_words: CueWords) -> Text {
+  var written = ""
+  for i, cue in text.chunks(cue_words) {
+    written += style.heading.replace("#", "{i + 1}") + "\n"
+    written += cue.map(word => "{word}\n").join("") + "\n"
+  }
+
+  written
+}
+
+test "subtitles have the counts of the speech in them, however they're cut and numbered" (
+  pieces: Pieces,
+  style: CueStyle,
+  cue_words: CueWords,
+) {
+  line_end = each("\n", "\r\n", "\r")
+  var plain = Tally(), subtitled = Tally(skips_markup: true)
+  for text in texts_from(pieces) {
+    said = add_text(edit plain, spelled(text))
+    shown = add_text(edit subtitled, as_subtitles(text, style, cue_words).replace("\n", line_end))
+    expect shown.words_left_out() == said.words_left_out()
+  }
+
+  expect counts_in(subtitled) == counts_in(plain)
 }

@@ -1,7 +1,5 @@
 // Counts the words in transcripts, for someone who has the text and not the figures. This takes
 // each text through the counter's steps in order, and each step has a file of its own.
-import ../sample { BothWays }
-import ./both_ways { count_both_ways }
 import ./document { Document }
 import ./formats { format_of }
 import ./known_runs { KnownRuns }
@@ -84,13 +82,4 @@ fn Tally.find_warnings(edit self, name: Str, wording: Wording, words_lost: Int) 
   }
 
   warnings
-}
-
-pub fn Tally.both_ways(self) -> BothWays {
-  claim result == count_both_ways(@occurrences)
-
-  // Leaving out repeats loses no form.
-  claim result.by_word.forms == @ids.size
-
-  count_both_ways(@occurrences)
 }

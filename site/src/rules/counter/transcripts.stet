@@ -1,6 +1,7 @@
 // The files in the counter. Their texts are kept, since what one loses as a copy or a repeat may
 // count again once an earlier one is removed.
 import ../sample { BothWays }
+import ./both_ways { count_both_ways }
 import ./document { Document }
 import ./outcome { Outcome }
 import ./tally { Tally }
@@ -53,7 +54,7 @@ pub fn Transcripts.total_with(self, pasted: Str) -> Total {
   var all = copy self
   all.add([Document { name: "Pasted text", contents: :text(pasted) }])
   Total {
-    counts: all.tally.both_ways(),
+    counts: count_both_ways(all.tally.occurrences),
     recordings: all.tally.occurrences.recordings,
     words_skipped: all.files.sum(file => file.outcome.words_skipped()),
     words_left_out: all.files.sum(file => file.outcome.words_left_out()),

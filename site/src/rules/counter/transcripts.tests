@@ -1,5 +1,5 @@
 import ./simulated_speech { draft_of, interview, transcript }
-import ./tally { named }
+import ./tally { counts_in, named }
 
 // A text is a few lines. Each is a stretch of one long speech, so that texts overlap and repeat.
 // One that's labeled is cut up, with a label before each word.
@@ -53,7 +53,7 @@ test "after any changes, the counts and outcomes are those of the remaining text
     var fresh = Tally(skips_markup: skips_markup)
     outcomes = fresh.add(texts + [named("Pasted text", written(pasted))])
     total = kept.total_with(written(pasted))
-    expect total.counts == fresh.both_ways() and total.recordings == fresh.occurrences.recordings
+    expect total.counts == counts_in(fresh) and total.recordings == fresh.occurrences.recordings
     expect kept.files.map(file => file.outcome) + [total.pasted.outcome] == outcomes
     expect total.words_skipped == outcomes.sum(outcome => outcome.words_skipped())
     expect total.words_left_out == outcomes.sum(outcome => outcome.words_left_out())

@@ -1,4 +1,6 @@
-import ./simulated_speech { draft_of, interview }
+import ./outcome { Warning }
+import ./simulated_speech { draft_of, interview, transcript }
+import ./tally { Tally, add_text, named }
 
 // For each text, the earlier one that it looks like a version of. A text's name is its position.
 fn versions_among(texts: [List<Int>]) -> List<Int?> {
@@ -67,4 +69,38 @@ test "each draft names the first version, and one with a quarter of its words wr
     every_tenth,
     draft_of(said, percent: 25, seed: 1),
   ]) == [none, none, 1, 1, none]
+}
+
+// As README.md says, a shorter draft is now and then missed.
+type InterviewLength = Int where 3_000 <= it <= 4_000
+type Lengths = List<InterviewLength> where 1 <= it.size <= 3
+type Vocabulary = Int where 5_000 <= it <= 600_000
+type PercentReplaced = Int where 1 <= it <= 10
+
+test "of any interviews and a draft of one, just the later of that pair has a warning" (
+  lengths: Lengths,
+  forms: Vocabulary,
+  percent: PercentReplaced,
+  seed: u32,
+  drafted: u8,
+  place: u8,
+) {
+  set_time_limit(120s)
+  var texts = List.filled_by(lengths.size, i => interview(Int(seed) + i, lengths[i], forms: forms))
+  (source, draft) = (Int(drafted) % texts.size, Int(place) % (texts.size + 1))
+  texts.insert(draft, draft_of(texts[source], percent: percent, seed: seed))
+  (earlier, later) = (min(draft, source), max(draft, source + 1))
+
+  var tally = Tally()
+  for i, text in texts {
+    expected: List<Warning> = if i == later { [:version_of("{earlier}.txt")] } else { [] }
+    expect tally.add([named("{i}.txt", transcript(text))])[0].warnings() == expected
+  }
+}
+
+test "a text that's all repeats is no version" {
+  said = interview(0, 2_000)
+  var tally = Tally()
+  _ = add_text(edit tally, transcript(said))
+  expect add_text(edit tally, transcript(said[100..])) == :counted(1_900, 0, [])
 }

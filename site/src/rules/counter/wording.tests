@@ -1,3 +1,7 @@
+import ./made_up_texts { set_down, vocabulary, words_of }
+import ./repeats { words_to_count }
+import ./tally { Tally, add_text, frequencies_in }
+
 fn forms_in(text: Str) -> List<Text> {
   var ids = Map<Text, FormId>(), known = KnownRuns()
   _ = wording_of(with_line_feeds(text), edit ids, edit known)
@@ -27,4 +31,21 @@ test "a dash that's typed as two hyphens parts two words" {
 
 test "a word processor's hyphens and ligatures don't make new forms, and nor does an emoji" {
   expect forms_in("Suður\u{2011}Afríka ﬁskur ❤\u{fe0f}") == ["suður-afríka", "fiskur"]
+}
+
+test "the forms are the words that were said, however they're set down" (
+  said: List<(u8, u8)>,
+  changes: List<u8>,
+) {
+  var expected = Map<Text, Int>()
+  for word in words_to_count(words_of(said), []) {
+    expected.get_or_insert(vocabulary[word], 0) += 1
+  }
+
+  var tally = Tally()
+  _ = add_text(edit tally, set_down(said, changes))
+  expect tally.occurrences.frequencies.size == expected.size
+  for form, times in expected {
+    expect tally.occurrences.frequencies[tally.ids[form]] == times
+  }
 }
