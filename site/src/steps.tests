@@ -13,10 +13,14 @@ pub const assumption_about_order = "This assumes that words come in no special o
 
 pub const assumption_about_recordings = "This assumes that new recordings are like the ones you have. New regions, speakers or topics will cost more."
 
+pub fn load_example(tab: BrowserTab, title: Str) {
+  tab.click("Examples")
+  tab.click(title)
+}
+
 pub fn open_example_by_recording() -> BrowserTab {
   tab = open_tab("/")
-  tab.click("Examples")
-  tab.click("Interviews by recording")
+  load_example(tab, "Interviews by recording")
   tab
 }
 

@@ -1,6 +1,7 @@
 import test_tabs { BrowserTab, css, open_tab }
 import ../steps {
-  assumption_about_order, assumption_about_recordings, download, open_example_by_recording,
+  assumption_about_order, assumption_about_recordings, download, load_example,
+  open_example_by_recording,
 }
 
 with test_tabs
@@ -31,8 +32,10 @@ test "the chosen goal has a row, and a row's button chooses its goal" {
 
 test "each row has the verdict and figures that the card gives its goal" {
   tab = open_tab("/")
-  tab.click("Examples")
-  tab.click(each("Interview archive", "Interviews by recording", "Pilot study", "Shakespeare"))
+  load_example(
+    tab,
+    each("Interview archive", "Interviews by recording", "Pilot study", "Shakespeare"),
+  )
   goals = cells(tab, 1)
   expect goals.size >= 4
   for i, goal in goals {

@@ -1,6 +1,7 @@
 import test_tabs { BrowserTab, css, open_tab }
 import ../steps {
   assumption_about_order, assumption_about_recordings, download, enter_counts, grant_figures,
+  load_example,
 }
 
 with test_tabs
@@ -60,8 +61,7 @@ test "the last króna of an hour decides the figures and the reliability" {
 
 test "the answer follows the way of counting, and is rough while the counts are in doubt" {
   tab = open_with_amount("3,000,000")
-  tab.click("Examples")
-  tab.click("Interviews by recording")
+  load_example(tab, "Interviews by recording")
   expect grant_figures(tab) == ["39 hours", "36,000 ISK", "351,000", "35,135", "88.53%"]
   expect verdict(tab) == "Firm estimate"
   expect tab.texts(css("#grant-assumption")) == [assumption_about_recordings]

@@ -3,6 +3,24 @@ import ../steps { enter_counts }
 
 with test_tabs
 
+test "the page opens on an example, with its chance of a new word" {
+  tab = open_tab("/")
+  expect tab.value("Once") == "32,987"
+  expect tab.texts(css("#chance")) == ["6.79%"]
+  expect tab.texts(css("#coverage"))
+    == ["That's about 1 word in 15. The forms you have cover 93.21% of fresh speech."]
+  expect tab.count(css(".hundred-words span")) == 100 and tab.count(css(".hundred-words .new")) == 7
+}
+
+test "the chance follows the counts that are typed" {
+  tab = open_tab("/")
+  enter_counts(tab, 1000, 300, [200, 50, 20])
+  expect tab.texts(css("#chance")) == ["20.0%"]
+  expect tab.is_visible("Of the next 100 words, about 20 will be new.")
+  tab.type("Words in all", "2.000")
+  expect tab.texts(css("#chance")) == ["10.0%"]
+}
+
 test "the chance is also given as 1 word in so many, up to 1 in 4" {
   tab = open_tab("/")
   enter_counts(tab, 1000, 300, [250, 20, 5])

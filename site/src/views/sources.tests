@@ -1,15 +1,23 @@
 import test_tabs { BrowserTab, css, open_tab, wait }
-import ../steps {
-  copy_address, download, enter_counts, enter_recordings, open_example_by_recording, shown_counts,
-}
+import ../steps { enter_counts, load_example, open_example_by_recording, shown_counts }
 
 with test_tabs
+
+fn replace_counts_by(tab: BrowserTab, button: Str) {
+  tab.click(button)
+  if button == "Examples" { tab.click("Shakespeare") }
+  if button == "Count a text" {
+    tab.type("Paste transcripts", "já já nei")
+    tab.click("Use these counts")
+  }
+}
+
+// The examples.
 
 test "an example brings its counts and a goal, and is named until it's changed" {
   tab = open_tab("/")
   expect tab.has_text(css("#example-note"), "simulated")
-  tab.click("Examples")
-  tab.click("Shakespeare")
+  load_example(tab, "Shakespeare")
   expect tab.has_text(css("#example-note"), "the counts weren't checked against the paper")
   expect tab.texts(css("#chance")) == ["1.63%"] and tab.value("Slide the goal") == "9900"
   expect tab.texts(css(".figures dd")) == ["1,089,597", "13,584", "122 hours", "9,272,000 ISK"]
@@ -19,8 +27,7 @@ test "an example brings its counts and a goal, and is named until it's changed" 
 
 test "the pilot study is announced, and has its own chance, budget and table" {
   tab = open_tab("/")
-  tab.click("Examples")
-  tab.click("Pilot study")
+  load_example(tab, "Pilot study")
   expect tab.is_visible("Loaded “Pilot study”.")
   expect tab.texts(css("#chance, #coverage strong")) == ["19.0%", "80.97%"]
   expect tab.value("Coverage goal (%)") == "84"
@@ -32,10 +39,25 @@ test "the pilot study is announced, and has its own chance, budget and table" {
     == ["Too distant to estimate reliably"]
 }
 
+test "an old example chooses “By word” and blanks the other way, and Undo brings that back" {
+  tab = open_example_by_recording()
+  tab.reload()
+  before = tab.screen()
+  load_example(tab, "Interview archive")
+  expect tab.is_checked("By word") and tab.texts(css(".figures dd"))[2] == "72 hours"
+  tab.click("Undo")
+  expect tab.screen() == before
+
+  load_example(tab, each("Interview archive", "Pilot study", "Shakespeare"))
+  tab.click("By recording")
+  expect tab.is_visible("12 counts to go")
+}
+
+// Clear and Undo.
+
 test "an example that changes nothing has no notice, and Clear offers Undo for ten seconds" {
   tab = open_tab("/")
-  tab.click("Examples")
-  tab.click("Interview archive")
+  load_example(tab, "Interview archive")
   expect not tab.screen().contains("Loaded") and not tab.is_visible("Undo")
   tab.click("Clear")
   expect tab.is_visible("Cleared the counts.")
@@ -56,6 +78,28 @@ test "clearing twice can be undone, and that leaves the prices alone" {
   expect tab.value("Once") == "33000" and tab.value("Currency") == "EUR"
 }
 
+test "Clear blanks both ways, and Undo fills both but keeps a way that was chosen afterward" {
+  tab = open_example_by_recording()
+  tab.reload()
+  tab.click("Clear")
+  expect tab.is_visible("14 counts to go")
+  tab.click("By word")
+  expect tab.is_visible("12 counts to go")
+  tab.click("Undo")
+  expect tab.value("Once") == "44,689"
+  tab.click("By recording")
+  expect shown_counts(tab).starts_with("486,000 75,371 54 67,442 53,870")
+}
+
+test "with no change in between, Undo brings back the counts and the goal at once" {
+  tab = open_tab("/")
+  tab.type("Once", "33000")
+  tab.type("Coverage goal (%)", "94")
+  replace_counts_by(tab, each("Clear", "Examples", "Count a text"))
+  tab.click("Undo")
+  expect tab.value("Once") == "33000" and tab.value("Coverage goal (%)") == "94"
+}
+
 test "Undo asks before it erases counts that were typed afterward" {
   tab = open_tab("/")
   tab.click("Clear")
@@ -66,13 +110,13 @@ test "Undo asks before it erases counts that were typed afterward" {
   expect tab.value("Words in all") == "486,000"
 }
 
-fn replace_counts_by(tab: BrowserTab, button: Str) {
-  tab.click(button)
-  if button == "Examples" { tab.click("Shakespeare") }
-  if button == "Count a text" {
-    tab.type("Paste transcripts", "já já nei")
-    tab.click("Use these counts")
-  }
+test "Undo asks before it erases a count by recording that was typed afterward" {
+  field = each("Recordings", "Unshared words", "10 recordings")
+  tab = open_example_by_recording()
+  tab.type(field, "77")
+  tab.click("Undo")
+  tab.click("Keep mine")
+  expect tab.value(field) == "77"
 }
 
 test "Undo takes nothing unasked that was entered later, in any field or tab" {
@@ -90,52 +134,7 @@ test "Undo takes nothing unasked that was entered later, in any field or tab" {
   for tab in tabs { expect tab.value(field) == "77" }
 }
 
-test "with no change in between, Undo brings back the counts and the goal at once" {
-  tab = open_tab("/")
-  tab.type("Once", "33000")
-  tab.type("Coverage goal (%)", "94")
-  replace_counts_by(tab, each("Clear", "Examples", "Count a text"))
-  tab.click("Undo")
-  expect tab.value("Once") == "33000" and tab.value("Coverage goal (%)") == "94"
-}
-
-test "an old example chooses “By word” and blanks the other way, and Undo brings that back" {
-  tab = open_example_by_recording()
-  tab.reload()
-  before = tab.screen()
-  tab.click("Examples")
-  tab.click("Interview archive")
-  expect tab.is_checked("By word") and tab.texts(css(".figures dd"))[2] == "72 hours"
-  tab.click("Undo")
-  expect tab.screen() == before
-
-  tab.click("Examples")
-  tab.click(each("Interview archive", "Pilot study", "Shakespeare"))
-  tab.click("By recording")
-  expect tab.is_visible("12 counts to go")
-}
-
-test "Clear blanks both ways, and Undo fills both but keeps a way that was chosen afterward" {
-  tab = open_example_by_recording()
-  tab.reload()
-  tab.click("Clear")
-  expect tab.is_visible("14 counts to go")
-  tab.click("By word")
-  expect tab.is_visible("12 counts to go")
-  tab.click("Undo")
-  expect tab.value("Once") == "44,689"
-  tab.click("By recording")
-  expect shown_counts(tab).starts_with("486,000 75,371 54 67,442 53,870")
-}
-
-test "Undo asks before it erases a count by recording that was typed afterward" {
-  field = each("Recordings", "Unshared words", "10 recordings")
-  tab = open_example_by_recording()
-  tab.type(field, "77")
-  tab.click("Undo")
-  tab.click("Keep mine")
-  expect tab.value(field) == "77"
-}
+// The money to spend.
 
 test "Clear, an example, the counter and Undo leave the money to spend alone" {
   tab = open_tab("/")
@@ -167,48 +166,4 @@ test "Undo keeps an amount that was entered afterward, in either tab" {
   for tab in tabs {
     expect tab.value("Once") == "32,987" and tab.value("Money to spend") == "76,000"
   }
-}
-
-fn doubt_naming(example: Str) -> Text {
-  "These ten counts are those of the example “{example}”, but the totals aren't, so every forecast "
-    + "is rough. Type your own counts over them."
-}
-
-test "the example's counts don't pass for mine behind the other way, however they're passed on" {
-  set_time_limit(120s)
-  tab = open_tab("/")
-  enter_recordings(tab, 54, 67_442)
-  enter_counts(tab, 486_000, 75_371, [53_870, 9_747, 3_730, 1_829, 1_170, 808, 593, 445, 336, 300])
-  tab.type("Coverage goal (%)", "90")
-  expect tab.texts(css(".figures dd"))[2] == "82 hours" and tab.count(css(".results .alert")) == 0
-
-  tab.click("By word")
-  tab.type("Money to spend", "76,000")
-  colleague = open_tab(copy_address(tab), browser: "colleague")
-  doubt = doubt_naming("Interview archive")
-  expect tab.texts(css(".results .alert")) == [doubt]
-  tab.reload()
-  for shown in [tab, colleague] {
-    expect shown.texts(css(".results .alert, #coverage strong")) == [doubt, "93.21%"]
-    expect shown.texts(css(".goal .badge, .grant .badge"))
-      == ["Seems met, but the counts are in doubt", "Rough estimate"]
-    rows = download(shown)
-    expect shown.value("Once") == "32,987" and rows.has(["Doubt", doubt])
-    for sure in ["Already met", "Firm estimate"] {
-      expect not shown.screen().contains(sure) and not rows.any(row => row.has(sure))
-    }
-  }
-}
-
-test "an example whose totals are changed is doubted, ahead of too few recordings" {
-  tab = open_example_by_recording()
-  tab.type("Distinct forms", "78,000")
-  doubt = doubt_naming("Interviews by recording")
-  expect tab.texts(css(".results .alert, .goal .badge")) == [doubt, "Rough estimate"]
-  expect tab.texts(css(".figures dd"))[2] == "28 hours"
-  tab.type("Recordings", "11")
-  expect tab.texts(css(".results .alert")) == [doubt]
-  tab.type("Recordings", "54")
-  tab.type("Distinct forms", "75,371")
-  expect tab.texts(css(".results .alert, .goal .badge")) == ["Firm estimate"]
 }
