@@ -3,7 +3,7 @@ import ./recipes { Recipe }
 import ./sample { Sample }
 
 test "the table is short, and every row before its last has a price" (recipe: Recipe) {
-  forecast = Forecast(recipe.samples()[each(0..8)])
+  forecast = recipe.each_forecast()
   rows = compare(forecast, none, Rates {
     words_per_hour: 100,
     recording: 100_000_000,

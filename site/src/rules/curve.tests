@@ -25,12 +25,12 @@ test "a collection of one word has a curve" {
 }
 
 test "each point has the forms that are forecast for its size" (recipe: Recipe) {
-  forecast = Forecast(recipe.samples()[each(0..8)])
+  forecast = recipe.each_forecast()
   for point in discovery_curve(forecast) { expect point.forms == forecast.forms_at(point.words) }
 }
 
 test "the best case leaves from today, and never goes above the forecast" (recipe: Recipe) {
-  forecast = Forecast(recipe.samples()[each(0..8)])
+  forecast = recipe.each_forecast()
   (likely, best) = (discovery_curve(forecast), best_case_curve(forecast))
   expect best.size == 151 and best[0] == likely[50]
   for i, point in best {

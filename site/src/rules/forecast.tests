@@ -5,13 +5,13 @@ import ./recipes { Recipe }
 import ./sample { Counts }
 
 test "holding an estimate within what's possible only rounds it" (recipe: Recipe, step: u8) {
-  forecast = Forecast(recipe.samples()[each(0..8)])
+  forecast = recipe.each_forecast()
   words = forecast.horizon() * Int(step) / 255
   expect F64(forecast.forms_at(words)).is_near(forecast.estimate_forms(words), 0.501)
 }
 
 test "the estimates rise by themselves, so neither curve hides a dip" (recipe: Recipe) {
-  likely = Forecast(recipe.samples()[each(0..8)])
+  likely = recipe.each_forecast()
   for forecast in [likely, likely.best_case()] {
     for point in discovery_curve(forecast) {
       expect F64(point.forms) == forecast.estimate_forms(point.words).round()
@@ -20,7 +20,7 @@ test "the estimates rise by themselves, so neither curve hides a dip" (recipe: R
 }
 
 test "keeping coverage from falling only rounds it down" (recipe: Recipe, step: u8) {
-  forecast = Forecast(recipe.samples()[each(0..8)])
+  forecast = recipe.each_forecast()
   words = forecast.sample.words() + 3 * forecast.sample.words() * Int(step) / 255
   expect -1e-9 <= forecast.estimate_coverage(words) - F64(forecast.coverage_at(words)) <= 1.0
   expect (forecast.coverage_at(words) == 10_000) == (forecast.sample.seen_once() == 0)

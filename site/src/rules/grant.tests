@@ -49,7 +49,7 @@ test "nothing is bought without rates, without a price, or for less than an hour
 
 test "the most money at the lowest price and the fastest pace doesn't overflow" (recipe: Recipe) {
   cheapest = Rates { words_per_hour: 100_000, recording: 0, transcription: 1 }
-  purchase = bought(Forecast(recipe.samples()[each(0..8)]), max_amount, cheapest)
+  purchase = bought(recipe.each_forecast(), max_amount, cheapest)
   expect purchase.words == 100_000_000_000_000_000 and purchase.prospect is :too_distant(_)
 }
 

@@ -36,7 +36,7 @@ fn words_needed(forecast: Forecast, goal: Goal) -> Int {
 }
 
 test "a higher goal never takes less, and the best case never takes more" (recipe: Recipe) {
-  forecast = Forecast(recipe.samples()[each(0..8)])
+  forecast = recipe.each_forecast()
   var before = 1
   for goal in nearby_goals(forecast) {
     words = words_needed(forecast, goal)

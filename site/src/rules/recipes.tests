@@ -1,4 +1,5 @@
 // Possible counts of every kind, for tests that generate their inputs.
+import ./forecast { Forecast }
 import ./sample { Counts, Recordings, Sample, max_count }
 
 // In Zipfian text, the forms seen once are a fixed share of all the forms, which sets the taper.
@@ -16,8 +17,14 @@ pub data Recipe {
   spare_recordings: u32,
 }
 
+// A test that calls this runs once for each kind of sample.
+pub fn Recipe.each_forecast(self) -> Forecast {
+  samples = @samples()
+  Forecast(samples[each(0..samples.size)])
+}
+
 // Every recipe gives all eight kinds, so that none is left to luck.
-pub fn Recipe.samples(self) -> List<Sample> {
+fn Recipe.samples(self) -> List<Sample> {
   by_word: List<Sample> = [@scattered(), @tapering()]
   [by_word, by_word.map(small => @by_recording(small))].flat_map(pair => pair + pair.map(enlarged))
 }
