@@ -35,6 +35,7 @@ pub spec fn follows_its_plan(row: Option, forecast: Forecast, rates: Rates?) -> 
       row.verdict == "Firm estimate" and has_figures_for(row, forecast, size, rates)
     :collect(size, :rough) =>
       row.verdict == "Rough estimate" and has_figures_for(row, forecast, size, rates)
+    // A distant goal never gets a figure that could end up in a budget.
     :too_distant => row == Option { goal: row.goal, verdict: "Too distant to estimate reliably" }
   }
 }
@@ -88,11 +89,6 @@ pub fn compare(forecast: Forecast, chosen: Goal?, rates: Rates?) -> List<Option>
 
 fn option_for(forecast: Forecast, goal: Goal, rates: Rates?) -> Option {
   claim result.goal == goal and follows_its_plan(result, forecast, rates)
-
-  // A distant goal never gets a figure that could end up in a budget.
-  claim if plan_for(forecast, goal) is :too_distant {
-    result == Option { goal, verdict: "Too distant to estimate reliably" }
-  }
 
   found = plan_for(forecast, goal)
   size = match found {

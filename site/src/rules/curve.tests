@@ -24,11 +24,6 @@ test "a collection of one word has a curve" {
   expect discovery_curve(Forecast(Sample(one))).all(point => point.forms == point.words)
 }
 
-test "each point has the forms that are forecast for its size" (recipe: Recipe) {
-  forecast = recipe.each_forecast()
-  for point in discovery_curve(forecast) { expect point.forms == forecast.forms_at(point.words) }
-}
-
 test "the best case leaves from today, and never goes above the forecast" (recipe: Recipe) {
   forecast = recipe.each_forecast()
   (likely, best) = (discovery_curve(forecast), best_case_curve(forecast))

@@ -38,22 +38,14 @@ test "a dropped digit in the first count is noticed even if the model fits the r
   }
 }
 
-test "thin counts are doubted" {
-  for (once, twice, doubt) in [
-    (0, 60, Doubt.none_seen_once),
-    (49, 60, :few_once),
-    (200, 49, :few_twice),
-  ] {
-    counts = Counts { words: 9_000, forms: 400, rare: [once, twice, 20, 10, 5, 3, 2, 1, 1, 0] }
-    expect doubt_about(Forecast(Sample(counts))) == doubt
-  }
-}
-
 test "fifty forms are enough, and the first count has to be half as large again as the second" {
   cases: List<(Int, Int, Doubt?)> = [
+    (0, 60, :none_seen_once),
     (1, 50, :few_once),
     (49, 50, :few_once),
+    (49, 60, :few_once),
     (50, 49, :few_twice),
+    (200, 49, :few_twice),
     (50, 50, :low_first),
     (74, 50, :low_first),
     (75, 50, none),

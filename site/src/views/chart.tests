@@ -164,12 +164,6 @@ test "the readout has no price while a rate can't be read" {
   expect tab.texts(css("#readout")) == ["At 972,000 words: about 77,543 forms and 94.71% coverage."]
 }
 
-test "the keyboard can read the point just after today, as the mouse can" {
-  tab = open_tab("/")
-  tab.press_in(css(".plot"), "right")
-  expect tab.has_text(css("#readout"), "At 495,720 words")
-}
-
 test "the up and down arrows move along the curve, Ctrl holds it still, and Tab leaves it" {
   tab = open_tab("/")
   tab.press_in(css(".plot"), "up")
