@@ -5,9 +5,31 @@ import ../steps { enter_counts, open_example_by_recording }
 
 with test_tabs
 
+// Counts that halve each time give a model whose figures can be worked out by hand.
+const halving = Counts {
+  words: 1_000_000_000_000,
+  forms: 410_000_000_000,
+  rare: [
+    204_800_000_000, 102_400_000_000, 51_200_000_000, 25_600_000_000, 12_800_000_000, 6_400_000_000,
+    3_200_000_000, 1_600_000_000, 800_000_000, 400_000_000,
+  ],
+}
+
+const one_word = Counts { words: 1, forms: 1, rare: [1, 0, 0, 0, 0, 0, 0, 0, 0, 0] }
+const nothing_new = Counts { words: 777, forms: 9, rare: [0, 3, 0, 0, 0, 0, 0, 0, 0, 0] }
+
+// The lines.
+
 fn drawn_points(tab: BrowserTab, line: Str) -> List<Text> {
   points = tab.attribute(css(line), "points") else panic("no such line")
   points.words().list().map(point => "{point}")
+}
+
+fn positions(tab: BrowserTab, line: Str) -> List<(F64, F64)> {
+  drawn_points(tab, line).map(point => {
+    (x, y) = point.cut(',')
+    (x.to_float() else panic("x isn't a number"), y?.to_float() else panic("y isn't a number"))
+  })
 }
 
 // Today is 1 / 4.8 of the way across, and 48,763 / (1.25 * 122,238) of the way up.
@@ -29,26 +51,6 @@ test "the lines follow the chosen way" {
   expect drawn_points(tab, "svg .band")[future.size] == "83.33,28.99"
   tab.click("By word")
   expect drawn_points(tab, "svg .future") != future
-}
-
-// Counts that halve each time give a model whose figures can be worked out by hand.
-const halving = Counts {
-  words: 1_000_000_000_000,
-  forms: 410_000_000_000,
-  rare: [
-    204_800_000_000, 102_400_000_000, 51_200_000_000, 25_600_000_000, 12_800_000_000, 6_400_000_000,
-    3_200_000_000, 1_600_000_000, 800_000_000, 400_000_000,
-  ],
-}
-
-const one_word = Counts { words: 1, forms: 1, rare: [1, 0, 0, 0, 0, 0, 0, 0, 0, 0] }
-const nothing_new = Counts { words: 777, forms: 9, rare: [0, 3, 0, 0, 0, 0, 0, 0, 0, 0] }
-
-fn positions(tab: BrowserTab, line: Str) -> List<(F64, F64)> {
-  drawn_points(tab, line).map(point => {
-    (x, y) = point.cut(',')
-    (x.to_float() else panic("x isn't a number"), y?.to_float() else panic("y isn't a number"))
-  })
 }
 
 // The plot is 4.8 times as wide as today's words, and a quarter higher than the forecast's end.
@@ -79,6 +81,20 @@ test "every point of each line is drawn where it belongs, and no line falls" {
     }
   }
 }
+
+test "the smallest and the largest collections are drawn" {
+  tab = open_tab("/")
+  enter_counts(tab, 1, 1, [1])
+  expect tab.texts(css("#readout")) == ["Today: 1 word, 1 form and 0% coverage."]
+  enter_counts(tab, 1_000_000_000_000, 1_000_000_000_000, [1_000_000_000_000])
+  expect tab.texts(css(".x-tick")) == ["0", "1T", "2T", "3T", "4T"]
+}
+
+test "the band is named as the best case" {
+  expect open_tab("/").texts(css(".legend .band")) == ["Best case: new forms run out sooner"]
+}
+
+// The markers.
 
 fn center(tab: BrowserTab, target: Str) -> (F64, F64) {
   box = tab.bounding_box(target)
@@ -112,6 +128,28 @@ test "the markers and zones can be read off the axes" {
   expect tab.count(css(".probe")) == 0
 }
 
+test "a goal is marked only if it has an estimate" {
+  tab = open_tab("/")
+  expect tab.texts(css(".marker")) == ["Today", "95% goal"]
+  tab.type("Coverage goal (%)", each("90", "99"))
+  expect tab.texts(css(".marker")) == ["Today"]
+}
+
+// The keyboard.
+
+test "the up and down arrows move along the curve, Ctrl holds it still, and Tab leaves it" {
+  tab = open_tab("/")
+  tab.press_in(css(".plot"), "up")
+  expect tab.texts(css("#readout"))
+    == ["At 495,720 words: about 49,420 forms and 93.26% coverage, for 2 hours and 152,000 ISK."]
+  for _ in 0..2 { tab.press("down") }
+  expect tab.texts(css("#readout")) == ["At 476,280 words: about 48,101 forms."]
+  tab.press("ctrl+right")
+  expect tab.texts(css("#readout")) == ["At 476,280 words: about 48,101 forms."]
+  tab.press("tab")
+  expect tab.texts(css("#readout")) == ["Today: 486,000 words, 48,763 forms and 93.21% coverage."]
+}
+
 test "Page Up, Page Down, Home and End move along the curve, and stop at its ends" {
   tab = open_tab("/")
   expect tab.texts(css("#readout")) == ["Today: 486,000 words, 48,763 forms and 93.21% coverage."]
@@ -125,20 +163,18 @@ test "Page Up, Page Down, Home and End move along the curve, and stop at its end
   expect tab.has_text(css("#readout"), "At 1,944,000 words")
 }
 
-test "a goal is marked only if it has an estimate" {
+test "the keyboard reaches every point that's drawn, in both directions" {
+  set_time_limit(120s)
   tab = open_tab("/")
-  expect tab.texts(css(".marker")) == ["Today", "95% goal"]
-  tab.type("Coverage goal (%)", each("90", "99"))
-  expect tab.texts(css(".marker")) == ["Today"]
+  (key, direction, points) = each(("right", 1, 150), ("left", -1, 50))
+  for step in 1..=points + 1 {
+    tab.press_in(css(".plot"), key)
+    words = 486_000 + direction * 9_720 * min(step, points)
+    expect tab.has_text(css("#readout"), "At {words.with_commas()} words")
+  }
 }
 
-test "the smallest and the largest collections are drawn" {
-  tab = open_tab("/")
-  enter_counts(tab, 1, 1, [1])
-  expect tab.texts(css("#readout")) == ["Today: 1 word, 1 form and 0% coverage."]
-  enter_counts(tab, 1_000_000_000_000, 1_000_000_000_000, [1_000_000_000_000])
-  expect tab.texts(css(".x-tick")) == ["0", "1T", "2T", "3T", "4T"]
-}
+// The readout's prices.
 
 // The halving counts add 1.2 times the forms seen once, and leave 0.16 of today's chance.
 test "the largest bill is exact, though a float couldn't hold it" {
@@ -162,32 +198,4 @@ test "the readout has no price while a rate can't be read" {
   tab.type("Words spoken", "")
   for _ in 0..10 { tab.press_in(css(".plot"), "pageup") }
   expect tab.texts(css("#readout")) == ["At 972,000 words: about 77,543 forms and 94.71% coverage."]
-}
-
-test "the up and down arrows move along the curve, Ctrl holds it still, and Tab leaves it" {
-  tab = open_tab("/")
-  tab.press_in(css(".plot"), "up")
-  expect tab.texts(css("#readout"))
-    == ["At 495,720 words: about 49,420 forms and 93.26% coverage, for 2 hours and 152,000 ISK."]
-  for _ in 0..2 { tab.press("down") }
-  expect tab.texts(css("#readout")) == ["At 476,280 words: about 48,101 forms."]
-  tab.press("ctrl+right")
-  expect tab.texts(css("#readout")) == ["At 476,280 words: about 48,101 forms."]
-  tab.press("tab")
-  expect tab.texts(css("#readout")) == ["Today: 486,000 words, 48,763 forms and 93.21% coverage."]
-}
-
-test "the keyboard reaches every point that's drawn, in both directions" {
-  set_time_limit(120s)
-  tab = open_tab("/")
-  (key, direction, points) = each(("right", 1, 150), ("left", -1, 50))
-  for step in 1..=points + 1 {
-    tab.press_in(css(".plot"), key)
-    words = 486_000 + direction * 9_720 * min(step, points)
-    expect tab.has_text(css("#readout"), "At {words.with_commas()} words")
-  }
-}
-
-test "the band is named as the best case" {
-  expect open_tab("/").texts(css(".legend .band")) == ["Best case: new forms run out sooner"]
 }

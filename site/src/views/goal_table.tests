@@ -6,6 +6,8 @@ import ../steps {
 
 with test_tabs
 
+// The table.
+
 fn cells(tab: BrowserTab, position: Int) -> List<Text> {
   tab.texts(css("tbody tr > :nth-child({position})"))
 }
@@ -52,6 +54,18 @@ test "each row has the verdict and figures that the card gives its goal" {
   }
 }
 
+test "no column is cut off on a tablet or a small laptop" {
+  tab = open_tab("/")
+  for width in [700, 1000, 1100] {
+    tab.resize(width, 800)
+    (card, cost) =
+      (tab.bounding_box(css(".comparison")), tab.bounding_box(css("td", text: "8,664,000 ISK")))
+    expect cost.x + cost.width <= card.x + card.width
+  }
+}
+
+// The download.
+
 test "the download has the table's figures" {
   tab = open_tab("/")
   tab.type("Coverage goal (%)", "90")
@@ -62,16 +76,6 @@ test "the download has the table's figures" {
   expect lines[1] == "90,Already met,0,0,0,0"
   expect lines[2] == "93.5,Firm estimate,62574,4155,7,532000"
   expect lines[7] == "96,Too distant to estimate reliably,,,,"
-}
-
-test "no column is cut off on a tablet or a small laptop" {
-  tab = open_tab("/")
-  for width in [700, 1000, 1100] {
-    tab.resize(width, 800)
-    (card, cost) =
-      (tab.bounding_box(css(".comparison")), tab.bounding_box(css("td", text: "8,664,000 ISK")))
-    expect cost.x + cost.width <= card.x + card.width
-  }
 }
 
 test "after the goals and an empty row, the download has the assumption and the entries" {
