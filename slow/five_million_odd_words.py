@@ -6,38 +6,29 @@ Run `stet build`, and then this with SITE=site/tmp/site.
 import pathlib, sys
 
 sys.path.insert(0, str(pathlib.Path(__file__).parent.parent / "test"))
-from chromium import open_browser
-from five_million_words import check_files
+from five_million_words import Case, check_cases
 
-# Each case is JavaScript that gives the files' texts, the words that should be counted, and any
-# warning in the totals.
-CASES = {
-    "one passage twice": ("[(speech(2.5e6) + ' ').repeat(2)]", "2,500,000"),
-    "one word over and over": ("['já '.repeat(5e6)]", "50"),
-    "repeats of 49 words": ("[Array.from({length: 1e5}, (_, i) => 'já '.repeat(49) + i).join(' ')]", "5,000,000"),
-    "brackets that never close": ("['[já '.repeat(5e6)]", "50"),
-    "a colon after every word": ("['já: '.repeat(5e6)]", "50"),
-    "nothing but time stamps": ("[Array.from({length: 125e4}, stamp).join('\\n') + ' já']", "1"),
-    "a line for each word": ("[speech(5e6).replaceAll(' ', '\\r\\n')]", "5,000,000"),
-    "a label on each line": (
+CASES = [
+    Case("one passage twice", "[(speech(2.5e6) + ' ').repeat(2)]", "2,500,000"),
+    Case("one word over and over", "['já '.repeat(5e6)]", "50"),
+    Case("repeats of 49 words", "[Array.from({length: 1e5}, (_, i) => 'já '.repeat(49) + i).join(' ')]", "5,000,000"),
+    Case("brackets that never close", "['[já '.repeat(5e6)]", "50"),
+    Case("a colon after every word", "['já: '.repeat(5e6)]", "50"),
+    Case("nothing but time stamps", "[Array.from({length: 125e4}, stamp).join('\\n') + ' já']", "1"),
+    Case("a line for each word", "[speech(5e6).replaceAll(' ', '\\r\\n')]", "5,000,000"),
+    Case(
+        "a label on each line",
         "Array.from({length: 500}, () => Array.from({length: 1000}, () => 'Speaker 1: ' + speech(8)).join('\\n'))",
         "5,000,000",
         "500 texts have a warning. The first is 0.txt",
     ),
-    "250 interviews and their drafts": (
+    Case(
+        "250 interviews and their drafts",
         "Array.from({length: 250}, () => speech(1e4)).flatMap(text => [text, text.split(' ').map((said, i) => i % 10 ? said : word()).join(' ')])",
         "5,000,000",
         "250 texts have a warning. The first is 1.txt",
     ),
-}
-
-
-def main():
-    with open_browser() as browser:
-        for name, case in CASES.items():
-            check_files(browser, name, *case)
-            browser.call("Page.close")
-
+]
 
 if __name__ == "__main__":
-    main()
+    check_cases(CASES)

@@ -1,5 +1,5 @@
 #!/usr/bin/env python3
-"""A dropped folder's note says that it couldn't be read, on the built page in Chromium.
+"""A dropped folder's report says that it couldn't be read, on the built page in Chromium.
 
 A page test can't show this, since it can only drop files that can be read.
 """
@@ -11,7 +11,7 @@ UNREADABLE = "left out, since it couldn't be read. If it's a folder, drop the fi
 
 
 def drop(browser, paths):
-    """Drags these from the disk to the counter, and gives its notes and then its totals."""
+    """Drags these from the disk to the counter, and gives its reports and then its totals."""
     browser.open_counter()
     box = browser.run("JSON.stringify(document.querySelector('#counter-title').getBoundingClientRect())")
     box = json.loads(box)
@@ -38,7 +38,7 @@ def check_folder(browser, top):
     ], shown
 
 
-def true_note(path):
+def true_report(path):
     try:
         path.read_bytes().decode("utf-8")
     except OSError:
@@ -49,7 +49,7 @@ def true_note(path):
 
 
 def check_every_kind(browser, top):
-    """Whatever is dropped, its note gives the reason that Python finds."""
+    """Whatever is dropped, its report gives the reason that Python finds."""
     for folder in ["empty", "named.txt", "outer/inner"]:
         (top / folder).mkdir(parents=True)
     (top / "broken link").symlink_to(top / "nothing")
@@ -58,8 +58,8 @@ def check_every_kind(browser, top):
     for encoding in ["utf-8", "utf-8-sig", "utf-16", "latin-1", "mac-iceland"]:
         (top / encoding).write_text(f"já {encoding}", encoding=encoding)
     paths = sorted(top.iterdir()) + [top / "missing.txt"]
-    notes = drop(browser, paths)[:-2]
-    assert notes == [f"{path.name}: {true_note(path)}" for path in paths], notes
+    reports = drop(browser, paths)[:-2]
+    assert reports == [f"{path.name}: {true_report(path)}" for path in paths], reports
 
 
 def main():

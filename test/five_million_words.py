@@ -6,25 +6,48 @@ thread spends running, so that other work on the machine doesn't count against i
 The odder texts are in slow/five_million_odd_words.py, which keeps this under a minute.
 """
 import json
+from typing import NamedTuple
 
 from chromium import open_browser
 
 LIMIT_SECONDS = 10
 
-# Each case is JavaScript that gives the files' texts, and the words that should be counted.
-CASES = {
-    "one file": ("[speech(5e6)]", "5,000,000"),
-    "500 files": ("Array.from({length: 500}, () => speech(1e4))", "5,000,000"),
-    "500 files of subtitles": ("Array.from({length: 500}, () => subtitles(590))", "2,360,000"),
-    "500 transcripts": ("Array.from({length: 500}, () => transcript(500))", "3,500,000"),
-}
 
-# These are pressed in turn after the last case, and each counts all the files again. With
-# the box unticked, every line begins with an hour, so every file has a warning.
-PRESSES = {
-    "unticking the box": (".counter [type=checkbox]", "5,000,000", "500 texts have a warning. The first is 0.txt"),
-    "removing a file": ("[aria-label='Remove 0.txt']", "4,990,000", "499 texts have a warning. The first is 1.txt"),
-}
+class Press(NamedTuple):
+    """A control that counts all the files again, and the words and the warning that it leaves."""
+
+    name: str
+    selector: str
+    words: str
+    warning: str
+
+
+class Case(NamedTuple):
+    """JavaScript that gives the files' texts, the words that should be counted, any warning in the
+    totals, and what to press in turn afterward."""
+
+    name: str
+    texts: str
+    words: str
+    warning: str = ""
+    presses: tuple[Press, ...] = ()
+
+
+CASES = [
+    Case("one file", "[speech(5e6)]", "5,000,000"),
+    Case("500 files", "Array.from({length: 500}, () => speech(1e4))", "5,000,000"),
+    Case("500 files of subtitles", "Array.from({length: 500}, () => subtitles(590))", "2,360,000"),
+    Case(
+        "500 transcripts",
+        "Array.from({length: 500}, () => transcript(500))",
+        "3,500,000",
+        # With the box unticked, every line begins with an hour, so every file has a warning.
+        presses=(
+            Press("unticking the box", ".counter [type=checkbox]", "5,000,000", "500 texts have a warning. The first is 0.txt"),
+            Press("removing a file", "[aria-label='Remove 0.txt']", "4,990,000", "499 texts have a warning. The first is 1.txt"),
+        ),
+    ),
+]
 
 HELPERS = """
 let seed = 1
@@ -62,7 +85,7 @@ async function press(selector) {
 """
 
 
-def check(browser, name, code, words, warning=""):
+def check(browser, name, code, words, warning):
     start = browser.busy_seconds()
     tally = browser.run(code)
     seconds = browser.busy_seconds() - start
@@ -72,21 +95,16 @@ def check(browser, name, code, words, warning=""):
     assert warned == warning, warned
 
 
-def check_files(browser, name, texts, words, warning=""):
-    browser.open_counter()
-    browser.run(f"{HELPERS}; makeFiles({texts})")
-    check(browser, name, "count()", words, warning)
-
-
-def main():
+def check_cases(cases):
     with open_browser() as browser:
-        for name, case in CASES.items():
-            check_files(browser, name, *case)
-            if name == "500 transcripts":
-                for press, (selector, *expected) in PRESSES.items():
-                    check(browser, press, f"press({json.dumps(selector)})", *expected)
+        for case in cases:
+            browser.open_counter()
+            browser.run(f"{HELPERS}; makeFiles({case.texts})")
+            check(browser, case.name, "count()", case.words, case.warning)
+            for press in case.presses:
+                check(browser, press.name, f"press({json.dumps(press.selector)})", press.words, press.warning)
             browser.call("Page.close")
 
 
 if __name__ == "__main__":
-    main()
+    check_cases(CASES)
