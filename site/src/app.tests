@@ -7,6 +7,25 @@ import ./steps {
 
 with test_tabs
 
+test "the example in README.md goes from counts to a budget as it says" {
+  tab = open_tab("/")
+  tab.click("Clear")
+  tab.type("Words in all", "90,000")
+  tab.type("Distinct forms", "15,000")
+  expect tab.texts(css("#hours")) == ["That's 10.0 hours at 9,000 words an hour."]
+  for i, count in "10,500 1,700 700 400 250 180 130 100 80 65".words().list() {
+    tab.type(css("#rare-{i}"), count)
+  }
+
+  expect tab.texts(css("#chance, #coverage strong")) == ["11.7%", "88.33%"]
+  tab.type("Coverage goal (%)", "90")
+  expect tab.texts(css(".goal .badge, .goal dd"))
+    == ["Firm estimate", "55,326", "5,946", "7 hours", "532,000 ISK"]
+  tab.type("Money to spend", "1,000,000")
+  expect tab.texts(css(".grant .badge, .grant dd"))
+    == ["Rough estimate", "13 hours", "12,000 ISK", "117,000", "11,753", "91.08%"]
+}
+
 // The words and forms come from solving the model's formulas outside this program.
 test "the example by recording has its own coverage, curve, budget and assumption" {
   tab = open_example_by_recording()
